@@ -1,0 +1,66 @@
+// A text with an index of its lines. Lines are numbered from 1, and include their endings.
+
+import ./spans { Span }
+
+// Line n runs from bounds[n - 1] to bounds[n].
+pub type Document { pub readonly text: Str, bounds: List<Size> }
+  claim @bounds.size >= 1 and @bounds[0] == 0 and @bounds[@bounds.size - 1] == @text.size
+  claim every n in 1..@bounds.size { is_line(@text, @bounds[n - 1], @bounds[n]) }
+  claim every bound in @bounds { @text.is_boundary(bound) }
+  claim every i in 0..@bounds.size, j in 0..i { @bounds[j] < @bounds[i] }
+
+// A line isn't empty, and runs through its first LF or else to the end of the text.
+pub spec fn is_line(text: [u8], start: Int, end: Int) -> Bool {
+  0 <= start < end <= text.size
+    and (end == text.size or text[end - 1] == '\n')
+    and every i in start..end - 1 { text[i] != '\n' }
+}
+
+pub fn Document.new(text: Str) -> Document {
+  claim result.text == text
+
+  var bounds: List<Size> = [0], start = 0
+  while start < text.size {
+    invariant bounds.size >= 1 and bounds[0] == 0 and bounds[bounds.size - 1] == start
+    invariant start <= text.size and text.is_boundary(start)
+    invariant every n in 1..bounds.size { is_line(text, bounds[n - 1], bounds[n]) }
+    invariant every bound in bounds { text.is_boundary(bound) and bound <= start }
+    invariant every i in 0..bounds.size, j in 0..i { bounds[j] < bounds[i] }
+
+    start = if text[start..].find('\n') is some(at) { start + at + 1 } else { text.size }
+    bounds.push(start)
+  }
+
+  Document { text, bounds }
+}
+
+pub fn Document.line_count(self) -> Size { @bounds.size - 1 }
+
+pub fn Document.line(self, number: Int) -> Span? {
+  claim (result is not none) == (1 <= number <= @line_count())
+  claim if result is some(line) { line.fits(@text) and is_line(@text, line.start, line.end) }
+
+  if number < 1 or number > @line_count() { return none }
+  Span { start: @bounds[number - 1], end: @bounds[number] }
+}
+
+// Counts the lines that end at or before an offset.
+pub fn Document.lines_ended_by(self, offset: Size) -> Size {
+  claim result <= @line_count()
+  claim every number in 1..=@line_count() { (number <= result) == (@bounds[number] <= offset) }
+
+  @bounds.partition_point(bound => bound <= offset) - 1
+}
+
+// Counts the lines that start before an offset.
+pub fn Document.lines_begun_before(self, offset: Size) -> Size {
+  require offset <= @text.size
+
+  claim result <= @line_count()
+  claim every number in 1..=@line_count() { (number <= result) == (@bounds[number - 1] < offset) }
+
+  @bounds.partition_point(bound => bound < offset)
+}
+
+// The number of the line that holds the byte at an offset.
+pub fn Document.line_number_at(self, offset: Size) -> Int { @lines_ended_by(offset) + 1 }

@@ -1,0 +1,11 @@
+// Spans of a text.
+
+// The bytes from `start` up to, but not including, `end`.
+pub data Span { start: Size, end: Size } where start <= end
+
+pub fn Span.at(offset: Size) -> Span { Span { start: offset, end: offset } }
+
+pub fn Span.is_empty(self) -> Bool { @start == @end }
+
+// Whether the span is inside the text, and splits none of its characters.
+pub fn Span.fits(self, text: Str) -> Bool { text.is_boundary(@start) and text.is_boundary(@end) }
