@@ -1,3 +1,44 @@
 // Names parts of a text with selectors such as `10,+5` and `after 'Setup' until blank line`.
+// README.md describes the notation.
 
 pub module
+
+import scan
+import ./src/document { Document }
+import ./src/misses
+import ./src/parser
+import ./src/resolver
+import ./src/spans
+import ./src/syntax
+
+// Byte offsets into a text, from `start` up to but not including `end`.
+pub type Span = spans.Span
+
+// What's wrong with a selector's notation, and where.
+pub type SyntaxError = scan.ParseError
+
+// Which part of a selector doesn't fit a text, and why. Printing one gives a sentence.
+pub type Miss = misses.Miss
+pub type Reason = misses.Reason
+
+// A parsed selector, which can be resolved against any number of texts.
+pub type Selector { range: syntax.Range }
+
+pub fn parse(notation: Str) -> Selector fails SyntaxError {
+  Selector { range: parser.parse(notation) }
+}
+
+// Returns the spans that the selector names.
+pub fn Selector.resolve(self, text: Str) -> List<Span> fails Miss {
+  [resolver.resolve_range(Document(text), @range)]
+}
+
+// Parses a selector and resolves it.
+pub fn resolve(notation: Str, text: Str) -> List<Span> fails SyntaxError | Miss {
+  parse(notation).resolve(text)
+}
+
+// Returns the text of each span that a selector names.
+pub fn quote(notation: Str, text: Str) -> List<Text> fails SyntaxError | Miss {
+  resolve(notation, text).map(span => copy text[span.start..span.end])
+}

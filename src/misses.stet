@@ -1,0 +1,29 @@
+// Why a selector doesn't resolve, as data and in words.
+
+import ./syntax { Excerpt }
+
+// `part` is the piece of the selector that missed, and `offset` is its byte offset in the selector.
+pub data Miss { part: Text, offset: Size, reason: Reason }
+
+// Lines and columns are counted from 1.
+pub type Reason =
+  | no_such_line(line: Int, line_count: Int)
+  | reversed(start_line: Int, end_line: Int)
+
+pub fn miss(written: Excerpt, take reason: Reason) -> Miss {
+  Miss { part: written.text, offset: written.offset, reason }
+}
+
+Miss is Shown {
+  fn text(self) -> Text { "{@part}: {explain(@reason)}" }
+}
+
+fn explain(reason: Reason) -> Text {
+  match reason {
+    :no_such_line(_, 0) => "the text is empty"
+    :no_such_line(line, line_count) =>
+      "there's no line {line}, as the text has {line_count.with_noun("line")}"
+    :reversed(start_line, end_line) =>
+      "its end, on line {end_line}, doesn't come after its start, on line {start_line}"
+  }
+}

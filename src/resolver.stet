@@ -1,0 +1,66 @@
+// Finds the part of a document that a parsed selector names.
+
+import ./document { Document }
+import ./misses { Reason, miss }
+import ./spans { Span }
+import ./syntax { Move, Range, Step }
+
+pub fn resolve_range(document: Document, range: Range) -> Span {
+  claim if succeeds { result.fits(document.text) }
+
+  start = locate(document, range.start.steps, Span.at(0))
+  bound = range.end else return start
+  end = locate(document, bound.steps, start)
+  between(start, range.start.is_included, end, bound.is_included) else {
+    start_line = document.line_number_at(start.start)
+    end_line = document.line_number_at(end.start)
+    fail miss(range.written, :reversed(start_line, end_line))
+  }
+}
+
+// The span from one place to another, or none if it would run backward.
+fn between(start: Span, includes_start: Bool, end: Span, includes_end: Bool) -> Span? {
+  // Neither end is moved to make the range fit, and places that are in order always make one.
+  claim if result is some(span) {
+    span.start == (if includes_start { start.start } else { start.end })
+      and span.end == (if includes_end { end.end } else { end.start })
+  }
+
+  claim if start.end <= end.start { result is not none }
+
+  low = if includes_start { start.start } else { start.end }
+  high = if includes_end { end.end } else { end.start }
+
+  // `5,4` comes to no bytes at all, but it asks for two lines, so it's not an empty range.
+  asks_for_text = (includes_start and not start.is_empty()) or (includes_end and not end.is_empty())
+  if high < low or (high == low and asks_for_text) { return none }
+  Span { start: low, end: high }
+}
+
+// Takes each step in turn, beginning at `origin`.
+fn locate(document: Document, steps: [Step], origin: Span) -> Span {
+  require origin.fits(document.text)
+
+  claim if succeeds { result.fits(document.text) }
+
+  var place = origin
+  for step in steps {
+    place = make_move(document, step.move) catch reason { fail miss(step.written, reason) }
+  }
+
+  place
+}
+
+fn make_move(document: Document, move: Move) -> Span {
+  match move {
+    :start => Span.at(0)
+    :end => Span.at(document.text.size)
+    :line(number) => line(document, number)
+    :last_line => line(document, document.line_count())
+  }
+}
+
+fn line(document: Document, number: Int) -> Span {
+  document.line(number)
+    else fail Reason.no_such_line(line: number, line_count: document.line_count())
+}
