@@ -64,3 +64,14 @@ pub fn Document.lines_begun_before(self, offset: Size) -> Size {
 
 // The number of the line that holds the byte at an offset.
 pub fn Document.line_number_at(self, offset: Size) -> Int { @lines_ended_by(offset) + 1 }
+
+// A span of whole lines, without the LF or CR LF at its end.
+pub fn Document.without_ending(self, lines: Span) -> Span {
+  require lines.fits(@text)
+
+  claim result.fits(@text) and result.start == lines.start and result.end <= lines.end
+
+  text = @text[lines.start..lines.end]
+  ending_size = if text.ends_with("\r\n") { 2 } else if text.ends_with("\n") { 1 } else { 0 }
+  Span { start: lines.start, end: lines.end - ending_size }
+}

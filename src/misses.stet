@@ -8,6 +8,8 @@ pub data Miss { part: Text, offset: Size, reason: Reason }
 // Lines and columns are counted from 1.
 pub type Reason =
   | no_such_line(line: Int, line_count: Int)
+  | no_such_column(line: Int, column: Int, char_count: Int)
+  | too_few_chars(available: Int)
   | reversed(start_line: Int, end_line: Int)
 
 pub fn miss(written: Excerpt, take reason: Reason) -> Miss {
@@ -23,6 +25,10 @@ fn explain(reason: Reason) -> Text {
     :no_such_line(_, 0) => "the text is empty"
     :no_such_line(line, line_count) =>
       "there's no line {line}, as the text has {line_count.with_noun("line")}"
+    :no_such_column(line, column, char_count) =>
+      "there's no column {column}, as line {line} has {char_count.with_noun("character")}"
+    :too_few_chars(available) =>
+      "the text runs out after {available.with_noun("character")} in that direction"
     :reversed(start_line, end_line) =>
       "its end, on line {end_line}, doesn't come after its start, on line {start_line}"
   }

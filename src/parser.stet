@@ -1,10 +1,13 @@
 // Parses the notation that README.md describes.
 
 import scan { Scanner }
-import ./syntax { Bound, Excerpt, Move, Range, Step }
+import ./syntax { Bound, Count, Excerpt, Move, Range, Step }
 
 const digits = ascii_set("0123456789")
 const letters = ascii_set_where(c => c is 'a'..='z' | 'A'..='Z')
+
+// Which end of its range a place is. Only the far end has somewhere to count from.
+type Role = start | end
 
 pub fn parse(notation: Str) -> Range {
   var input = scan.new(notation)
@@ -22,7 +25,7 @@ fn parse_range(edit input: Scanner) -> Range {
 
   has_from = eat_word(edit input, "from")
   has_after = not has_from and eat_word(edit input, "after")
-  start = Bound { steps: parse_place(edit input), is_included: not has_after }
+  start = Bound { steps: parse_place(edit input, :start), is_included: not has_after }
   var end = parse_end(edit input)
   written = excerpt_since(input, offset)
   if end is none and (has_from or has_after) {
@@ -35,13 +38,32 @@ fn parse_range(edit input: Scanner) -> Range {
 fn parse_end(edit input: Scanner) -> Bound? {
   is_included = input.eat_token(",") or eat_word(edit input, "to")
   if not is_included and not eat_word(edit input, "until") { return none }
-  Bound { steps: parse_place(edit input), is_included }
+  Bound { steps: parse_place(edit input, :end), is_included }
 }
 
-fn parse_place(edit input: Scanner) -> List<Step> {
-  offset = token_offset(edit input)
-  move = parse_anchor(edit input) else fail input.error("expected a place, such as 10")
-  [Step { move, written: excerpt_since(input, offset) }]
+fn parse_place(edit input: Scanner, role: Role) -> List<Step> {
+  var steps = List<Step>()
+  loop {
+    offset = token_offset(edit input)
+    move = if steps.is_empty() {
+      parse_first_move(edit input, role)
+    } else {
+      parse_relative_move(edit input) else return steps
+    }
+
+    steps.push(Step { move, written: excerpt_since(input, offset) })
+  }
+}
+
+fn parse_first_move(edit input: Scanner, role: Role) -> Move {
+  offset = input.offset()
+  if parse_anchor(edit input) is some(move) { return move }
+  move = parse_relative_move(edit input) else fail input.error("expected a place, such as 10")
+  if role is :start {
+    fail input.error_at(offset, "this needs a place before it, as in end -3")
+  }
+
+  move
 }
 
 // Parses a move that only the first step of a place can make.
@@ -50,10 +72,37 @@ fn parse_anchor(edit input: Scanner) -> Move? {
   if eat_word(edit input, "end") { return :end }
   if input.eat_token("$") or eat_words(edit input, "last", "line") { return :last_line }
   if eat_word(edit input, "line") or is_at_digit(edit input) {
-    return :line(parse_count(edit input, "lines"))
+    number = parse_count(edit input, "lines")
+
+    // 10-20 looks like a range, so reading it as an offset would mislead.
+    if input.rest.starts_with("-") { fail input.error("write a range of lines as 10,20") }
+    return :line(number)
   }
 
   none
+}
+
+// Parses a move that begins at the place before it.
+fn parse_relative_move(edit input: Scanner) -> Move? {
+  if input.eat_token(":") or eat_word(edit input, "column") {
+    return :column(parse_count(edit input, "columns"))
+  }
+
+  if input.eat_token("+") { return parse_offset(edit input, is_forward: true) }
+  if input.eat_token("-") { return parse_offset(edit input, is_forward: false) }
+  none
+}
+
+fn parse_offset(edit input: Scanner, is_forward: Bool) -> Move {
+  offset = token_offset(edit input)
+  number = parse_number(edit input)
+  if eat_word(edit input, "chars") or eat_word(edit input, "char") {
+    count = Count.of(number) else fail input.error_at(offset, "characters are counted from 1")
+    return if is_forward { :chars_after(count) } else { :chars_before(count) }
+  }
+
+  _ = eat_word(edit input, "lines") or eat_word(edit input, "line")
+  if is_forward { :lines_after(number) } else { :lines_before(number) }
 }
 
 fn parse_number(edit input: Scanner) -> Size {
@@ -64,11 +113,9 @@ fn parse_number(edit input: Scanner) -> Size {
   fail input.error_at(offset, "this number is too large for any text")
 }
 
-fn parse_count(edit input: Scanner, things: Str) -> Size {
+fn parse_count(edit input: Scanner, things: Str) -> Count {
   offset = token_offset(edit input)
-  number = parse_number(edit input)
-  if number == 0 { fail input.error_at(offset, "{things} are counted from 1") }
-  number
+  Count.of(parse_number(edit input)) else fail input.error_at(offset, "{things} are counted from 1")
 }
 
 fn is_at_digit(edit input: Scanner) -> Bool {

@@ -1,9 +1,10 @@
 // Finds the part of a document that a parsed selector names.
 
 import ./document { Document }
-import ./misses { Reason, miss }
+import ./misses { miss }
+import ./moves
 import ./spans { Span }
-import ./syntax { Move, Range, Step }
+import ./syntax { Range, Step }
 
 pub fn resolve_range(document: Document, range: Range) -> Span {
   claim if succeeds { result.fits(document.text) }
@@ -45,22 +46,8 @@ fn locate(document: Document, steps: [Step], origin: Span) -> Span {
 
   var place = origin
   for step in steps {
-    place = make_move(document, step.move) catch reason { fail miss(step.written, reason) }
+    place = moves.make(document, step.move, place) catch reason { fail miss(step.written, reason) }
   }
 
   place
-}
-
-fn make_move(document: Document, move: Move) -> Span {
-  match move {
-    :start => Span.at(0)
-    :end => Span.at(document.text.size)
-    :line(number) => line(document, number)
-    :last_line => line(document, document.line_count())
-  }
-}
-
-fn line(document: Document, number: Int) -> Span {
-  document.line(number)
-    else fail Reason.no_such_line(line: number, line_count: document.line_count())
 }

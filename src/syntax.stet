@@ -3,8 +3,19 @@
 // A piece of a selector as it was written, and its byte offset there.
 pub data Excerpt { text: Text, offset: Size }
 
+pub type Count = Size where it >= 1
+
 // A way to get from one span of a text to another.
-pub type Move = start | end | line(Size) | last_line
+pub type Move =
+  | start
+  | end
+  | line(Count)
+  | last_line
+  | column(Count)
+  | lines_after(Size)
+  | lines_before(Size)
+  | chars_after(Count)
+  | chars_before(Count)
 
 pub data Step { move: Move, written: Excerpt }
 
