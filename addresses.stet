@@ -20,6 +20,7 @@ pub type SyntaxError = scan.ParseError
 // Which part of a selector doesn't fit a text, and why. Printing one gives a sentence.
 pub type Miss = misses.Miss
 pub type Reason = misses.Reason
+pub type Hint = misses.Hint
 
 // A parsed selector, which can be resolved against any number of texts.
 pub type Selector { range: syntax.Range }

@@ -75,3 +75,13 @@ pub fn Document.without_ending(self, lines: Span) -> Span {
   ending_size = if text.ends_with("\r\n") { 2 } else if text.ends_with("\n") { 1 } else { 0 }
   Span { start: lines.start, end: lines.end - ending_size }
 }
+
+// The whole lines that a span touches.
+pub fn Document.lines_around(self, span: Span) -> Span {
+  require span.fits(@text), not span.is_empty()
+
+  claim result.fits(@text) and result.start <= span.start and span.end <= result.end
+
+  start = @bounds[@lines_ended_by(span.start)]
+  Span { start, end: @bounds[@lines_begun_before(span.end)] }
+}

@@ -10,7 +10,14 @@ pub type Reason =
   | no_such_line(line: Int, line_count: Int)
   | no_such_column(line: Int, column: Int, char_count: Int)
   | too_few_chars(available: Int)
+  | not_found(Hint)
+  | too_few_matches(found: Int)
+  | not_unique(first_line: Int, second_line: Int)
   | reversed(start_line: Int, end_line: Int)
+
+// The closest thing to a match that wasn't found: one with other capitals, or one in a part of the
+// text that wasn't searched.
+pub type Hint = nowhere | other_case(line: Int) | outside(line: Int)
 
 pub fn miss(written: Excerpt, take reason: Reason) -> Miss {
   Miss { part: written.text, offset: written.offset, reason }
@@ -29,6 +36,13 @@ fn explain(reason: Reason) -> Text {
       "there's no column {column}, as line {line} has {char_count.with_noun("character")}"
     :too_few_chars(available) =>
       "the text runs out after {available.with_noun("character")} in that direction"
+    :not_found(:nowhere) => "the text has no match"
+    :not_found(:other_case(line)) => "there's no match, but line {line} has one in another case"
+    :not_found(:outside(line)) =>
+      "there's no match in the part that was searched, but line {line} has one"
+    :too_few_matches(found) => "the search found only {found.with_noun("match", "matches")}"
+    :not_unique(first_line, second_line) =>
+      "it has to be unique, but matches on line {first_line} and again on line {second_line}"
     :reversed(start_line, end_line) =>
       "its end, on line {end_line}, doesn't come after its start, on line {start_line}"
   }

@@ -2,11 +2,13 @@
 
 import ./document { Document }
 import ./misses { Reason }
+import ./searches
 import ./spans { Span }
 import ./syntax { Count, Move }
 
-pub fn make(document: Document, move: Move, place: Span) -> Span {
-  require place.fits(document.text)
+// Moves on from a place. A search looks at nothing before `floor`.
+pub fn make(document: Document, move: Move, place: Span, floor: Size) -> Span {
+  require place.fits(document.text), document.text.is_boundary(floor)
 
   claim if succeeds { result.fits(document.text) }
 
@@ -20,6 +22,7 @@ pub fn make(document: Document, move: Move, place: Span) -> Span {
     :lines_before(count) => line(document, document.line_number_at(place.start) - count)
     :chars_after(count) => char_after(document.text, place.end, count)
     :chars_before(count) => char_before(document.text, place.start, count)
+    :search(search) => searches.run(document, search, place, floor)
   }
 }
 

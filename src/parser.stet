@@ -1,10 +1,13 @@
 // Parses the notation that README.md describes.
 
 import scan { Scanner }
-import ./syntax { Bound, Count, Excerpt, Move, Range, Step }
+import ./literals
+import ./syntax { Bound, Count, Direction, Excerpt, Move, Pick, Range, Search, Step }
 
 const digits = ascii_set("0123456789")
 const letters = ascii_set_where(c => c is 'a'..='z' | 'A'..='Z')
+const ordinal_suffixes: List<Text> = ["st", "nd", "rd", "th"]
+const expected_pattern = "expected something to search for, such as 'Setup' or blank line"
 
 // Which end of its range a place is. Only the far end has somewhere to count from.
 type Role = start | end
@@ -58,7 +61,17 @@ fn parse_place(edit input: Scanner, role: Role) -> List<Step> {
 fn parse_first_move(edit input: Scanner, role: Role) -> Move {
   offset = input.offset()
   if parse_anchor(edit input) is some(move) { return move }
-  move = parse_relative_move(edit input) else fail input.error("expected a place, such as 10")
+  if parse_search(edit input) is some(search) {
+    if search.direction is :previous {
+      fail input.error_at(offset, "previous needs a place before it, as in 10 then previous 'x'")
+    }
+
+    return :search(search)
+  }
+
+  move =
+    parse_relative_move(edit input) else fail input.error("expected a place, such as 10 or 'Setup'")
+
   if role is :start {
     fail input.error_at(offset, "this needs a place before it, as in end -3")
   }
@@ -71,7 +84,7 @@ fn parse_anchor(edit input: Scanner) -> Move? {
   if eat_word(edit input, "start") { return :start }
   if eat_word(edit input, "end") { return :end }
   if input.eat_token("$") or eat_words(edit input, "last", "line") { return :last_line }
-  if eat_word(edit input, "line") or is_at_digit(edit input) {
+  if eat_word(edit input, "line") or (is_at_digit(edit input) and not is_at_ordinal(input)) {
     number = parse_count(edit input, "lines")
 
     // 10-20 looks like a range, so reading it as an offset would mislead.
@@ -86,6 +99,10 @@ fn parse_anchor(edit input: Scanner) -> Move? {
 fn parse_relative_move(edit input: Scanner) -> Move? {
   if input.eat_token(":") or eat_word(edit input, "column") {
     return :column(parse_count(edit input, "columns"))
+  }
+
+  if eat_word(edit input, "then") {
+    return :search(parse_search(edit input) else fail input.error(expected_pattern))
   }
 
   if input.eat_token("+") { return parse_offset(edit input, is_forward: true) }
@@ -103,6 +120,53 @@ fn parse_offset(edit input: Scanner, is_forward: Bool) -> Move {
 
   _ = eat_word(edit input, "lines") or eat_word(edit input, "line")
   if is_forward { :lines_after(number) } else { :lines_before(number) }
+}
+
+// Returns none, and consumes nothing, if no search comes next.
+fn parse_search(edit input: Scanner) -> Search? {
+  offset = token_offset(edit input)
+  pick = parse_pick(edit input)
+  direction = parse_direction(edit input)
+  if eat_words(edit input, "blank", "line") {
+    return Search { pattern: :blank_line, pick, direction, names_lines: true }
+  }
+
+  names_lines = not eat_word(edit input, "text")
+  if literals.parse(edit input) is some(literal) {
+    return Search { pattern: :literal(literal), pick, direction, names_lines }
+  }
+
+  if input.offset() > offset { fail input.error(expected_pattern) }
+  none
+}
+
+fn parse_pick(edit input: Scanner) -> Pick {
+  offset = input.offset()
+  if eat_word(edit input, "only") {
+    if eat_word(edit input, "last") { fail input.error_at(offset, "use only or last, not both") }
+    return :only
+  }
+
+  if is_at_ordinal(input) {
+    number = parse_count(edit input, "matches")
+    input.skip_while(letters)
+    return :nth(number)
+  }
+
+  _ = eat_word(edit input, "first")
+  :nth(1)
+}
+
+fn parse_direction(edit input: Scanner) -> Direction {
+  if eat_word(edit input, "last") { return :last }
+  if eat_word(edit input, "previous") { return :previous }
+  :next
+}
+
+// Whether something like 2nd comes next.
+fn is_at_ordinal(input: Scanner) -> Bool {
+  var ahead = copy input
+  not ahead.eat_while(digits).is_empty() and ordinal_suffixes.has(ahead.eat_while(letters))
 }
 
 fn parse_number(edit input: Scanner) -> Size {

@@ -3,11 +3,20 @@
 import ./document { Document }
 import ./misses { miss }
 import ./moves
+import ./searches
 import ./spans { Span }
 import ./syntax { Range, Step }
 
 pub fn resolve_range(document: Document, range: Range) -> Span {
   claim if succeeds { result.fits(document.text) }
+
+  // A range that runs through what it searched for reaches past its start.
+  claim if succeeds
+      and range.end is some(bound)
+      and bound.is_included
+      and ends_in_search(bound.steps) {
+    result.end > locate(document, range.start.steps, Span.at(0)).end
+  }
 
   start = locate(document, range.start.steps, Span.at(0))
   bound = range.end else return start
@@ -17,6 +26,10 @@ pub fn resolve_range(document: Document, range: Range) -> Span {
     end_line = document.line_number_at(end.start)
     fail miss(range.written, :reversed(start_line, end_line))
   }
+}
+
+spec fn ends_in_search(steps: [Step]) -> Bool {
+  steps.size > 0 and steps[steps.size - 1].move is :search(_)
 }
 
 // The span from one place to another, or none if it would run backward.
@@ -38,15 +51,21 @@ fn between(start: Span, includes_start: Bool, end: Span, includes_end: Bool) -> 
   Span { start: low, end: high }
 }
 
-// Takes each step in turn, beginning at `origin`.
+// Takes each step in turn, beginning at `origin`. Every search keeps to the text after it.
 fn locate(document: Document, steps: [Step], origin: Span) -> Span {
   require origin.fits(document.text)
 
   claim if succeeds { result.fits(document.text) }
+  claim if succeeds and ends_in_search(steps) { result.end > origin.end }
+  claim before searches.pick(_, _, region) { region.start >= origin.end }
 
   var place = origin
-  for step in steps {
-    place = moves.make(document, step.move, place) catch reason { fail miss(step.written, reason) }
+  for index, step in steps {
+    invariant if ends_in_search(steps[..index]) { place.end > origin.end }
+
+    place = moves.make(document, step.move, place, origin.end) catch reason {
+      fail miss(step.written, reason)
+    }
   }
 
   place

@@ -1,5 +1,7 @@
 // What a selector says, once it's parsed.
 
+import ./patterns { Pattern }
+
 // A piece of a selector as it was written, and its byte offset there.
 pub data Excerpt { text: Text, offset: Size }
 
@@ -16,6 +18,16 @@ pub type Move =
   | lines_before(Size)
   | chars_after(Count)
   | chars_before(Count)
+  | search(Search)
+
+// If `names_lines` is true, the search leads to the whole lines that hold its match.
+pub data Search { pattern: Pattern, pick: Pick, direction: Direction, names_lines: Bool }
+
+pub type Pick = nth(Count) | only
+
+// `next` and `last` look after a place, and count from the near end and the far end. `previous`
+// looks before it, and counts from the near end.
+pub type Direction = next | last | previous
 
 pub data Step { move: Move, written: Excerpt }
 

@@ -1,0 +1,49 @@
+// The quoted text that a selector searches for.
+
+import scan { Scanner }
+import ./patterns { Literal }
+
+const hex_digits = ascii_set("0123456789abcdefABCDEF")
+
+// Reads a literal in single or double quotes. Returns none if no quote comes next.
+pub fn parse(edit input: Scanner) -> Literal? {
+  quote = try input.skip_to_token()
+  if quote is not '\'' | '"' { return none }
+  offset = input.offset()
+  _ = input.next()
+
+  var text = ""
+  loop {
+    char = input.next() else fail input.error_at(offset, "this quote is never closed")
+    if char == Char(quote) { break }
+    text.push_char(if char == '\\' { parse_escape(edit input) } else { char })
+  }
+
+  // An empty search would match everywhere.
+  Literal.of(text) else fail input.error_at(offset, "there's nothing between these quotes")
+}
+
+// Reads what follows a backslash. An unknown escape is refused, since its author may have been
+// writing a regular expression or a path.
+fn parse_escape(edit input: Scanner) -> Char {
+  offset = input.offset()
+  escaped: Char? = match input.next() {
+    some('n') => '\n'
+    some('r') => '\r'
+    some('t') => '\t'
+    some('\\') => '\\'
+    some('\'') => '\''
+    some('"') => '"'
+    some('u') => parse_code_point(edit input)
+    else => none
+  }
+
+  escaped else fail input.error_at(offset, `after a backslash, write n, r, t, \, ', " or u{hex}`)
+}
+
+fn parse_code_point(edit input: Scanner) -> Char? {
+  if not input.eat("\{") { return none }
+  number = try input.eat_while(hex_digits).parse_digits(16)
+  if not input.eat("}") { return none }
+  Char.of(try u32.of(number))
+}

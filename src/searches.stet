@@ -1,0 +1,74 @@
+// Carries out a search step, and says why it missed.
+
+import ./document { Document }
+import ./misses { Hint, Reason }
+import ./patterns { Ambiguous, Pattern, TooFew }
+import ./spans { Span }
+import ./syntax { Direction, Search }
+
+// Searches from a place. Nothing before `floor` is looked at, whichever way the search goes.
+pub fn run(document: Document, search: Search, place: Span, floor: Size) -> Span {
+  require place.fits(document.text), document.text.is_boundary(floor)
+
+  claim if succeeds { result.fits(document.text) and result.end > floor }
+  claim if succeeds and search.pick is :only {
+    patterns.total(
+      document.text,
+      search.pattern,
+      region_of(document.text, search.direction, place, floor),
+    ) == 1
+  }
+
+  region = region_of(document.text, search.direction, place, floor)
+  found = pick(document.text, search, region) catch e {
+    fail match e {
+      TooFew(TooFew { found: 0 }) => Reason.not_found(hint(document, search.pattern, region))
+      TooFew(few) => Reason.too_few_matches(few.found)
+      Ambiguous(two) => Reason.not_unique(
+        document.line_number_at(two.first.start),
+        document.line_number_at(two.second.start),
+      )
+    }
+  }
+
+  if search.names_lines { document.lines_around(found) } else { found }
+}
+
+fn region_of(text: Str, direction: Direction, place: Span, floor: Size) -> Span {
+  require place.fits(text), text.is_boundary(floor)
+
+  claim result.fits(text) and result.start >= floor
+
+  match direction {
+    :next | :last => Span { start: max(place.end, floor), end: text.size }
+    :previous => Span { start: floor, end: max(place.start, floor) }
+  }
+}
+
+pub fn pick(text: Str, search: Search, region: Span) -> Span {
+  require region.fits(text)
+
+  match search.pick {
+    :only => patterns.only(text, search.pattern, region)
+    :nth(number) if search.direction is :next => patterns.nth(text, search.pattern, region, number)
+    :nth(number) => patterns.nth_last(text, search.pattern, region, number)
+  }
+}
+
+// Looks for what the author may have meant, when the region has no match.
+fn hint(document: Document, pattern: Pattern, region: Span) -> Hint {
+  require region.fits(document.text)
+
+  text = document.text
+  if pattern is :literal(literal)
+      and text.bytes[region.start..region.end].lower_ascii().find_bytes(literal.lower_ascii())
+        is some(at) {
+    return :other_case(document.line_number_at(region.start + at))
+  }
+
+  outside = patterns.nth(text, pattern, Span { start: 0, end: text.size }, 1) catch _ {
+    return :nowhere
+  }
+
+  :outside(document.line_number_at(outside.start))
+}
