@@ -41,7 +41,14 @@ fn parse_range(edit input: Scanner) -> Range {
 fn parse_end(edit input: Scanner) -> Bound? {
   is_included = input.eat_token(",") or eat_word(edit input, "to")
   if not is_included and not eat_word(edit input, "until") { return none }
-  Bound { steps: parse_place(edit input, :end), is_included }
+  steps = parse_place(edit input, :end)
+  offset = token_offset(edit input)
+  or_end = eat_words(edit input, "or", "end")
+  if or_end and not steps.any(step => step.move is :search(_)) {
+    fail input.error_at(offset, "or end can only follow a search")
+  }
+
+  Bound { steps, is_included, or_end }
 }
 
 fn parse_place(edit input: Scanner, role: Role) -> List<Step> {

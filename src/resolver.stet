@@ -14,13 +14,18 @@ pub fn resolve_range(document: Document, range: Range) -> Span {
   claim if succeeds
       and range.end is some(bound)
       and bound.is_included
+      and not bound.or_end
       and ends_in_search(bound.steps) {
     result.end > locate(document, range.start.steps, Span.at(0)).end
   }
 
   start = locate(document, range.start.steps, Span.at(0))
   bound = range.end else return start
-  end = locate(document, bound.steps, start)
+  end = locate(document, bound.steps, start) catch problem {
+    if not (bound.or_end and problem.reason is :not_found(_) | :too_few_matches(_)) { fail problem }
+    Span.at(document.text.size)
+  }
+
   between(start, range.start.is_included, end, bound.is_included) else {
     start_line = document.line_number_at(start.start)
     end_line = document.line_number_at(end.start)

@@ -31,8 +31,9 @@ pub type Direction = next | last | previous
 
 pub data Step { move: Move, written: Excerpt }
 
-// One end of a range. Its place is where its steps lead.
-pub data Bound { steps: List<Step>, is_included: Bool }
+// One end of a range. Its place is where its steps lead. With `or_end`, it's the end of the text
+// if one of its searches runs out of matches.
+pub data Bound { steps: List<Step>, is_included: Bool, or_end: Bool = false }
 
 // A range with no end is just the place where it starts.
 pub data Range { start: Bound, end: Bound?, written: Excerpt }

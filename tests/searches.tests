@@ -53,6 +53,16 @@ test "a search that misses says what came close" {
     == "blank line: there's no match in the part that was searched, but line 4 has one"
 }
 
+test "`or end` lets a range run out of text, and excuses nothing else" {
+  expect quote("after 'Use' until blank line or end", text) == ["run c, run d\n"]
+  expect quote("after 'Setup' until blank line or end", text) == ["run a\nrun b\n"]
+  expect quote("'Use' to 3rd 'run' or end", text) == ["# Use\nrun c, run d\n"]
+  expect resolve("'Use' to only 'run' or end", text) fails Miss { reason: :not_unique(_, _), .. }
+  expect resolve("'Use' to 'run' +1 or end", text) fails Miss { reason: :no_such_line(7, 6), .. }
+  expect resolve("'Install' to 'run' or end", text) fails Miss { part: "'Install'", .. }
+  expect syntax_error("1,+9 or end") == "5: or end can only follow a search"
+}
+
 test "a literal has escapes, and the notation's words mean nothing in it" {
   expect quote(`text '\'\"\\\t\r\n\u{e9}"'`, "a'\"\\\t\r\né\"b") == ["'\"\\\t\r\né\""]
   expect quote("text ' to 1,'", "up to 1,2") == [" to 1,"]
