@@ -13,6 +13,9 @@ pub type Reason =
   | not_found(Hint)
   | too_few_matches(found: Int)
   | not_unique(first_line: Int, second_line: Int)
+  | blank_heading(line: Int)
+  | no_body(heading_line: Int)
+  | mixed_indentation(heading_line: Int, line: Int)
   | reversed(start_line: Int, end_line: Int)
 
 // The closest thing to a match that wasn't found: one with other capitals, or one in a part of the
@@ -43,6 +46,10 @@ fn explain(reason: Reason) -> Text {
     :too_few_matches(found) => "the search found only {found.with_noun("match", "matches")}"
     :not_unique(first_line, second_line) =>
       "it has to be unique, but matches on line {first_line} and again on line {second_line}"
+    :blank_heading(line) => "line {line} is blank, so it can't begin a block"
+    :no_body(heading_line) => "nothing is indented under line {heading_line}"
+    :mixed_indentation(heading_line, line) =>
+      "lines {heading_line} and {line} mix tabs and spaces, so neither is plainly indented further"
     :reversed(start_line, end_line) =>
       "its end, on line {end_line}, doesn't come after its start, on line {start_line}"
   }

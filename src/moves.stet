@@ -1,5 +1,6 @@
 // Where each kind of step leads.
 
+import ./blocks
 import ./document { Document }
 import ./misses { Reason }
 import ./searches
@@ -23,6 +24,8 @@ pub fn make(document: Document, move: Move, place: Span, floor: Size) -> Span {
     :chars_after(count) => char_after(document.text, place.end, count)
     :chars_before(count) => char_before(document.text, place.start, count)
     :search(search) => searches.run(document, search, place, floor)
+    :block => blocks.whole(document, place)
+    :body => blocks.body(document, place)
   }
 }
 

@@ -112,6 +112,8 @@ fn parse_relative_move(edit input: Scanner) -> Move? {
     return :search(parse_search(edit input) else fail input.error(expected_pattern))
   }
 
+  if eat_word(edit input, "block") { return :block }
+  if eat_word(edit input, "body") { return :body }
   if input.eat_token("+") { return parse_offset(edit input, is_forward: true) }
   if input.eat_token("-") { return parse_offset(edit input, is_forward: false) }
   none

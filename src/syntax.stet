@@ -19,6 +19,8 @@ pub type Move =
   | chars_after(Count)
   | chars_before(Count)
   | search(Search)
+  | block
+  | body
 
 // If `names_lines` is true, the search leads to the whole lines that hold its match.
 pub data Search { pattern: Pattern, pick: Pick, direction: Direction, names_lines: Bool }

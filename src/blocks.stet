@@ -1,0 +1,72 @@
+// Indented blocks. A block is a heading, and the lines below it that are indented further.
+
+import ./document { Document }
+import ./misses { Reason }
+import ./patterns
+import ./spans { Span }
+
+const indenting = ascii_set(" \t")
+
+// The heading is the lines that a place touches, and its indentation is that of the first.
+type Block { heading_line: Int, whole: Span, body: Span }
+
+// The block under a place, with its heading.
+pub fn whole(document: Document, place: Span) -> Span {
+  require place.fits(document.text)
+
+  claim if succeeds { result.fits(document.text) }
+
+  find(document, place).whole
+}
+
+// The block under a place, without its heading.
+pub fn body(document: Document, place: Span) -> Span {
+  require place.fits(document.text)
+
+  claim if succeeds { result.fits(document.text) }
+
+  block = find(document, place)
+  if block.body.is_empty() { fail Reason.no_body(block.heading_line) }
+  block.body
+}
+
+fn find(document: Document, place: Span) -> Block {
+  require place.fits(document.text)
+
+  claim if succeeds {
+    result.whole.fits(document.text) and result.body.fits(document.text)
+  }
+
+  heading_line = document.line_number_at(place.start)
+  first =
+    document.line(heading_line) else fail Reason.no_such_line(heading_line, document.line_count())
+
+  outer = indentation(document.text, first) else fail Reason.blank_heading(heading_line)
+  heading = if place.is_empty() { first } else { document.lines_around(place) }
+
+  // Blank lines only join the block when a line of it follows them.
+  var end = heading.end
+  for number in document.line_number_at(heading.end)..=document.line_count() {
+    line = document.line(number) else panic("the line was counted")
+    inner = indentation(document.text, line) else continue
+    if outer.starts_with(inner) { break }
+
+    // Whether a tab is deeper than some spaces depends on the editor, so it would be a guess.
+    if not inner.starts_with(outer) { fail Reason.mixed_indentation(heading_line, number) }
+    end = line.end
+  }
+
+  Block {
+    heading_line,
+    whole: Span { start: heading.start, end },
+    body: Span { start: heading.end, end },
+  }
+}
+
+// The spaces and tabs that begin a line, or none if it's blank.
+fn indentation(text: Str, line: Span) -> [u8]? {
+  require line.fits(text)
+
+  if patterns.blank_line_at(text, line.start) is not none { return none }
+  text.bytes[line.start..text.bytes.skip(line.start, indenting)]
+}
