@@ -8,6 +8,7 @@ import ./src/document { Document }
 import ./src/misses
 import ./src/parser
 import ./src/resolver
+import ./src/span_lists
 import ./src/spans
 import ./src/syntax
 
@@ -23,15 +24,20 @@ pub type Reason = misses.Reason
 pub type Hint = misses.Hint
 
 // A parsed selector, which can be resolved against any number of texts.
-pub type Selector { range: syntax.Range }
+pub type Selector { parts: List<syntax.Part> }
 
 pub fn parse(notation: Str) -> Selector fails SyntaxError {
-  Selector { range: parser.parse(notation) }
+  Selector { parts: parser.parse(notation) }
 }
 
-// Returns the spans that the selector names.
+// Returns the spans that the selector names, in the order of the text. There's at least one, and
+// no two of them overlap or touch.
 pub fn Selector.resolve(self, text: Str) -> List<Span> fails Miss {
-  [resolver.resolve_range(Document(text), @range)]
+  claim if succeeds {
+    span_lists.are_apart(result) and every span in result { span.fits(text) }
+  }
+
+  resolver.resolve(Document(text), @parts)
 }
 
 // Parses a selector and resolves it.

@@ -17,6 +17,8 @@ pub type Reason =
   | no_body(heading_line: Int)
   | mixed_indentation(heading_line: Int, line: Int)
   | reversed(start_line: Int, end_line: Int)
+  | nothing_subtracted(line: Int)
+  | nothing_left
 
 // The closest thing to a match that wasn't found: one with other capitals, or one in a part of the
 // text that wasn't searched.
@@ -52,5 +54,8 @@ fn explain(reason: Reason) -> Text {
       "lines {heading_line} and {line} mix tabs and spaces, so neither is plainly indented further"
     :reversed(start_line, end_line) =>
       "its end, on line {end_line}, doesn't come after its start, on line {start_line}"
+    :nothing_subtracted(line) =>
+      "it starts on line {line}, and takes nothing from what was selected"
+    :nothing_left => "subtracting it leaves nothing"
   }
 }

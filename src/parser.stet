@@ -2,7 +2,9 @@
 
 import scan { Scanner }
 import ./literals
-import ./syntax { Bound, Count, Direction, Excerpt, Move, Pick, Range, Search, Step }
+import ./syntax {
+  Bound, Count, Direction, Excerpt, Move, Operation, Part, Pick, Range, Search, Step,
+}
 
 const digits = ascii_set("0123456789")
 const letters = ascii_set_where(c => c is 'a'..='z' | 'A'..='Z')
@@ -12,11 +14,21 @@ const expected_pattern = "expected something to search for, such as 'Setup' or b
 // Which end of its range a place is. Only the far end has somewhere to count from.
 type Role = start | end
 
-pub fn parse(notation: Str) -> Range {
+pub fn parse(notation: Str) -> List<Part> {
   var input = scan.new(notation)
-  range = parse_range(edit input)
-  if input.skip_to_token() is not none { fail input.error("expected the end of the selector") }
-  range
+  var parts: List<Part> = [Part { operation: :join, range: parse_range(edit input) }]
+  while input.skip_to_token() is not none {
+    operation = parse_operation(edit input)
+    parts.push(Part { operation, range: parse_range(edit input) })
+  }
+
+  parts
+}
+
+fn parse_operation(edit input: Scanner) -> Operation {
+  if eat_word(edit input, "and") { return :join }
+  if eat_word(edit input, "except") { return :subtract }
+  fail input.error("expected `and`, `except` or the end of the selector")
 }
 
 fn parse_range(edit input: Scanner) -> Range {
@@ -45,7 +57,7 @@ fn parse_end(edit input: Scanner) -> Bound? {
   offset = token_offset(edit input)
   or_end = eat_words(edit input, "or", "end")
   if or_end and not steps.any(step => step.move is :search(_)) {
-    fail input.error_at(offset, "or end can only follow a search")
+    fail input.error_at(offset, "`or end` can only follow a search")
   }
 
   Bound { steps, is_included, or_end }
@@ -70,7 +82,7 @@ fn parse_first_move(edit input: Scanner, role: Role) -> Move {
   if parse_anchor(edit input) is some(move) { return move }
   if parse_search(edit input) is some(search) {
     if search.direction is :previous {
-      fail input.error_at(offset, "previous needs a place before it, as in 10 then previous 'x'")
+      fail input.error_at(offset, "`previous` needs a place before it, as in 10 then previous 'x'")
     }
 
     return :search(search)
@@ -152,7 +164,10 @@ fn parse_search(edit input: Scanner) -> Search? {
 fn parse_pick(edit input: Scanner) -> Pick {
   offset = input.offset()
   if eat_word(edit input, "only") {
-    if eat_word(edit input, "last") { fail input.error_at(offset, "use only or last, not both") }
+    if eat_word(edit input, "last") {
+      fail input.error_at(offset, "use `only` or `last`, not both")
+    }
+
     return :only
   }
 

@@ -1,13 +1,59 @@
-// Finds the part of a document that a parsed selector names.
+// Finds the parts of a document that a parsed selector names.
 
 import ./document { Document }
 import ./misses { miss }
 import ./moves
 import ./searches
+import ./span_lists { are_apart, covers }
 import ./spans { Span }
-import ./syntax { Range, Step }
+import ./syntax { Part, Range, Step }
 
-pub fn resolve_range(document: Document, range: Range) -> Span {
+pub fn resolve(document: Document, parts: [Part]) -> List<Span> {
+  claim if succeeds {
+    are_apart(result) and every span in result { span.fits(document.text) }
+  }
+
+  var selected = List<Span>()
+  for part in parts {
+    invariant are_apart(selected) and every span in selected { span.fits(document.text) }
+
+    selected = apply(document, selected, part)
+  }
+
+  selected
+}
+
+fn apply(document: Document, selected: [Span], part: Part) -> List<Span> {
+  proved require are_apart(selected), every span in selected { span.fits(document.text) }
+
+  claim if succeeds {
+    are_apart(result) and every span in result { span.fits(document.text) }
+  }
+
+  claim if succeeds { result.size > 0 }
+  claim if succeeds {
+    every at: Int {
+      covers(result, at) == match part.operation {
+        :join => covers(selected, at) or resolve_range(document, part.range).has(at)
+        :subtract => covers(selected, at) and not resolve_range(document, part.range).has(at)
+      }
+    }
+  }
+
+  span = resolve_range(document, part.range)
+  if part.operation is :join { return span_lists.join(selected, span) }
+
+  // Its author meant to hide something, which is probably still showing.
+  if not selected.any(kept => kept.overlaps(span)) {
+    fail miss(part.range.written, :nothing_subtracted(document.line_number_at(span.start)))
+  }
+
+  rest = span_lists.subtract(selected, span)
+  if rest.is_empty() { fail miss(part.range.written, :nothing_left) }
+  rest
+}
+
+fn resolve_range(document: Document, range: Range) -> Span {
   claim if succeeds { result.fits(document.text) }
 
   // A range that runs through what it searched for reaches past its start.

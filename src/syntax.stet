@@ -39,3 +39,8 @@ pub data Bound { steps: List<Step>, is_included: Bool, or_end: Bool = false }
 
 // A range with no end is just the place where it starts.
 pub data Range { start: Bound, end: Bound?, written: Excerpt }
+
+// A selector is a list of parts, each of which changes what those before it selected.
+pub data Part { operation: Operation, range: Range }
+
+pub type Operation = join | subtract

@@ -48,8 +48,8 @@ test "a range that runs backward is a miss" {
 test "a syntax error says where it is" {
   expect syntax_error("") == "0: expected a place, such as 10 or 'Setup'"
   expect syntax_error("1 until") == "7: expected a place, such as 10 or 'Setup'"
-  expect syntax_error("1,2,3") == "3: expected the end of the selector"
-  expect syntax_error("1 tomorrow") == "2: expected the end of the selector"
+  expect syntax_error("1,2,3") == "3: expected `and`, `except` or the end of the selector"
+  expect syntax_error("1 tomorrow") == "2: expected `and`, `except` or the end of the selector"
   expect syntax_error("line x") == "5: expected a number"
   expect syntax_error("1,0") == "2: lines are counted from 1"
   expect syntax_error("99999999999999999999") == "0: this number is too large for any text"

@@ -60,7 +60,7 @@ test "`or end` lets a range run out of text, and excuses nothing else" {
   expect resolve("'Use' to only 'run' or end", text) fails Miss { reason: :not_unique(_, _), .. }
   expect resolve("'Use' to 'run' +1 or end", text) fails Miss { reason: :no_such_line(7, 6), .. }
   expect resolve("'Install' to 'run' or end", text) fails Miss { part: "'Install'", .. }
-  expect syntax_error("1,+9 or end") == "5: or end can only follow a search"
+  expect syntax_error("1,+9 or end") == "5: `or end` can only follow a search"
 }
 
 test "a literal has escapes, and the notation's words mean nothing in it" {
@@ -74,9 +74,9 @@ test "a malformed search is refused" {
   expect syntax_error(each(`'\d'`, `'\`, `'\u{d800}'`, `'\u{}'`, `'\u{fffffffffffffffffff}'`))
     == `2: after a backslash, write n, r, t, \, ', " or u{hex}`
   expect syntax_error("0th 'a'") == "0: matches are counted from 1"
-  expect syntax_error("only last 'a'") == "0: use only or last, not both"
+  expect syntax_error("only last 'a'") == "0: use `only` or `last`, not both"
   expect syntax_error(each("1 then 5", "3rd    line"))
     == "7: expected something to search for, such as 'Setup' or blank line"
   expect syntax_error("1 to previous 'a'")
-    == "5: previous needs a place before it, as in 10 then previous 'x'"
+    == "5: `previous` needs a place before it, as in 10 then previous 'x'"
 }
