@@ -78,7 +78,7 @@ pub fn Document.without_ending(self, lines: Span) -> Span {
 
 // The whole lines that a span touches.
 pub fn Document.lines_around(self, span: Span) -> Span {
-  require span.fits(@text), not span.is_empty()
+  require span.end <= @text.size, not span.is_empty()
 
   claim result.fits(@text) and result.start <= span.start and span.end <= result.end
 

@@ -23,6 +23,24 @@ pub fn parse(edit input: Scanner) -> Literal? {
   Literal.of(text) else fail input.error_at(offset, "there's nothing between these quotes")
 }
 
+// Writes a literal on one line, with nothing in it that's unsafe to print.
+pub fn write(literal: Literal) -> Text {
+  quote: Char = if literal.has('\'') and not literal.has('"') { '"' } else { '\'' }
+  var written = "{quote}"
+  for char in literal.chars {
+    match char {
+      '\n' => written.add(`\n`)
+      '\r' => written.add(`\r`)
+      '\t' => written.add(`\t`)
+      _ if char == quote or char == '\\' => written.add("\\{char}")
+      _ if char.is_unsafe_to_print() => written.add("\\u\{{Int(char).hex(1)}}")
+      else => written.push_char(char)
+    }
+  }
+
+  "{written}{quote}"
+}
+
 // Reads what follows a backslash. An unknown escape is refused, since its author may have been
 // writing a regular expression or a path.
 fn parse_escape(edit input: Scanner) -> Char {

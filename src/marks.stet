@@ -1,0 +1,94 @@
+// The things near an edge of a span that a selector could search for.
+
+import ./document { Document }
+import ./literals
+import ./patterns { Literal, Pattern }
+import ./spans { Span }
+
+// `found` is one match of the pattern, and `place` is where a search that picks it leads.
+pub data Mark { pattern: Pattern, names_lines: Bool, found: Span, place: Span }
+
+// A short literal is less likely to be touched by an edit, and a long one likelier to be unique.
+// These are the sizes in bytes that are tried.
+const widths = [40, 200]
+
+const padding = ascii_set(" \t\r\n")
+
+pub fn Mark.notation(self) -> Text {
+  match @pattern {
+    :blank_line => "blank line"
+    :literal(literal) if @names_lines => literals.write(literal)
+    :literal(literal) => "text {literals.write(literal)}"
+  }
+}
+
+// Marks whose places start where `room` does, and stay inside it. Only an empty room has none.
+pub fn at_start(document: Document, room: Span) -> List<Mark> {
+  require room.fits(document.text)
+
+  if room.is_empty() { return [] }
+  line = document.lines_around(Span { start: room.start, end: room.start + 1 })
+  if line.start == room.start and line.end <= room.end { return of_line(document, line) }
+
+  content = document.without_ending(line)
+  end = min(room.end, if room.start < content.end { content.end } else { line.end })
+  widths.map(width => {
+    size = head(document.text[room.start..end], width).size
+    of_text(document.text, Span { start: room.start, end: room.start + size })
+  })
+}
+
+// Marks whose places end where `room` does, and stay inside it. Only an empty room has none.
+pub fn at_end(document: Document, room: Span) -> List<Mark> {
+  require room.fits(document.text)
+
+  if room.is_empty() { return [] }
+  line = document.lines_around(Span { start: room.end - 1, end: room.end })
+  if line.end == room.end and line.start >= room.start { return of_line(document, line) }
+
+  start = max(room.start, line.start)
+  widths.map(width => {
+    size = tail(document.text[start..room.end], width).size
+    of_text(document.text, Span { start: room.end - size, end: room.end })
+  })
+}
+
+// Marks that name a line. They leave out its indentation and its ending, which often change.
+pub fn of_line(document: Document, line: Span) -> List<Mark> {
+  require line.fits(document.text), not line.is_empty()
+
+  if patterns.blank_line_at(document.text, line.start) is not none {
+    return [Mark { pattern: :blank_line, names_lines: true, found: line, place: line }]
+  }
+
+  words = document.text[line.start..line.end].trim_start_chars(padding)
+  start = line.end - words.size
+  widths.map(width => {
+    size = head(words.trim_end_chars(padding), width).size
+    mark = of_text(document.text, Span { start, end: start + size })
+    Mark { ..mark, names_lines: true, place: line }
+  })
+}
+
+fn of_text(text: Str, span: Span) -> Mark {
+  literal = Literal.of(text[span.start..span.end]) else panic("a mark has at least one character")
+  Mark { pattern: :literal(literal), names_lines: false, found: span, place: span }
+}
+
+// The start of a text, cut between words if that keeps at least half of the width.
+fn head(text: Str, width: Int) -> Str {
+  if text.size <= width { return text }
+  start = text.first_bytes(width)
+  (words, _) = start.cut_last(' ')
+  if words.size >= width / 2 { words } else { start }
+}
+
+// The end of a text, cut in the same way, and without indentation unless that's all there is.
+fn tail(text: Str, width: Int) -> Str {
+  end = text.last_bytes(width)
+  if text.size > width and end.cut(' ').1 is some(words) and words.size >= width / 2 {
+    return words
+  }
+
+  if end.is_blank() { end } else { end.trim_start() }
+}
