@@ -7,6 +7,7 @@ import scan
 import ./src/document { Document }
 import ./src/misses
 import ./src/parser
+import ./src/proposer
 import ./src/resolver
 import ./src/span_lists
 import ./src/spans
@@ -48,4 +49,29 @@ pub fn resolve(notation: Str, text: Str) -> List<Span> fails SyntaxError | Miss 
 // Returns the text of each span that a selector names.
 pub fn quote(notation: Str, text: Str) -> List<Text> fails SyntaxError | Miss {
   resolve(notation, text).map(span => copy text[span.start..span.end])
+}
+
+// A span that runs past the end of its text, or splits a character.
+pub data InvalidSpan { span: Span, text_size: Size }
+
+InvalidSpan is Shown {
+  fn text(self) -> Text {
+    problem = if @span.end > @text_size {
+      "run past the end of the text"
+    } else {
+      "split a character"
+    }
+
+    "bytes {@span.start} to {@span.end} {problem}"
+  }
+}
+
+// Returns a selector that resolves to exactly this span. It names the span by searches, so that it
+// usually finds the same passage after the text is edited.
+pub fn propose(span: Span, text: Str) -> Text fails InvalidSpan {
+  claim fails == not span.fits(text)
+  claim if succeeds { resolve(result, text) == [span] }
+
+  if not span.fits(text) { fail InvalidSpan { span, text_size: text.size } }
+  proposer.propose(Document(text), span)
 }

@@ -107,6 +107,18 @@ pub fn only(text: Str, pattern: Pattern, region: Span) -> Span fails TooFew | Am
   fail Ambiguous { first, second }
 }
 
+pub fn count_matches(text: Str, pattern: Pattern, region: Span) -> Size {
+  require region.fits(text)
+
+  var low = region.start, found = 0
+  while first_from(text, pattern, region, low) is some(next) {
+    found += 1
+    low = next.start + 1
+  }
+
+  found
+}
+
 // The region's first match that starts at or after `low`.
 fn first_from(text: Str, pattern: Pattern, region: Span, low: Size) -> Span? {
   require region.fits(text), region.start <= low <= region.end

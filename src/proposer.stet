@@ -1,0 +1,157 @@
+// Proposes a selector for a span. It prefers unique searches, since an edit that makes one
+// ambiguous causes a miss, where it would silently move a numbered one.
+
+import ./document { Document }
+import ./marks { Mark }
+import ./parser
+import ./patterns
+import ./resolver
+import ./spans { Span }
+
+// How many lines above a repeated mark to look for a unique one to count from. Any further, and
+// there would be about as much to disturb the count as from the top.
+const landmark_reach = 40
+
+// A mark at one end of a span: just inside it if it's included, and otherwise just outside.
+data Edge { mark: Mark, is_included: Bool }
+
+// The notation for an edge's place.
+data Address { notation: Text, edge: Edge }
+
+pub fn propose(document: Document, span: Span) -> Text {
+  require span.fits(document.text)
+
+  claim resolves_to(document, result, span)
+
+  for notation in candidates(document, span) {
+    if resolves_to(document, notation, span) { return notation }
+  }
+
+  panic("the last candidate counts matches, so it always resolves to its span")
+}
+
+pub fn resolves_to(document: Document, notation: Str, span: Span) -> Bool {
+  resolved = resolver.resolve(document, parser.parse(notation)) catch _ { return false }
+  resolved == [span]
+}
+
+// Selectors that may name the span, the best first. The last one does.
+fn candidates(document: Document, span: Span) -> List<Text> {
+  require span.fits(document.text)
+
+  if span.end == 0 { return ["start"] }
+  if span.start == document.text.size { return ["end"] }
+
+  start = start_of(document, span)
+  place = start.notation
+  if start.edge.is_included and start.edge.mark.place == span { return [place] }
+
+  // A block or a paragraph is named as one, so that it's still whole after it's edited.
+  opening = if start.edge.is_included { place } else { "after {place}" }
+  var found: List<Text> = [if start.edge.is_included { "{place} block" } else { "{place} body" }]
+  if ends_with_bracket(document, span) { found.push("{opening} to body +1") }
+  if not span.is_empty() { found.push("{opening} until blank line") }
+
+  end = end_of(document, span, start.edge.mark.place.end)
+  found.push("{opening} {if end.edge.is_included { "to" } else { "until" }} {end.notation}")
+  found
+}
+
+fn ends_with_bracket(document: Document, span: Span) -> Bool {
+  last_line = document.text[span.start..span.end].trim_end().cut_last('\n').1 else return false
+  last_line.trim_start().get(0) is some('}' | ')' | ']')
+}
+
+fn start_of(document: Document, span: Span) -> Address {
+  inside = marks.at_start(document, span)
+
+  // A line with words is named by them, even if they're repeated. To begin after the line above
+  // would take in any that were added between the two.
+  has_words = inside.any(mark => mark.names_lines and mark.pattern is :literal(_))
+  before = if has_words { Span.at(span.start) } else { Span { start: 0, end: span.start } }
+  outside = marks.at_end(document, before)
+  edges = edges_of(inside, outside)
+  region = Span { start: 0, end: document.text.size }
+  unique(document, edges, region) else counted(document, edges[0], region)
+}
+
+// The search for the end begins at `floor`.
+fn end_of(document: Document, span: Span, floor: Size) -> Address {
+  inside = marks.at_end(document, Span { start: floor, end: span.end })
+  outside = marks.at_start(document, Span { start: span.end, end: document.text.size })
+  edges = edges_of(inside, outside)
+  region = Span { start: floor, end: document.text.size }
+  unique(document, edges, region)
+    else nearest(document, edges, region)
+    else counted(document, edges[0], region)
+}
+
+fn edges_of(inside: [Mark], outside: [Mark]) -> List<Edge> {
+  inside.map(mark => Edge { mark, is_included: true })
+    + outside.map(mark => Edge { mark, is_included: false })
+}
+
+// The first edge whose mark is unique in the region.
+fn unique(document: Document, edges: [Edge], region: Span) -> Address? {
+  edge = try edges.first_where(edge => is_unique(document, edge.mark, region))
+  Address { notation: "only {edge.mark.notation()}", edge }
+}
+
+// The first edge whose mark is the region's first match.
+fn nearest(document: Document, edges: [Edge], region: Span) -> Address? {
+  edge = try edges.first_where(edge => number_of(document, edge.mark, region.start) == 1)
+  Address { notation: edge.mark.notation(), edge }
+}
+
+// Counts matches from a unique line above the edge, or failing that from the region's start.
+fn counted(document: Document, edge: Edge, region: Span) -> Address {
+  notation = if landmark_above(document, edge.mark, region) is some(landmark) {
+    "only {landmark.notation()} then {numbered(document, edge.mark, landmark.place.end)}"
+  } else {
+    numbered(document, edge.mark, region.start)
+  }
+
+  Address { notation, edge }
+}
+
+fn landmark_above(document: Document, mark: Mark, region: Span) -> Mark? {
+  nearest_line = document.lines_ended_by(mark.found.start)
+  for number in reverse max(1, nearest_line - landmark_reach + 1)..=nearest_line {
+    line = document.line(number) else panic("the line was counted")
+    if line.start < region.start { break }
+    for landmark in marks.of_line(document, line) {
+      if is_unique(document, landmark, region) { return landmark }
+    }
+  }
+
+  none
+}
+
+// A blank line is never relied on to be unique, since the next edit may well add another.
+fn is_unique(document: Document, mark: Mark, region: Span) -> Bool {
+  if mark.pattern is :blank_line { return false }
+  _ = patterns.only(document.text, mark.pattern, region) catch _ { return false }
+  true
+}
+
+// A search that finds the mark when it begins at `from`.
+fn numbered(document: Document, mark: Mark, from: Size) -> Text {
+  number = number_of(document, mark, from)
+  if number == 1 { mark.notation() } else { "{ordinal(number)} {mark.notation()}" }
+}
+
+fn number_of(document: Document, mark: Mark, from: Size) -> Size {
+  patterns.count_matches(document.text, mark.pattern, Span { start: from, end: mark.found.end })
+}
+
+table ordinal_suffix(tens: Int, units: Int) -> Str {
+  1 | _ => "th"
+  _ | 1 => "st"
+  _ | 2 => "nd"
+  _ | 3 => "rd"
+  _ | _ => "th"
+}
+
+fn ordinal(number: Size) -> Text { "{number}{ordinal_suffix(number / 10 % 10, number % 10)}" }
+
+expect [1, 2, 3, 4, 11, 21, 112].map(n => ordinal(n)).join(" ") == "1st 2nd 3rd 4th 11th 21st 112th"

@@ -1,0 +1,130 @@
+import addresses { InvalidSpan, Miss, Span, propose, quote, resolve }
+
+const code = """
+  // Shapes
+  fn area(side) \{
+    total = side * side
+    return total
+  }
+
+  fn perimeter(side) \{
+    total = 4 * side
+    return total
+  }
+
+  // That's all.
+
+  """
+
+// A proposal for the one span that another selector names.
+fn proposal(notation: Str, text: Str = code) -> Text { propose(resolve(notation, text)[0], text) }
+
+fn expect_every_span_round_trips(text: Str) {
+  for end in 0..=text.size {
+    for start in 0..=end {
+      span = Span { start, end }
+      if text.slice(start, end) is none {
+        expect propose(span, text) fails InvalidSpan { .. }
+      } else {
+        expect resolve(propose(span, text), text) == [span]
+      }
+    }
+  }
+}
+
+test "a unique line or phrase is named by one search" {
+  expect proposal("3") == "only 'total = side * side'"
+  expect proposal("text '4 * side'") == "only text '4 * side'"
+  expect proposal("12") == `only "// That's all."`
+}
+
+test "a block or a paragraph is named as one" {
+  expect proposal("2,4") == "only 'fn area(side) \{' block"
+  expect proposal("7,10") == "only 'fn perimeter(side) \{' to body +1"
+  expect proposal("1,5") == "only '// Shapes' until blank line"
+}
+
+test "a repeated line or word is named from something unique nearby" {
+  expect proposal("9") == "only 'total = 4 * side' then 'return total'"
+  expect proposal("10") == "only 'total = 4 * side' then '}'"
+  expect proposal("1,3") == "only '// Shapes' to only 'total = side * side'"
+  expect proposal("3:18,3:21") == "after only text 'total = side * ' to text 'side'"
+}
+
+test "matches are counted when nothing is unique" {
+  expect proposal("2,3", "a\na\na\na\n") == "2nd 'a' to 'a'"
+  expect proposal("1:3", "aaaa") == "3rd text 'a'"
+}
+
+test "a proposal finds the same passage after edits around it" {
+  edited = "// Added\n\n{code.replace("// Shapes", "// Figures\nimport math")}fn more() \{\n}\n"
+  notation = each("3", "2,4", "7,10", "9", "10", "4,8", "3:18,3:21", "8:3,9:8")
+  expect quote(proposal(notation), edited) == quote(notation, code)
+}
+
+test "a proposal for a block follows it when it grows" {
+  edited = code.replace("  total = 4 * side\n", "  total = 2 * side\n\n  total *= 2\n")
+  expect quote(proposal("7,10"), edited) == quote("7,12", edited)
+}
+
+test "a proposal misses, rather than moves, when its line is copied" {
+  expect resolve(proposal("3"), "total = side * side\n{code}") fails Miss {
+    reason: :not_unique(1, 4),
+    ..,
+  }
+}
+
+test "a span that isn't in the text is refused" {
+  expect propose(Span { start: 1, end: 4 }, "abc") fails InvalidSpan { text_size: 3, .. }
+  expect "{InvalidSpan { span: Span { start: 0, end: 1 }, text_size: 2 }}"
+    == "bytes 0 to 1 split a character"
+}
+
+test "every span of some awkward texts has a proposal" {
+  expect_every_span_round_trips(
+    each(
+      "",
+      "\n\n\n",
+      " \r\n\r\r\n\t",
+      "\u{feff}a\u{c}\n\u{c}\n\u{b} \u{a0}\n\u{0}",
+      "'\"\\ é\n'\"\\ é\n",
+      "a\n b\n\tc\n}\na\n b\n}",
+      "€".repeat(30),
+      code,
+    )
+  )
+}
+
+type Piece = a | b | accent | space | tab | lf | cr | brace | long
+
+fn text_of(pieces: [Piece]) -> Text {
+  pieces
+    .map(piece => match piece {
+      :a => "a"
+      :b => "b"
+      :accent => "é"
+      :space => " "
+      :tab => "\t"
+      :lf => "\n"
+      :cr => "\r"
+      :brace => "\n}\n"
+      :long => "many é words ".repeat(9)
+    })
+    .join("")
+}
+
+test "a span of a repetitive text has a proposal" (
+  before: [Piece],
+  inside: [Piece],
+  after: [Piece],
+) {
+  text = text_of(before) + text_of(inside) + text_of(after)
+  span = Span { start: text_of(before).size, end: text.size - text_of(after).size }
+  expect resolve(propose(span, text), text) == [span]
+}
+
+test "a span of any text has a proposal" (before: Text, inside: Text, after: Text) {
+  text = before + inside + after
+  span = Span { start: before.size, end: before.size + inside.size }
+  expect resolve(propose(span, text), text) == [span]
+}
