@@ -1,0 +1,50 @@
+import addresses { Span, propose, quote, resolve }
+
+const words: List<Text> = [
+  "1", "2", "0", "72057594037927936", "2nd", "$", ",", ":", "+", "-", "'", "\"", "\\", "é", "'a'",
+  "'é'", "start", "end", "line", "last", "first", "only", "previous", "text", "blank line", "then",
+  "column", "chars", "block", "body", "from", "after", "to", "until", "or end", "and", "except",
+]
+
+fn expect_sound_answer(notation: Str, text: Str) {
+  selector = addresses.parse(notation) catch error {
+    expect notation.is_boundary(error.offset)
+    return
+  }
+
+  spans = selector.resolve(text) catch miss {
+    expect not miss.part.is_empty() and notation[miss.offset..].starts_with(miss.part)
+    return
+  }
+
+  expect not spans.is_empty() and spans.all(span => text.slice(span.start, span.end) is not none)
+}
+
+test "any jumble of the notation's words gets spans, or an error that points into it" (
+  picks: [u8],
+) {
+  gap = each(" ", "")
+  chosen = picks.map(pick => words[pick % words.size])
+  for size in 1..=min(chosen.size, 6) {
+    for start in 0..=chosen.size - size {
+      notation = chosen[start..start + size].join(gap)
+      expect_sound_answer(notation, "a é\n a\n\né")
+      expect_sound_answer(notation, "")
+    }
+  }
+}
+
+test "so does any text at all" (notation: Text, text: Text) { expect_sound_answer(notation, text) }
+
+test "a text of 200,000 lines is resolved, and proposed for" {
+  text = List.filled_by(200_000, index => "  line {index + 1};\n").join("")
+  expect quote("only ' 199999;',+1", text) == ["  line 199999;\n  line 200000;\n"]
+  expect resolve("1 body", "head\n{text}") == [Span { start: 5, end: text.size + 5 }]
+  expect propose(resolve("1000,190000", text)[0], text)
+    == "only 'line 1000;' to only 'line 190000;'"
+}
+
+test "a span deep in a text that only repeats itself is proposed for" {
+  text = "ab\n".repeat(200_000)
+  expect propose(Span { start: 300_000, end: 450_000 }, text) == "100001st 'ab' to 49999th 'ab'"
+}
