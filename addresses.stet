@@ -3,6 +3,8 @@
 
 pub module
 
+must only panic explicitly
+
 import scan
 import ./src/document { Document }
 import ./src/misses

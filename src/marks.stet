@@ -8,6 +8,14 @@ import ./spans { Span }
 // `found` is one match of the pattern, and `place` is where a search that picks it leads.
 pub data Mark { pattern: Pattern, names_lines: Bool, found: Span, place: Span }
 
+// Whether a mark's match is in its place, and its place is in `room`.
+pub spec fn Mark.is_in(self, text: Str, room: Span) -> Bool {
+  @found.fits(text)
+    and @place.fits(text)
+    and room.start <= @place.start <= @found.start
+    and @found.end <= @place.end <= room.end
+}
+
 // A short literal is less likely to be touched by an edit, and a long one likelier to be unique.
 // These are the sizes in bytes that are tried.
 const widths = [40, 200]
@@ -26,6 +34,11 @@ pub fn Mark.notation(self) -> Text {
 pub fn at_start(document: Document, room: Span) -> List<Mark> {
   require room.fits(document.text)
 
+  claim result.is_empty() == room.is_empty()
+  claim every mark in result {
+    mark.is_in(document.text, room) and mark.place.start == room.start
+  }
+
   if room.is_empty() { return [] }
   line = document.lines_around(Span { start: room.start, end: room.start + 1 })
   if line.start == room.start and line.end <= room.end { return of_line(document, line) }
@@ -42,6 +55,11 @@ pub fn at_start(document: Document, room: Span) -> List<Mark> {
 pub fn at_end(document: Document, room: Span) -> List<Mark> {
   require room.fits(document.text)
 
+  claim result.is_empty() == room.is_empty()
+  claim every mark in result {
+    mark.is_in(document.text, room) and mark.place.end == room.end
+  }
+
   if room.is_empty() { return [] }
   line = document.lines_around(Span { start: room.end - 1, end: room.end })
   if line.end == room.end and line.start >= room.start { return of_line(document, line) }
@@ -57,6 +75,9 @@ pub fn at_end(document: Document, room: Span) -> List<Mark> {
 pub fn of_line(document: Document, line: Span) -> List<Mark> {
   require line.fits(document.text), not line.is_empty()
 
+  claim not result.is_empty()
+  claim every mark in result { mark.is_in(document.text, line) and mark.place == line }
+
   if patterns.blank_line_at(document.text, line.start) is not none {
     return [Mark { pattern: :blank_line, names_lines: true, found: line, place: line }]
   }
@@ -71,7 +92,10 @@ pub fn of_line(document: Document, line: Span) -> List<Mark> {
 }
 
 fn of_text(text: Str, span: Span) -> Mark {
-  literal = Literal.of(text[span.start..span.end]) else panic("a mark has at least one character")
+  claim result.found == span and result.place == span and span.fits(text)
+
+  characters = text.slice(span.start, span.end) else panic("a mark is cut between characters")
+  literal = Literal.of(characters) else panic("a mark has at least one character")
   Mark { pattern: :literal(literal), names_lines: false, found: span, place: span }
 }
 

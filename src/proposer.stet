@@ -58,11 +58,17 @@ fn candidates(document: Document, span: Span) -> List<Text> {
 }
 
 fn ends_with_bracket(document: Document, span: Span) -> Bool {
+  require span.fits(document.text)
+
   last_line = document.text[span.start..span.end].trim_end().cut_last('\n').1 else return false
   last_line.trim_start().get(0) is some('}' | ')' | ']')
 }
 
 fn start_of(document: Document, span: Span) -> Address {
+  require span.fits(document.text), span.end > 0
+
+  claim result.edge.mark.is_in(document.text, Span { start: 0, end: span.end })
+
   inside = marks.at_start(document, span)
 
   // A line with words is named by them, even if they're repeated. To begin after the line above
@@ -77,6 +83,9 @@ fn start_of(document: Document, span: Span) -> Address {
 
 // The search for the end begins at `floor`.
 fn end_of(document: Document, span: Span, floor: Size) -> Address {
+  require span.fits(document.text), document.text.is_boundary(floor), floor <= span.end
+  require floor < document.text.size
+
   inside = marks.at_end(document, Span { start: floor, end: span.end })
   outside = marks.at_start(document, Span { start: span.end, end: document.text.size })
   edges = edges_of(inside, outside)
@@ -93,18 +102,26 @@ fn edges_of(inside: [Mark], outside: [Mark]) -> List<Edge> {
 
 // The first edge whose mark is unique in the region.
 fn unique(document: Document, edges: [Edge], region: Span) -> Address? {
+  require region.fits(document.text)
+
   edge = try edges.first_where(edge => is_unique(document, edge.mark, region))
   Address { notation: "only {edge.mark.notation()}", edge }
 }
 
 // The first edge whose mark is the region's first match.
 fn nearest(document: Document, edges: [Edge], region: Span) -> Address? {
+  require region.fits(document.text)
+  proved require every edge in edges { edge.mark.is_in(document.text, region) }
+
   edge = try edges.first_where(edge => number_of(document, edge.mark, region.start) == 1)
   Address { notation: edge.mark.notation(), edge }
 }
 
 // Counts matches from a unique line above the edge, or failing that from the region's start.
 fn counted(document: Document, edge: Edge, region: Span) -> Address {
+  require region.fits(document.text)
+  proved require edge.mark.is_in(document.text, region)
+
   notation = if landmark_above(document, edge.mark, region) is some(landmark) {
     "only {landmark.notation()} then {numbered(document, edge.mark, landmark.place.end)}"
   } else {
@@ -115,6 +132,12 @@ fn counted(document: Document, edge: Edge, region: Span) -> Address {
 }
 
 fn landmark_above(document: Document, mark: Mark, region: Span) -> Mark? {
+  require region.fits(document.text)
+
+  claim if result is some(landmark) {
+    landmark.place.fits(document.text) and landmark.place.end <= mark.found.start
+  }
+
   nearest_line = document.lines_ended_by(mark.found.start)
   for number in reverse max(1, nearest_line - landmark_reach + 1)..=nearest_line {
     line = document.line(number) else panic("the line was counted")
@@ -129,6 +152,8 @@ fn landmark_above(document: Document, mark: Mark, region: Span) -> Mark? {
 
 // A blank line is never relied on to be unique, since the next edit may well add another.
 fn is_unique(document: Document, mark: Mark, region: Span) -> Bool {
+  require region.fits(document.text)
+
   if mark.pattern is :blank_line { return false }
   _ = patterns.only(document.text, mark.pattern, region) catch _ { return false }
   true
@@ -136,11 +161,15 @@ fn is_unique(document: Document, mark: Mark, region: Span) -> Bool {
 
 // A search that finds the mark when it begins at `from`.
 fn numbered(document: Document, mark: Mark, from: Size) -> Text {
+  require document.text.is_boundary(from), mark.found.fits(document.text), from <= mark.found.start
+
   number = number_of(document, mark, from)
   if number == 1 { mark.notation() } else { "{ordinal(number)} {mark.notation()}" }
 }
 
 fn number_of(document: Document, mark: Mark, from: Size) -> Size {
+  require document.text.is_boundary(from), mark.found.fits(document.text), from <= mark.found.start
+
   patterns.count_matches(document.text, mark.pattern, Span { start: from, end: mark.found.end })
 }
 
