@@ -13,6 +13,27 @@ pub fn make(document: Document, move: Move, place: Span, floor: Size) -> Span {
 
   claim if succeeds { result.fits(document.text) }
 
+  // A step that counts lines gets the very line that it counted to, or else misses.
+  claim if line_asked_for(document, move, place) is some(number) {
+    succeeds == (1 <= number <= document.line_count())
+      and if succeeds { document.line(number) == result }
+  }
+
+  claim if succeeds and move is :column(_) {
+    document.line(document.line_number_at(place.start)) is some(line)
+      and line.start <= result.start < result.end <= line.end
+  }
+
+  claim if move is :chars_after(count) {
+    succeeds == (chars_in(document.text, place.end, document.text.size) >= count)
+      and if succeeds { chars_in(document.text, place.end, result.end) == count }
+  }
+
+  claim if move is :chars_before(count) {
+    succeeds == (chars_in(document.text, 0, place.start) >= count)
+      and if succeeds { chars_in(document.text, result.start, place.start) == count }
+  }
+
   match move {
     :start => Span.at(0)
     :end => Span.at(document.text.size)
@@ -29,6 +50,22 @@ pub fn make(document: Document, move: Move, place: Span, floor: Size) -> Span {
   }
 }
 
+pub spec fn line_asked_for(document: Document, move: Move, place: Span) -> Int? {
+  require place.fits(document.text)
+
+  match move {
+    :line(number) => number
+    :lines_after(count) => document.lines_begun_before(place.end) + count
+    :lines_before(count) => document.lines_ended_by(place.start) + 1 - count
+    else => none
+  }
+}
+
+// Counts the characters that start in `low..high`.
+pub spec fn chars_in(text: Str, low: Int, high: Int) -> Int {
+  range_list(low, high).count(at => text.is_boundary(at))
+}
+
 fn line(document: Document, number: Int) -> Span {
   document.line(number) else fail Reason.no_such_line(number, document.line_count())
 }
@@ -38,7 +75,10 @@ fn column(document: Document, line_number: Int, number: Count) -> Span {
   whole = line(document, line_number)
   content = document.without_ending(whole)
   char_count = document.text[content.start..content.end].char_count()
-  if number <= char_count { return char_after(document.text, content.start, number) }
+  if number <= char_count {
+    return char_after(document.text[..content.end], content.start, number)
+  }
+
   if number == char_count + 1 and content.end < whole.end {
     return Span { start: content.end, end: whole.end }
   }
@@ -50,13 +90,28 @@ fn column(document: Document, line_number: Int, number: Count) -> Span {
 fn char_after(text: Str, offset: Size, count: Count) -> Span {
   require text.is_boundary(offset)
 
-  claim if succeeds { result.fits(text) }
+  claim succeeds == (chars_in(text, offset, text.size) >= count)
+  claim if succeeds { result.fits(text) and offset <= result.start < result.end }
+  claim if succeeds { chars_in(text, offset, result.end) == count }
+  claim if succeeds { chars_in(text, result.start, result.end) == 1 }
 
   var char = Span.at(offset)
   for passed in 0..count {
+    invariant char.fits(text) and offset <= char.start
+    invariant chars_in(text, offset, char.end) == passed
+    invariant if passed > 0 {
+      char.start < char.end and chars_in(text, char.start, char.end) == 1
+    }
+
     if char.end == text.size { fail Reason.too_few_chars(passed) }
     var end = char.end + 1
-    while not text.is_boundary(end) { end += 1 }
+    while not text.is_boundary(end) {
+      invariant char.end < end <= text.size and chars_in(text, char.end, end) == 1
+      decreases text.size - end
+
+      end += 1
+    }
+
     char = Span { start: char.end, end }
   }
 
@@ -67,13 +122,28 @@ fn char_after(text: Str, offset: Size, count: Count) -> Span {
 fn char_before(text: Str, offset: Size, count: Count) -> Span {
   require text.is_boundary(offset)
 
-  claim if succeeds { result.fits(text) }
+  claim succeeds == (chars_in(text, 0, offset) >= count)
+  claim if succeeds { result.fits(text) and result.start < result.end <= offset }
+  claim if succeeds { chars_in(text, result.start, offset) == count }
+  claim if succeeds { chars_in(text, result.start, result.end) == 1 }
 
   var char = Span.at(offset)
   for passed in 0..count {
+    invariant char.fits(text) and char.end <= offset
+    invariant chars_in(text, char.start, offset) == passed
+    invariant if passed > 0 {
+      char.start < char.end and chars_in(text, char.start, char.end) == 1
+    }
+
     if char.start == 0 { fail Reason.too_few_chars(passed) }
     var start = char.start - 1
-    while not text.is_boundary(start) { start -= 1 }
+    while not text.is_boundary(start) {
+      invariant 0 <= start < char.start and chars_in(text, start + 1, char.start) == 0
+      decreases start
+
+      start -= 1
+    }
+
     char = Span { start, end: char.start }
   }
 

@@ -11,12 +11,12 @@ pub fn run(document: Document, search: Search, place: Span, floor: Size) -> Span
   require place.fits(document.text), document.text.is_boundary(floor)
 
   claim if succeeds { result.fits(document.text) and result.end > floor }
-  claim if succeeds and search.pick is :only {
-    patterns.total(
-      document.text,
-      search.pattern,
-      region_of(document.text, search.direction, place, floor),
-    ) == 1
+
+  spec searched = region_of(document.text, search.direction, place, floor)
+  spec total = patterns.total(document.text, search.pattern, searched)
+  claim succeeds == match search.pick {
+    :only => total == 1
+    :nth(number) => total >= number
   }
 
   region = region_of(document.text, search.direction, place, floor)
