@@ -30,12 +30,15 @@ pub type Hint = misses.Hint
 pub type Selector { parts: List<syntax.Part> }
 
 pub fn parse(notation: Str) -> Selector fails SyntaxError {
+  claim terminates
+
   Selector { parts: parser.parse(notation) }
 }
 
 // Returns the spans that the selector names, in the order of the text. There's at least one, and
 // no two of them overlap or touch.
 pub fn Selector.resolve(self, text: Str) -> List<Span> fails Miss {
+  claim terminates
   claim if succeeds {
     span_lists.are_apart(result) and every span in result { span.fits(text) }
   }
@@ -71,6 +74,7 @@ InvalidSpan is Shown {
 // Returns a selector that resolves to exactly this span. It names the span by searches, so that it
 // usually finds the same passage after the text is edited.
 pub fn propose(span: Span, text: Str) -> Text fails InvalidSpan {
+  claim terminates
   claim fails == not span.fits(text)
   claim if succeeds { resolve(result, text) == [span] }
 

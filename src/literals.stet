@@ -7,6 +7,8 @@ const hex_digits = ascii_set("0123456789abcdefABCDEF")
 
 // Reads a literal in single or double quotes. Returns none if no quote comes next.
 pub fn parse(edit input: Scanner) -> Literal? {
+  claim input.remaining() <= old input.remaining()
+
   quote = try input.skip_to_token()
   if quote is not '\'' | '"' { return none }
   offset = input.offset()
@@ -14,6 +16,8 @@ pub fn parse(edit input: Scanner) -> Literal? {
 
   var text = ""
   loop {
+    decreases input.remaining()
+
     char = input.next() else fail input.error_at(offset, "this quote is never closed")
     if char == Char(quote) { break }
     text.push_char(if char == '\\' { parse_escape(edit input) } else { char })

@@ -18,6 +18,8 @@ pub fn parse(notation: Str) -> List<Part> {
   var input = scan.new(notation)
   var parts: List<Part> = [Part { operation: :join, range: parse_range(edit input) }]
   while input.skip_to_token() is not none {
+    decreases input.remaining()
+
     operation = parse_operation(edit input)
     parts.push(Part { operation, range: parse_range(edit input) })
   }
@@ -26,12 +28,16 @@ pub fn parse(notation: Str) -> List<Part> {
 }
 
 fn parse_operation(edit input: Scanner) -> Operation {
+  claim if succeeds { input.remaining() < old input.remaining() }
+
   if eat_word(edit input, "and") { return :join }
   if eat_word(edit input, "except") { return :subtract }
   fail input.error("expected `and`, `except` or the end of the selector")
 }
 
 fn parse_range(edit input: Scanner) -> Range {
+  claim input.remaining() <= old input.remaining()
+
   offset = token_offset(edit input)
   if parse_end(edit input) is some(end) {
     start = Bound { steps: [], is_included: true }
@@ -51,6 +57,8 @@ fn parse_range(edit input: Scanner) -> Range {
 }
 
 fn parse_end(edit input: Scanner) -> Bound? {
+  claim input.remaining() <= old input.remaining()
+
   is_included = input.eat_token(",") or eat_word(edit input, "to")
   if not is_included and not eat_word(edit input, "until") { return none }
   steps = parse_place(edit input, :end)
@@ -64,8 +72,13 @@ fn parse_end(edit input: Scanner) -> Bound? {
 }
 
 fn parse_place(edit input: Scanner, role: Role) -> List<Step> {
+  claim input.remaining() <= old input.remaining()
+
   var steps = List<Step>()
   loop {
+    invariant input.remaining() <= old input.remaining()
+    decreases (Int(steps.is_empty()), input.remaining())
+
     offset = token_offset(edit input)
     move = if steps.is_empty() {
       parse_first_move(edit input, role)
@@ -78,6 +91,8 @@ fn parse_place(edit input: Scanner, role: Role) -> List<Step> {
 }
 
 fn parse_first_move(edit input: Scanner, role: Role) -> Move {
+  claim input.remaining() <= old input.remaining()
+
   offset = input.offset()
   if parse_anchor(edit input) is some(move) { return move }
   if parse_search(edit input) is some(search) {
@@ -100,6 +115,8 @@ fn parse_first_move(edit input: Scanner, role: Role) -> Move {
 
 // Parses a move that only the first step of a place can make.
 fn parse_anchor(edit input: Scanner) -> Move? {
+  claim input.remaining() <= old input.remaining()
+
   if eat_word(edit input, "start") { return :start }
   if eat_word(edit input, "end") { return :end }
   if input.eat_token("$") or eat_words(edit input, "last", "line") { return :last_line }
@@ -116,6 +133,9 @@ fn parse_anchor(edit input: Scanner) -> Move? {
 
 // Parses a move that begins at the place before it.
 fn parse_relative_move(edit input: Scanner) -> Move? {
+  claim input.remaining() <= old input.remaining()
+  claim if succeeds and result is not none { input.remaining() < old input.remaining() }
+
   if input.eat_token(":") or eat_word(edit input, "column") {
     return :column(parse_count(edit input, "columns"))
   }
@@ -132,6 +152,8 @@ fn parse_relative_move(edit input: Scanner) -> Move? {
 }
 
 fn parse_offset(edit input: Scanner, is_forward: Bool) -> Move {
+  claim input.remaining() <= old input.remaining()
+
   offset = token_offset(edit input)
   number = parse_number(edit input)
   if eat_word(edit input, "chars") or eat_word(edit input, "char") {
@@ -145,6 +167,8 @@ fn parse_offset(edit input: Scanner, is_forward: Bool) -> Move {
 
 // Returns none, and consumes nothing, if no search comes next.
 fn parse_search(edit input: Scanner) -> Search? {
+  claim input.remaining() <= old input.remaining()
+
   offset = token_offset(edit input)
   pick = parse_pick(edit input)
   direction = parse_direction(edit input)
