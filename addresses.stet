@@ -30,6 +30,7 @@ pub type Hint = misses.Hint
 pub type Selector { parts: List<syntax.Part> }
 
 pub fn parse(notation: Str) -> Selector fails SyntaxError {
+  claim never panics
   claim terminates
 
   Selector { parts: parser.parse(notation) }
@@ -38,6 +39,7 @@ pub fn parse(notation: Str) -> Selector fails SyntaxError {
 // Returns the spans that the selector names, in the order of the text. There's at least one, and
 // no two of them overlap or touch.
 pub fn Selector.resolve(self, text: Str) -> List<Span> fails Miss {
+  claim never panics
   claim terminates
   claim if succeeds {
     span_lists.are_apart(result) and every span in result { span.fits(text) }
