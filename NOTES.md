@@ -12,3 +12,20 @@
 4. A proposed selector resolves to exactly the span that it was made for, and I can get one for any span of the text.
 5. A join has all of its ranges and nothing else, and what I subtract is gone.
 6. The spans that I get are inside the text and in order, don't overlap, and never split a character.
+
+## Other rules that a user would notice
+- A line ends at LF or CR LF. A text that ends with one has no empty line after it, and an empty text has no lines.
+- A character is a Unicode code point, so a tab is one column, and so is a byte order mark.
+- A line's ending is one more column, even if it's CR LF. To an offset in characters and to a literal, CR LF is two characters.
+- A carriage return doesn't stop a line from being blank.
+- Matches may overlap, and each one counts, so `only 'aa'` fails on `aaa`. Two on one line count as two.
+- After a search that names a line, the next search begins on the following line.
+- `+0` is the last line that a place touches, and `-0` is the first.
+- A range that includes a line or a character can't be empty, so `5,4` and `5 until 5` are misses.
+- An empty span stays in a join unless it touches another span, or is inside one that's subtracted.
+- A block has the blank lines between its lines, but not those after them. A line with nothing under it is a block of one line, and asking for its `body` is a miss.
+- A block is a miss if its heading is blank, or if tabs and spaces are mixed so that neither line's indentation begins with the other's.
+- `or end` only excuses a search that has too few matches. It doesn't excuse an ambiguous one, or an offset.
+- `10-20` is a syntax error, since it looks like a range. So are an empty literal and an unknown escape.
+- Only the first part of a selector that misses is reported.
+- The proposal for an empty span at an edge of the text is `start` or `end`, and not a search.
