@@ -21,12 +21,6 @@ pub fn Document.new(text: Str) -> Document {
 
   var bounds: List<Size> = [0], start = 0
   while start < text.size {
-    invariant bounds.size >= 1 and bounds[0] == 0 and bounds[bounds.size - 1] == start
-    invariant start <= text.size and text.is_boundary(start)
-    invariant every n in 1..bounds.size { is_line(text, bounds[n - 1], bounds[n]) }
-    invariant every bound in bounds { text.is_boundary(bound) and bound <= start }
-    invariant every i in 0..bounds.size, j in 0..i { bounds[j] < bounds[i] }
-
     start = if text[start..].find('\n') is some(at) { start + at + 1 } else { text.size }
     bounds.push(start)
   }

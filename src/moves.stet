@@ -99,9 +99,6 @@ fn char_after(text: Str, offset: Size, count: Count) -> Span {
   for passed in 0..count {
     invariant char.fits(text) and offset <= char.start
     invariant chars_in(text, offset, char.end) == passed
-    invariant if passed > 0 {
-      char.start < char.end and chars_in(text, char.start, char.end) == 1
-    }
 
     if char.end == text.size { fail Reason.too_few_chars(passed) }
     var end = char.end + 1
@@ -129,11 +126,7 @@ fn char_before(text: Str, offset: Size, count: Count) -> Span {
 
   var char = Span.at(offset)
   for passed in 0..count {
-    invariant char.fits(text) and char.end <= offset
     invariant chars_in(text, char.start, offset) == passed
-    invariant if passed > 0 {
-      char.start < char.end and chars_in(text, char.start, char.end) == 1
-    }
 
     if char.start == 0 { fail Reason.too_few_chars(passed) }
     var start = char.start - 1

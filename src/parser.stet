@@ -76,7 +76,6 @@ fn parse_place(edit input: Scanner, role: Role) -> List<Step> {
 
   var steps = List<Step>()
   loop {
-    invariant input.remaining() <= old input.remaining()
     decreases (Int(steps.is_empty()), input.remaining())
 
     offset = token_offset(edit input)

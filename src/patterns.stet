@@ -81,7 +81,6 @@ pub fn nth_last(text: Str, pattern: Pattern, region: Span, number: Size) -> Span
     next = last_before(text, pattern, region, high) else fail TooFew { found }
     prove count(text, pattern, region, next.start + 1, region.end) == found
     proof split_count(text, pattern, region, region.start, next.start, region.end)
-    proof split_count(text, pattern, region, next.start, next.start, region.end)
     found += 1
     if found == number { return next }
     high = next.start
@@ -102,7 +101,6 @@ pub fn only(text: Str, pattern: Pattern, region: Span) -> Span fails TooFew | Am
 
   first = first_from(text, pattern, region, region.start) else fail TooFew { found: 0 }
   second = first_from(text, pattern, region, first.start + 1) else return first
-  proof split_count(text, pattern, region, region.start, first.start, region.end)
   proof split_count(text, pattern, region, first.start + 1, second.start, region.end)
   fail Ambiguous { first, second }
 }

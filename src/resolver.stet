@@ -14,11 +14,7 @@ pub fn resolve(document: Document, parts: [Part]) -> List<Span> {
   }
 
   var selected = List<Span>()
-  for part in parts {
-    invariant are_apart(selected) and every span in selected { span.fits(document.text) }
-
-    selected = apply(document, selected, part)
-  }
+  for part in parts { selected = apply(document, selected, part) }
 
   selected
 }
@@ -111,9 +107,7 @@ fn locate(document: Document, steps: [Step], origin: Span) -> Span {
   claim before searches.pick(_, _, region) { region.start >= origin.end }
 
   var place = origin
-  for index, step in steps {
-    invariant if ends_in_search(steps[..index]) { place.end > origin.end }
-
+  for step in steps {
     place = moves.make(document, step.move, place, origin.end) catch reason {
       fail miss(step.written, reason)
     }
