@@ -28,6 +28,7 @@ pub type Hint = misses.Hint
 
 // A parsed selector, which can be resolved against any number of texts.
 pub type Selector { parts: List<syntax.Part> }
+  claim @parts.size > 0
 
 pub fn parse(notation: Str) -> Selector fails SyntaxError {
   claim never panics
@@ -42,7 +43,7 @@ pub fn Selector.resolve(self, text: Str) -> List<Span> fails Miss {
   claim never panics
   claim terminates
   claim if succeeds {
-    span_lists.are_apart(result) and every span in result { span.fits(text) }
+    result.size > 0 and span_lists.are_apart(result) and every span in result { span.fits(text) }
   }
 
   resolver.resolve(Document(text), @parts)

@@ -15,6 +15,8 @@ const expected_pattern = "expected something to search for, such as 'Setup' or b
 type Role = start | end
 
 pub fn parse(notation: Str) -> List<Part> {
+  claim if succeeds { result.size > 0 }
+
   var input = scan.new(notation)
   var parts: List<Part> = [Part { operation: :join, range: parse_range(edit input) }]
   while input.skip_to_token() is not none {

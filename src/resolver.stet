@@ -13,6 +13,8 @@ pub fn resolve(document: Document, parts: [Part]) -> List<Span> {
     are_apart(result) and every span in result { span.fits(document.text) }
   }
 
+  claim if succeeds and parts.size > 0 { result.size > 0 }
+
   var selected = List<Span>()
   for part in parts { selected = apply(document, selected, part) }
 
