@@ -30,9 +30,18 @@ type Next =
   | block
   | body
 
-data Place { first: First, next: Next? }
-type End = place(Place) | relative(Offset) | search_or_end(Pick, Target)
-type Range = single(Place) | pair(includes_start: Bool, Place, includes_end: Bool, End)
+type Steps = List<Next> where it.size <= 8
+data Place { first: First, steps: Steps }
+data Start { is_included: Bool, place: Place }
+
+// Without a `first`, an end's steps are taken from the start of its range.
+data End { is_included: Bool, first: First?, steps: Steps, or_end: Bool }
+  where first is not none or steps.size > 0
+
+type Range = single(Place) | onward(Start) | up_to(End) | pair(Start, End)
+
+// The part of a selector that's to blame, and whether it's a search that had too few matches.
+data Missed { part: Text, ran_out: Bool = false }
 
 fn text_of(pieces: [Piece]) -> Text {
   pieces
@@ -67,43 +76,58 @@ fn write_search(pick: Pick, target: Target) -> Text {
   }
 }
 
-fn write_place(place: Place) -> Text {
-  first: Text = match place.first {
+fn write_first(first: First) -> Text {
+  match first {
     :start => "start"
     :end => "end"
     :line(n) => "{n}"
     :last_line => "last line"
     :search(pick, target) => write_search(pick, target)
   }
+}
 
-  match place.next else return first {
-    :column(n) => "{first}:{n}"
-    :down(n) => "{first} +{n}"
-    :up(n) => "{first} -{n}"
-    :right(n) => "{first} +{n} chars"
-    :left(n) => "{first} -{n} chars"
-    :search(pick, target) => "{first} then {write_search(pick, target)}"
-    :previous(n, target) => "{first} then {ordinal(n)} previous {write_target(target)}"
-    :only_previous(target) => "{first} then only previous {write_target(target)}"
-    :block => "{first} block"
-    :body => "{first} body"
+fn write_next(next: Next) -> Text {
+  match next {
+    :column(n) => ":{n}"
+    :down(n) => "+{n}"
+    :up(n) => "-{n}"
+    :right(n) => "+{n} chars"
+    :left(n) => "-{n} chars"
+    :search(pick, target) => "then {write_search(pick, target)}"
+    :previous(n, target) => "then {ordinal(n)} previous {write_target(target)}"
+    :only_previous(target) => "then only previous {write_target(target)}"
+    :block => "block"
+    :body => "body"
   }
+}
+
+fn write_place(first: First?, steps: [Next]) -> Text {
+  var words = steps.map(write_next)
+  if first is some(anchor) { words.insert(0, write_first(anchor)) }
+  words.join(" ")
+}
+
+fn write_start(start: Start) -> Text {
+  opening = if start.is_included { "from" } else { "after" }
+  "{opening} {write_place(start.place.first, start.place.steps)}"
+}
+
+// `or end` is a syntax error without a search, so it's only written where there is one.
+fn write_end(end: End) -> Text {
+  has_search = end.first is some(:search(_, _))
+    or end.steps.any(next => next is :search(_, _) | :previous(_, _) | :only_previous(_))
+
+  closing = if end.is_included { "to" } else { "until" }
+  excuse = if end.or_end and has_search { " or end" } else { "" }
+  "{closing} {write_place(end.first, end.steps)}{excuse}"
 }
 
 fn write_range(range: Range) -> Text {
   match range {
-    :single(place) => write_place(place)
-    :pair(includes_start, start, includes_end, end) => {
-      opening = if includes_start { "from" } else { "after" }
-      closing = if includes_end { "to" } else { "until" }
-      written = match end {
-        :place(place) => write_place(place)
-        :relative(n) => "+{n}"
-        :search_or_end(pick, target) => "{write_search(pick, target)} or end"
-      }
-
-      "{opening} {write_place(start)} {closing} {written}"
-    }
+    :single(place) => write_place(place.first, place.steps)
+    :onward(start) => write_start(start)
+    :up_to(end) => write_end(end)
+    :pair(start, end) => "{write_start(start)} {write_end(end)}"
   }
 }
 
@@ -177,9 +201,20 @@ fn block(text: Str, place: Span) -> Span? {
   Span { start: heading.start, end: below[..count].last()?.end else heading.end }
 }
 
-fn follow(text: Str, next: Next, place: Span, floor: Int) -> Span? {
+fn body(text: Str, place: Span) -> Span? {
+  start = (try lines_touched(text, place)).end
+  end = (try block(text, place)).end
+  if start < end { Span { start, end } } else { none }
+}
+
+fn search(pick: Pick, found: [Span], part: Str) -> Span {
+  choose(pick, found) else fail Missed { part, ran_out: pick is not :only or found.is_empty() }
+}
+
+fn follow(text: Str, next: Next, place: Span, floor: Int) -> Span {
   all = lines(text)
-  match next {
+  part = write_next(next)
+  reached: Span? = match next {
     :column(n) => column(text, place, n)
     :down(0) => all.filter(line => line.start < place.end).last()
     :down(n) => all.filter(line => line.start >= place.end).get(n - 1)
@@ -187,72 +222,79 @@ fn follow(text: Str, next: Next, place: Span, floor: Int) -> Span? {
     :up(n) => choose(:nth_last(n), all.filter(line => line.end <= place.start))
     :right(n) => chars(text).filter(char => char.start >= place.end).get(n - 1)
     :left(n) => choose(:nth_last(n), chars(text).filter(char => char.end <= place.start))
-    :search(pick, target) => choose(pick, matches(text, target, max(place.end, floor), text.size))
-    :previous(n, target) => choose(:nth_last(n), matches(text, target, floor, place.start))
-    :only_previous(target) => choose(:only, matches(text, target, floor, place.start))
+    :search(pick, target) =>
+      search(pick, matches(text, target, max(place.end, floor), text.size), part)
+    :previous(n, target) => search(:nth_last(n), matches(text, target, floor, place.start), part)
+    :only_previous(target) => search(:only, matches(text, target, floor, place.start), part)
     :block => block(text, place)
-    :body => {
-      start = (try lines_touched(text, place)).end
-      end = (try block(text, place)).end
-      if start < end { Span { start, end } } else { none }
-    }
+    :body => body(text, place)
   }
+
+  reached else fail Missed { part }
 }
 
-fn locate(text: Str, place: Place, floor: Int) -> Span? {
-  first = match place.first {
+fn begin(text: Str, first: First, floor: Int) -> Span {
+  part = write_first(first)
+  reached: Span? = match first {
     :start => Span.at(0)
     :end => Span.at(text.size)
-    :line(n) => try lines(text).get(n - 1)
-    :last_line => try lines(text).last()
-    :search(pick, target) => try choose(pick, matches(text, target, floor, text.size))
+    :line(n) => lines(text).get(n - 1)
+    :last_line => lines(text).last()
+    :search(pick, target) => search(pick, matches(text, target, floor, text.size), part)
   }
 
-  if place.next is some(next) { follow(text, next, first, floor) } else { first }
+  reached else fail Missed { part }
 }
 
-fn model(text: Str, range: Range) -> Span? {
-  match range {
-    :single(place) => locate(text, place, 0)
-    :pair(includes_start, start, includes_end, end) =>
-      pair(text, includes_start, start, includes_end, end)
-  }
+fn locate(text: Str, first: First?, steps: [Next], origin: Span) -> Span {
+  var place = if first is some(anchor) { begin(text, anchor, origin.end) } else { origin }
+  for next in steps { place = follow(text, next, place, origin.end) }
+  place
 }
 
-fn pair(
-  text: Str,
-  includes_start: Bool,
-  place: Place,
-  includes_end: Bool,
-  written_end: End,
-) -> Span? {
-  start = try locate(text, place, 0)
-  end = match written_end {
-    :place(end_place) => try locate(text, end_place, start.end)
-    :relative(n) => try follow(text, :down(n), start, start.end)
-    :search_or_end(pick, target) => {
-      found = matches(text, target, start.end, text.size)
-      if pick is :only and found.size > 1 { return none }
-      choose(pick, found) else Span.at(text.size)
-    }
+const from_the_top = Start { is_included: true, place: Place { first: :start, steps: [] } }
+const to_the_bottom = End { is_included: true, first: :end, steps: [], or_end: false }
+
+fn model(text: Str, range: Range) -> Span {
+  span: Span? = match range {
+    :single(place) => locate(text, place.first, place.steps, Span.at(0))
+    :onward(start) => pair(text, start, to_the_bottom)
+    :up_to(end) => pair(text, from_the_top, end)
+    :pair(start, end) => pair(text, start, end)
   }
 
-  low = if includes_start { start.start } else { start.end }
-  high = if includes_end { end.end } else { end.start }
-  if includes_start and start.start < start.end and high <= start.start { return none }
-  if includes_end and end.start < end.end and end.end <= low { return none }
+  span else fail Missed { part: write_range(range) }
+}
+
+fn pair(text: Str, opening: Start, closing: End) -> Span? {
+  start = locate(text, opening.place.first, opening.place.steps, Span.at(0))
+  end = locate(text, closing.first, closing.steps, start) catch missed {
+    if not (closing.or_end and missed.ran_out) { fail missed }
+    Span.at(text.size)
+  }
+
+  low = if opening.is_included { start.start } else { start.end }
+  high = if closing.is_included { end.end } else { end.start }
+  if opening.is_included and start.start < start.end and high <= start.start { return none }
+  if closing.is_included and end.start < end.end and end.end <= low { return none }
   if low <= high { Span { start: low, end: high } } else { none }
 }
 
+type Outcome = spans(List<Span>) | missed(part: Text)
+
 // A syntax error fails the test.
-fn resolved(notation: Str, text: Str) -> List<Span>? {
+fn resolved(notation: Str, text: Str) -> Outcome {
   selector = addresses.parse(notation)
-  selector.resolve(text) catch _ { return none }
+  :spans(selector.resolve(text) catch miss { return :missed(miss.part) })
+}
+
+fn modeled(text: Str, range: Range) -> Outcome {
+  :spans([model(text, range) catch missed { return :missed(missed.part) }])
 }
 
 fn expect_agreement(text: Str, range: Range) {
-  expected: List<Span>? = if model(text, range) is some(span) { [span] } else { none }
-  expect (write_range(range), resolved(write_range(range), text)) == (write_range(range), expected)
+  notation = write_range(range)
+  expect (notation, resolved(notation, text)) == (notation, modeled(text, range))
 }
 
 test "ranges agree with the model" (pieces: [Piece], ranges: [Range]) {
@@ -268,11 +310,86 @@ test "ranges agree with the model on a text where many resolve" (ranges: [Range]
 }
 
 test "every step at the end of a range agrees with the model" (steps: [Next]) {
-  start = Place { first: :line(3), next: none }
-  firsts: List<First> = [:start, :line(4), :last_line, :end]
+  start = Start { is_included: true, place: Place { first: :line(3), steps: [] } }
+  firsts: List<First?> = [none, :start, :line(4), :last_line, :end]
   for first in firsts {
     for next in steps {
-      expect_agreement(sample, :pair(true, start, true, :place(Place { first, next })))
+      end = End { is_included: true, first, steps: [next], or_end: false }
+      expect_agreement(sample, :pair(start, end))
+    }
+  }
+}
+
+// A long place of random steps nearly always misses at an early one. So each step is tried, and
+// only kept for the next to follow if it resolves.
+fn expect_agreement_as_it_grows(text: Str, opening: Start, closing: End) {
+  var start = Start { ..opening, place: Place { first: opening.place.first, steps: [] } }
+  expect_agreement(text, :single(start.place))
+  if modeled(text, :single(start.place)) is :missed(_) { start.place.first = :start }
+  for next in opening.place.steps {
+    start.place.steps.push(next)
+    expect_agreement(text, :single(start.place))
+    expect_agreement(text, :onward(start))
+    if modeled(text, :single(start.place)) is :missed(_) { _ = start.place.steps.pop() }
+  }
+
+  if closing.first is not none {
+    expect_agreement(text, :pair(start, End { ..closing, steps: [] }))
+  }
+
+  var kept = List<Next>()
+  for next in closing.steps {
+    end = End { ..closing, steps: kept + [next] }
+    expect_agreement(text, :pair(start, end))
+    expect_agreement(text, :up_to(end))
+    if modeled(text, :pair(start, End { ..end, or_end: false })) is :spans(_) { kept.push(next) }
+  }
+}
+
+type Pieces = List<Piece> where it.size <= 64
+type Pairs = List<(Start, End)> where it.size <= 24
+
+test "places of many steps agree with the model" (pieces: Pieces, pairs: Pairs) {
+  text = text_of(pieces)
+  for (start, end) in pairs { expect_agreement_as_it_grows(text, start, end) }
+}
+
+test "places of many steps agree with the model on a text where many resolve" (pairs: Pairs) {
+  for (start, end) in pairs { expect_agreement_as_it_grows(sample, start, end) }
+}
+
+const some_steps: List<Next> = [
+  :column(2),
+  :down(0),
+  :down(1),
+  :up(0),
+  :up(1),
+  :right(2),
+  :left(2),
+  :block,
+  :body,
+  :search(:nth(1), :lines(:a)),
+  :search(:nth_last(2), :text(:aa)),
+  :search(:only, :text(:accent)),
+  :search(:nth(2), :blank),
+  :previous(1, :text(:a)),
+  :only_previous(:blank),
+]
+
+test "every two steps from a range's start agree with the model" {
+  place = each(
+    Place { first: :line(2), steps: [] },
+    Place { first: :search(:nth(1), :text(:accent)), steps: [] },
+    Place { first: :line(4), steps: [:down(1), :column(3)] },
+  )
+
+  start = Start { is_included: each(true, false), place }
+  (is_included, or_end) = (each(true, false), each(true, false))
+  for one in some_steps {
+    expect_agreement(sample, :pair(start, End { is_included, first: none, steps: [one], or_end }))
+    for two in some_steps {
+      end = End { is_included, first: none, steps: [one, two], or_end }
+      expect_agreement(sample, :pair(start, end))
     }
   }
 }
@@ -288,11 +405,11 @@ test "joins and subtractions agree with a flag for each byte" (parts: [(Bool, In
     flags[low..high + 1].fill(is_join)
     found = resolved(notation, "abcdefg")
     if not is_join and not (takes_something and flags.has(true)) {
-      expect found is none
+      expect found is :missed(_)
       return
     }
 
     runs = spans_of(flags.chunks_by(flag => flag).map(run => run.size))
-    expect found == runs.filter(run => flags[run.start])
+    expect found == :spans(runs.filter(run => flags[run.start]))
   }
 }
