@@ -413,3 +413,90 @@ test "joins and subtractions agree with a flag for each byte" (parts: [(Bool, In
     expect found == :spans(runs.filter(run => flags[run.start]))
   }
 }
+
+// What's selected so far: a flag for each byte, and the offsets of the empty spans.
+data Selection { flags: List<Bool>, points: List<Int> = [] }
+
+fn Selection.spans(self) -> List<Span> {
+  runs = spans_of(@flags.chunks_by(flag => flag).map(run => run.size))
+  all = runs.filter(run => @flags[run.start]) + @points.map(at => Span.at(at))
+  all.sorted_by(span => span.start)
+}
+
+fn Selection.join(edit self, span: Span) {
+  @flags[span.start..span.end].fill(true)
+  if span.start == span.end { _ = @points.push_unique(span.start) }
+  @points.retain(at => @flags.get(at - 1) != true and @flags.get(at) != true)
+}
+
+// Returns whether it took something, and left something.
+fn Selection.subtract(edit self, span: Span) -> Bool {
+  takes_something = @flags[span.start..span.end].has(true)
+  @flags[span.start..span.end].fill(false)
+  @points.retain(at => at <= span.start or at >= span.end)
+  takes_something and not @spans().is_empty()
+}
+
+data Part { is_join: Bool, range: Range }
+
+// Joins or subtracts each part in turn. As with steps, one that misses is tried and then left out.
+fn expect_agreement_on_parts(text: Str, parts: [Part]) {
+  var notation = "", selection = Selection { flags: List.filled(text.size, false) }
+  for part in parts {
+    is_join = part.is_join or notation.is_empty()
+    operation = if notation.is_empty() { "" } else if is_join { " and " } else { " except " }
+    longer = "{notation}{operation}{write_range(part.range)}"
+    var next = copy selection
+    var expected = modeled(text, part.range)
+    if expected is :spans([span]) {
+      if is_join { next.join(span) }
+      is_miss = not is_join and not next.subtract(span)
+      expected = if is_miss { :missed(write_range(part.range)) } else { :spans(next.spans()) }
+    }
+
+    expect (longer, resolved(longer, text)) == (longer, expected)
+    if expected is :spans(_) { (notation, selection) = (longer, next) }
+  }
+}
+
+type Gap = Int where 0 <= it <= 4
+
+// The range between two offsets of a text that has four bytes. It's empty if they're the same.
+fn between_gaps(a: Gap, b: Gap) -> Range {
+  (low, high) = (min(a, b), max(a, b))
+  right: Steps = if low == 0 { [] } else { [:right(low)] }
+  left: Steps = if high == 4 { [] } else { [:left(4 - high)] }
+  :pair(
+    Start { is_included: false, place: Place { first: :start, steps: right } },
+    End { is_included: false, first: :end, steps: left, or_end: false },
+  )
+}
+
+test "every three joins and subtractions agree with the model, empty ones included" {
+  var choices = List<Part>()
+  for high in 0..=4 {
+    for low in 0..=high {
+      for is_join in [true, false] {
+        choices.push(Part { is_join, range: between_gaps(low, high) })
+      }
+    }
+  }
+
+  for one in choices.filter(part => part.is_join) {
+    for two in choices {
+      for three in choices { expect_agreement_on_parts("abcd", [one, two, three]) }
+    }
+  }
+}
+
+type Cuts = List<(Bool, Gap, Gap)> where it.size <= 24
+type Parts = List<Part> where it.size <= 24
+
+test "longer runs of them agree with the model" (cuts: Cuts) {
+  parts = cuts.map(((is_join, a, b)) => Part { is_join, range: between_gaps(a, b) })
+  expect_agreement_on_parts("abcd", parts)
+}
+
+test "joins and subtractions of any ranges agree with the model" (parts: Parts) {
+  expect_agreement_on_parts(sample, parts)
+}
