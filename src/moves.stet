@@ -1,7 +1,7 @@
 // Where each kind of step leads.
 
 import ./blocks
-import ./document { Document }
+import ./document { Document, begins_line, is_line }
 import ./misses { Reason }
 import ./searches
 import ./spans { Span }
@@ -17,6 +17,16 @@ pub fn make(document: Document, move: Move, place: Span, floor: Size) -> Span {
   claim if line_asked_for(document, move, place) is some(number) {
     succeeds == (1 <= number <= document.line_count())
       and if succeeds { document.line(number) == result }
+  }
+
+  // Only an empty text has no last line, and nothing comes after it.
+  claim if move is :last_line {
+    fails == document.text.is_empty()
+      and if succeeds {
+        begins_line(document.text, result.start)
+          and is_line(document.text, result.start, result.end)
+          and result.end == document.text.size
+      }
   }
 
   claim if succeeds and move is :column(_) {

@@ -1,6 +1,7 @@
 // Finds the matches of a pattern within a region of a text. A match has to lie wholly inside the
 // region, and matches may overlap, so 'aa' matches "aaa" twice.
 
+import ./document { begins_line, is_line }
 import ./spans { Span }
 
 pub type Literal = Text where not it.is_empty()
@@ -20,6 +21,12 @@ pub spec fn matches_at(text: Str, pattern: Pattern, region: Span, at: Int) -> Bo
     :literal(literal) => appears_at(text, literal, at) and at + literal.size <= region.end
     :blank_line => blank_line_at(text, at) is some(line) and line.end <= region.end
   }
+}
+
+pub spec fn is_blank_line(text: [u8], start: Int, end: Int) -> Bool {
+  begins_line(text, start)
+    and is_line(text, start, end)
+    and every at in start..end { text[at] is ' ' | '\t' | '\r' | '\n' }
 }
 
 // Counts the region's matches that start in `low..high`.
@@ -176,6 +183,10 @@ fn last_before(text: Str, pattern: Pattern, region: Span, high: Size) -> Span? {
 // The line that starts at an offset, if one does and it has only spaces, tabs and its ending.
 pub fn blank_line_at(text: Str, start: Int) -> Span? {
   claim if result is some(line) { line.start == start < line.end and line.fits(text) }
+  claim if result is some(line) { is_blank_line(text, start, line.end) }
+  claim every end in 0..=text.size {
+    if is_blank_line(text, start, end) { result?.end == end }
+  }
 
   if start < 0 or start >= text.size or (start > 0 and text[start - 1] != '\n') { return none }
   end = text.bytes.skip(start, blanks)
