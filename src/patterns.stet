@@ -42,7 +42,10 @@ pub spec fn is_match(text: Str, pattern: Pattern, region: Span, span: Span) -> B
   matches_at(text, pattern, region, span.start)
     and span.start < span.end <= region.end
     and span.fits(text)
-    and if pattern is :literal(literal) { span.end == span.start + literal.size }
+    and match pattern {
+      :literal(literal) => span.end == span.start + literal.size
+      :blank_line => blank_line_at(text, span.start) == span
+    }
 }
 
 // The match that has `number - 1` others before it.
@@ -99,6 +102,7 @@ pub fn only(text: Str, pattern: Pattern, region: Span) -> Span fails TooFew | Am
   require region.fits(text)
 
   claim succeeds == (total(text, pattern, region) == 1)
+  claim fails TooFew == (total(text, pattern, region) == 0)
   claim if succeeds { is_match(text, pattern, region, result) }
   claim if succeeds {
     every at in 0..text.size {

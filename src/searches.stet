@@ -1,6 +1,7 @@
 // Carries out a search step, and says why it missed.
 
 import ./document { Document }
+import ./meaning
 import ./misses { Hint, Reason }
 import ./patterns { Ambiguous, Pattern, TooFew }
 import ./spans { Span }
@@ -18,6 +19,13 @@ pub fn run(document: Document, search: Search, place: Span, floor: Size) -> Span
     :only => total == 1
     :nth(number) => total >= number
   }
+
+  // It leads to the match that was asked for, counted from the end that was asked for.
+  claim meaning.found(document, search, place, floor) == if succeeds { some(result) } else { none }
+
+  // `or end` goes by these two reasons.
+  claim (fails Reason.not_found(_) or fails Reason.too_few_matches(_))
+    == meaning.runs_out(document.text, search, place, floor)
 
   region = region_of(document.text, search.direction, place, floor)
   found = pick(document.text, search, region) catch e {
@@ -48,11 +56,21 @@ fn region_of(text: Str, direction: Direction, place: Span, floor: Size) -> Span 
 pub fn pick(text: Str, search: Search, region: Span) -> Span {
   require region.fits(text)
 
-  match search.pick {
+  claim meaning.chosen(text, search, region) == if succeeds { some(result) } else { none }
+
+  found = match search.pick {
     :only => patterns.only(text, search.pattern, region)
     :nth(number) if search.direction is :next => patterns.nth(text, search.pattern, region, number)
     :nth(number) => patterns.nth_last(text, search.pattern, region, number)
   }
+
+  proof meaning.position_of(
+    region.start,
+    found.start,
+    region.end,
+    at => patterns.matches_at(text, search.pattern, region, at),
+  )
+  found
 }
 
 // Looks for what the author may have meant, when the region has no match.
