@@ -7,6 +7,48 @@ import ./patterns { Pattern, matches_at }
 import ./spans { Span }
 import ./syntax { Direction, Search }
 
+// Where each character in `low..high` starts.
+pub spec fn char_starts(text: Str, low: Int, high: Int) -> [Int] {
+  claim every at in result { low <= at < high and text.is_boundary(at) }
+
+  range_list(low, high).filter(at => text.is_boundary(at))
+}
+
+// The character that starts at an offset.
+pub spec fn char_at(text: Str, start: Int) -> Span {
+  require 0 <= start < text.size, text.is_boundary(start)
+
+  claim result.fits(text)
+
+  Span { start, end: char_starts(text, start + 1, text.size).first() else text.size }
+}
+
+// One of the characters in `low..high`, where the first is number 1.
+pub spec fn nth_char(text: Str, low: Size, high: Size, number: Int) -> Span? {
+  require high <= text.size
+
+  char_at(text, try char_starts(text, low, high).get(number - 1))
+}
+
+// The same, where the last is number 1.
+pub spec fn nth_last_char(text: Str, low: Size, high: Size, number: Int) -> Span? {
+  require high <= text.size
+
+  nth_char(text, low, high, char_starts(text, low, high).size + 1 - number)
+}
+
+// A line has a column for each character, and one more for its ending if it has one.
+pub spec fn column(document: Document, line_number: Int, number: Int) -> Span? {
+  line = try document.line(line_number)
+  content = document.without_ending(line)
+  width = char_starts(document.text, content.start, content.end).size
+  if number == width + 1 and content.end < line.end {
+    return Span { start: content.end, end: line.end }
+  }
+
+  nth_char(document.text, content.start, content.end, number)
+}
+
 // The part of the text that a search from a place looks at. It has nothing before `floor`.
 pub spec fn searched(text: Str, direction: Direction, place: Span, floor: Size) -> Span {
   require place.fits(text), text.is_boundary(floor)

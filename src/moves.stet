@@ -2,6 +2,7 @@
 
 import ./blocks
 import ./document { Document, begins_line, is_line }
+import ./meaning
 import ./misses { Reason }
 import ./searches
 import ./spans { Span }
@@ -32,6 +33,12 @@ pub fn make(document: Document, move: Move, place: Span, floor: Size) -> Span {
   claim if succeeds and move is :column(_) {
     document.line(document.line_number_at(place.start)) is some(line)
       and line.start <= result.start < result.end <= line.end
+  }
+
+  // A column is the very character that it counts to, and misses if its line is too short.
+  claim if move is :column(number) {
+    meaning.column(document, document.line_number_at(place.start), number)
+      == if succeeds { some(result) } else { none }
   }
 
   claim if move is :chars_after(count) {
@@ -82,11 +89,16 @@ fn line(document: Document, number: Int) -> Span {
 
 // A line's ending is one more column, whether it's LF or CR LF.
 fn column(document: Document, line_number: Int, number: Count) -> Span {
+  claim meaning.column(document, line_number, number) == if succeeds { some(result) } else { none }
+
   whole = line(document, line_number)
   content = document.without_ending(whole)
   char_count = document.text[content.start..content.end].char_count()
+  proof char_count_of_slice(document.text, content.start, content.end)
   if number <= char_count {
-    return char_after(document.text[..content.end], content.start, number)
+    char = char_after(document.text[..content.end], content.start, number)
+    proof is_nth_char(document.text, content.start, content.end, char, number)
+    return char
   }
 
   if number == char_count + 1 and content.end < whole.end {
@@ -151,4 +163,28 @@ fn char_before(text: Str, offset: Size, count: Count) -> Span {
   }
 
   char
+}
+
+proof fn char_count_of_slice(text: Str, low: Int, high: Int) {
+  require 0 <= low <= high <= text.size
+  decreases high
+
+  claim text.bytes[low..high].char_count() == chars_in(text, low, high)
+
+  if low < high { char_count_of_slice(text, low, high - 1) }
+}
+
+proof fn is_nth_char(text: Str, low: Size, high: Size, char: Span, number: Int) {
+  require low <= char.start < char.end <= high <= text.size, char.fits(text)
+  require chars_in(text, char.start, char.end) == 1, chars_in(text, low, char.end) == number
+
+  claim meaning.nth_char(text, low, high, number) == char
+
+  meaning.position_of(low, char.start, high, at => text.is_boundary(at))
+  prove chars_in(text, char.start + 1, char.end) == 0
+  if char.end < text.size {
+    meaning.position_of(char.start + 1, char.end, text.size, at => text.is_boundary(at))
+  }
+
+  prove meaning.char_at(text, char.start) == char
 }
