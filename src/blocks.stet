@@ -1,6 +1,7 @@
 // Indented blocks. A block is a heading, and the lines below it that are indented further.
 
 import ./document { Document }
+import ./meaning
 import ./misses { Reason }
 import ./patterns
 import ./spans { Span }
@@ -15,6 +16,7 @@ pub fn whole(document: Document, place: Span) -> Span {
   require place.fits(document.text)
 
   claim if succeeds { result.fits(document.text) }
+  claim meaning.block(document, place) == if succeeds { some(result) } else { none }
 
   find(document, place).whole
 }
@@ -24,6 +26,7 @@ pub fn body(document: Document, place: Span) -> Span {
   require place.fits(document.text)
 
   claim if succeeds { result.fits(document.text) }
+  claim meaning.body(document, place) == if succeeds { some(result) } else { none }
 
   block = find(document, place)
   if block.body.is_empty() { fail Reason.no_body(block.heading_line) }
@@ -37,18 +40,34 @@ fn find(document: Document, place: Span) -> Block {
     result.whole.fits(document.text) and result.body.fits(document.text)
   }
 
+  claim meaning.block(document, place) == if succeeds { some(result.whole) } else { none }
+  claim if succeeds {
+    meaning.heading(document, place)?.end == result.body.start
+      and result.body.end == result.whole.end
+  }
+
   heading_line = document.line_number_at(place.start)
   first =
     document.line(heading_line) else fail Reason.no_such_line(heading_line, document.line_count())
 
-  outer = indentation(document.text, first) else fail Reason.blank_heading(heading_line)
+  outer = indentation(document, heading_line) else fail Reason.blank_heading(heading_line)
   heading = if place.is_empty() { first } else { document.lines_around(place) }
 
   // Blank lines only join the block when a line of it follows them.
   var end = heading.end
-  for number in document.line_number_at(heading.end)..=document.line_count() {
+  below = document.line_number_at(heading.end)
+  for number in below..document.line_count() + 1 {
+    invariant meaning.first_outside(document, outer, below)
+      == meaning.first_outside(document, outer, number)
+    invariant every above in below..number { meaning.lines_up(document, outer, above) }
+    invariant if meaning.filled_lines(document, below, number).last() is some(last) {
+      meaning.numbered_line(document, last)?.end == end
+    } else {
+      end == heading.end
+    }
+
     line = document.line(number) else panic("the line was counted")
-    inner = indentation(document.text, line) else continue
+    inner = indentation(document, number) else continue
     if outer.starts_with(inner) { break }
 
     // Whether a tab is deeper than some spaces depends on the editor, so it would be a guess.
@@ -64,9 +83,13 @@ fn find(document: Document, place: Span) -> Block {
 }
 
 // The spaces and tabs that begin a line, or none if it's blank.
-fn indentation(text: Str, line: Span) -> [u8]? {
-  require line.fits(text)
+fn indentation(document: Document, number: Int) -> [u8]? {
+  require 1 <= number <= document.line_count()
 
-  if patterns.blank_line_at(text, line.start) is not none { return none }
-  text.bytes[line.start..text.bytes.skip(line.start, indenting)]
+  claim result == meaning.indentation(document, number)
+
+  line = document.line(number) else panic("the line was counted")
+  if patterns.blank_line_at(document.text, line.start) is not none { return none }
+  bytes = document.text.bytes[line.start..line.end]
+  bytes[..bytes.skip(0, indenting)]
 }

@@ -7,6 +7,13 @@ import ./patterns { Pattern, matches_at }
 import ./spans { Span }
 import ./syntax { Direction, Search }
 
+const spaces_and_tabs = ascii_set(" \t")
+
+// A claim's numbers have no limit, so this tests one before it's passed to code.
+pub spec fn numbered_line(document: Document, number: Int) -> Span? {
+  if 1 <= number <= document.line_count() { document.line(number) } else { none }
+}
+
 // Where each character in `low..high` starts.
 pub spec fn char_starts(text: Str, low: Int, high: Int) -> [Int] {
   claim every at in result { low <= at < high and text.is_boundary(at) }
@@ -39,7 +46,7 @@ pub spec fn nth_last_char(text: Str, low: Size, high: Size, number: Int) -> Span
 
 // A line has a column for each character, and one more for its ending if it has one.
 pub spec fn column(document: Document, line_number: Int, number: Int) -> Span? {
-  line = try document.line(line_number)
+  line = try numbered_line(document, line_number)
   content = document.without_ending(line)
   width = char_starts(document.text, content.start, content.end).size
   if number == width + 1 and content.end < line.end {
@@ -105,6 +112,75 @@ pub spec fn runs_out(text: Str, search: Search, place: Span, floor: Size) -> Boo
 
   needed = if search.pick is :nth(number) { number } else { 1 }
   patterns.total(text, search.pattern, searched(text, search.direction, place, floor)) < needed
+}
+
+// The spaces and tabs that begin a line, or none if it's blank or isn't there.
+pub spec fn indentation(document: Document, number: Int) -> [u8]? {
+  line = try numbered_line(document, number)
+  if patterns.is_blank_line(document.text, line.start, line.end) { return none }
+  bytes = document.text.bytes[line.start..line.end]
+  bytes[..bytes.skip(0, spaces_and_tabs)]
+}
+
+// Whether a line is indented no further than a heading, and so ends its block.
+pub spec fn ends_block(document: Document, outer: [u8], number: Int) -> Bool {
+  indentation(document, number) is some(inner) and outer.starts_with(inner)
+}
+
+// The first line from `number` on that ends a block, or else one past the last.
+pub spec fn first_outside(document: Document, outer: [u8], number: Int) -> Int {
+  decreases document.line_count() + 1 - number
+
+  claim result >= number
+
+  if number > document.line_count() or ends_block(document, outer, number) { return number }
+  first_outside(document, outer, number + 1)
+}
+
+// Whether a line's indentation begins with a heading's. A blank line passes too.
+pub spec fn lines_up(document: Document, outer: [u8], number: Int) -> Bool {
+  if indentation(document, number) is some(inner) { inner.starts_with(outer) }
+}
+
+// The lines that a place touches, or for an empty one the line that it's in.
+pub spec fn heading(document: Document, place: Span) -> Span? {
+  require place.fits(document.text)
+
+  if not place.is_empty() { return document.lines_around(place) }
+  document.line(document.line_number_at(place.start))
+}
+
+// The numbers of the lines in `low..high` that aren't blank.
+pub spec fn filled_lines(document: Document, low: Int, high: Int) -> [Int] {
+  claim every number in result {
+    low <= number < high and indentation(document, number) is not none
+  }
+
+  range_list(low, high).filter(number => indentation(document, number) is not none)
+}
+
+// A block's heading, and the lines under it as far as the last that's indented further.
+pub spec fn block(document: Document, place: Span) -> Span? {
+  require place.fits(document.text)
+
+  claim if result is some(whole) { whole.fits(document.text) }
+
+  top = try heading(document, place)
+  outer = try indentation(document, document.line_number_at(place.start))
+  first = document.line_number_at(top.end)
+  stop = first_outside(document, outer, first)
+  if any number in first..stop { not lines_up(document, outer, number) } { return none }
+  last = filled_lines(document, first, stop).last() else return top
+  Span { start: top.start, end: (try numbered_line(document, last)).end }
+}
+
+// A block without its heading, if that leaves anything.
+pub spec fn body(document: Document, place: Span) -> Span? {
+  require place.fits(document.text)
+
+  start = (try heading(document, place)).end
+  end = (try block(document, place)).end
+  if start < end { Span { start, end } } else { none }
 }
 
 // An offset's position in the list of those that pass a test is the number that pass before it.
