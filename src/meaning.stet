@@ -5,9 +5,92 @@
 import ./document { Document }
 import ./patterns { Pattern, matches_at }
 import ./spans { Span }
-import ./syntax { Direction, Search }
+import ./syntax { Bound, Direction, Move, Range, Search, Step }
 
 const spaces_and_tabs = ascii_set(" \t")
+
+// The span that a range names, or none if it misses.
+pub spec fn span_of(document: Document, range: Range) -> Span? {
+  claim if result is some(span) { span.fits(document.text) }
+
+  start = try start_of(document, range)
+  bound = range.end else return start
+  end = try end_of(document, bound, start)
+  low = if range.start.is_included { start.start } else { start.end }
+  high = if bound.is_included { end.end } else { end.start }
+
+  // A range can only be empty if it includes no line or character.
+  includes_text =
+    (range.start.is_included and not start.is_empty()) or (bound.is_included and not end.is_empty())
+
+  if low < high or (low == high and not includes_text) {
+    Span { start: low, end: high }
+  } else {
+    none
+  }
+}
+
+pub spec fn start_of(document: Document, range: Range) -> Span? {
+  place_of(document, range.start.steps, Span.at(0))
+}
+
+// The place at the far end of a range, whose steps are taken from its start.
+pub spec fn end_of(document: Document, bound: Bound, start: Span) -> Span? {
+  require start.fits(document.text)
+
+  if bound.or_end and is_out_of_matches(document, bound.steps, start) {
+    Span.at(document.text.size)
+  } else {
+    place_of(document, bound.steps, start)
+  }
+}
+
+// Where some steps lead from `origin`, or none if any of them misses.
+pub spec fn place_of(document: Document, steps: [Step], origin: Span) -> Span? {
+  require origin.fits(document.text)
+
+  claim if result is some(place) { place.fits(document.text) }
+
+  last = steps.last() else return origin
+  before = try place_of(document, steps[..steps.size - 1], origin)
+  destination(document, last.move, before, origin.end)
+}
+
+// Whether the first of the steps to miss is a search that has too few matches.
+pub spec fn is_out_of_matches(document: Document, steps: [Step], origin: Span) -> Bool {
+  require origin.fits(document.text)
+
+  last = steps.last() else return false
+  earlier = steps[..steps.size - 1]
+  before =
+    place_of(document, earlier, origin) else return is_out_of_matches(document, earlier, origin)
+  last.move is :search(search) and runs_out(document.text, search, before, origin.end)
+}
+
+// Where one step leads from a place, or none if it misses.
+pub spec fn destination(document: Document, move: Move, place: Span, floor: Size) -> Span? {
+  require place.fits(document.text), document.text.is_boundary(floor)
+
+  claim if result is some(reached) { reached.fits(document.text) }
+
+  text = document.text
+  first_line = document.line_number_at(place.start)
+  last_line = document.lines_begun_before(place.end)
+  match move {
+    :start => Span.at(0)
+    :end => Span.at(text.size)
+    :line(number) => numbered_line(document, number)
+    :last_line => numbered_line(document, document.line_count())
+    :column(number) => column(document, first_line, number)
+    :lines_after(count) => numbered_line(document, last_line + count)
+    :lines_before(count) => numbered_line(document, first_line - count)
+    :chars_after(count) => nth_char(text, place.end, text.size, count)
+    :chars_before(count) => nth_last_char(text, 0, place.start, count)
+    :search(search) => found(document, search, place, floor)
+    :block => block(document, place)
+    :body => body(document, place)
+  }
+}
 
 // A claim's numbers have no limit, so this tests one before it's passed to code.
 pub spec fn numbered_line(document: Document, number: Int) -> Span? {
@@ -191,4 +274,19 @@ pub proof fn position_of(low: Int, at: Int, high: Int, passes: fn(Int) -> Bool) 
   spec passed = range_list(low, high).filter(passes)
   claim passed.get(before) == at
   claim passed.size == before + 1 + range_list(at + 1, high).count(passes)
+}
+
+// No later step makes up for one that missed.
+pub proof fn first_miss_decides(document: Document, steps: [Step], count: Int, origin: Span) {
+  require origin.fits(document.text), 0 <= count <= steps.size
+  require place_of(document, steps[..count], origin) is none
+  decreases steps.size
+
+  claim place_of(document, steps, origin) is none
+  claim is_out_of_matches(document, steps, origin)
+    == is_out_of_matches(document, steps[..count], origin)
+
+  if count < steps.size {
+    first_miss_decides(document, steps[..steps.size - 1], count, origin)
+  }
 }

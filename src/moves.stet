@@ -13,6 +13,10 @@ pub fn make(document: Document, move: Move, place: Span, floor: Size) -> Span {
   require place.fits(document.text), document.text.is_boundary(floor)
 
   claim if succeeds { result.fits(document.text) }
+  claim meaning.destination(document, move, place, floor)
+    == if succeeds { some(result) } else { none }
+  claim (fails Reason.not_found(_) or fails Reason.too_few_matches(_))
+    == (move is :search(search) and meaning.runs_out(document.text, search, place, floor))
 
   // A step that counts lines gets the very line that it counted to, or else misses.
   claim if line_asked_for(document, move, place) is some(number) {
@@ -90,6 +94,7 @@ fn line(document: Document, number: Int) -> Span {
 // A line's ending is one more column, whether it's LF or CR LF.
 fn column(document: Document, line_number: Int, number: Count) -> Span {
   claim meaning.column(document, line_number, number) == if succeeds { some(result) } else { none }
+  claim succeeds or fails Reason.no_such_line(_, _) or fails Reason.no_such_column(_, _, _)
 
   whole = line(document, line_number)
   content = document.without_ending(whole)
@@ -113,6 +118,11 @@ fn char_after(text: Str, offset: Size, count: Count) -> Span {
   require text.is_boundary(offset)
 
   claim succeeds == (chars_in(text, offset, text.size) >= count)
+  claim succeeds or fails Reason.too_few_chars(_)
+  claim if succeeds { meaning.nth_char(text, offset, text.size, count) == result } by {
+    is_nth_char(text, offset, text.size, result, count)
+  }
+
   claim if succeeds { result.fits(text) and offset <= result.start < result.end }
   claim if succeeds { chars_in(text, offset, result.end) == count }
   claim if succeeds { chars_in(text, result.start, result.end) == 1 }
@@ -142,6 +152,11 @@ fn char_before(text: Str, offset: Size, count: Count) -> Span {
   require text.is_boundary(offset)
 
   claim succeeds == (chars_in(text, 0, offset) >= count)
+  claim succeeds or fails Reason.too_few_chars(_)
+  claim if succeeds { meaning.nth_last_char(text, 0, offset, count) == result } by {
+    is_nth_char(text, 0, offset, result, chars_in(text, 0, offset) + 1 - count)
+  }
+
   claim if succeeds { result.fits(text) and result.start < result.end <= offset }
   claim if succeeds { chars_in(text, result.start, offset) == count }
   claim if succeeds { chars_in(text, result.start, result.end) == 1 }

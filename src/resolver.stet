@@ -1,7 +1,8 @@
 // Finds the parts of a document that a parsed selector names.
 
 import ./document { Document }
-import ./misses { miss }
+import ./meaning
+import ./misses { Miss, miss }
 import ./moves
 import ./searches
 import ./span_lists { are_apart, covers }
@@ -53,6 +54,7 @@ fn apply(document: Document, selected: [Span], part: Part) -> List<Span> {
 
 fn resolve_range(document: Document, range: Range) -> Span {
   claim if succeeds { result.fits(document.text) }
+  claim meaning.span_of(document, range) == if succeeds { some(result) } else { none }
 
   // A range that runs through what it searched for reaches past its start.
   claim if succeeds
@@ -106,11 +108,19 @@ fn locate(document: Document, steps: [Step], origin: Span) -> Span {
 
   claim if succeeds { result.fits(document.text) }
   claim if succeeds and ends_in_search(steps) { result.end > origin.end }
+  claim meaning.place_of(document, steps, origin) == if succeeds { some(result) } else { none }
+  claim fails Miss { reason: :not_found(_) | :too_few_matches(_), .. }
+    == meaning.is_out_of_matches(document, steps, origin)
+
   claim before searches.pick(_, _, region) { region.start >= origin.end }
 
   var place = origin
-  for step in steps {
+  for index, step in steps {
+    invariant meaning.place_of(document, steps[..index], origin) == place
+    invariant not meaning.is_out_of_matches(document, steps[..index], origin)
+
     place = moves.make(document, step.move, place, origin.end) catch reason {
+      proof meaning.first_miss_decides(document, steps, index + 1, origin)
       fail miss(step.written, reason)
     }
   }
