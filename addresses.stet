@@ -7,6 +7,7 @@ must only panic explicitly
 
 import scan
 import ./src/document { Document }
+import ./src/meaning
 import ./src/misses
 import ./src/parser
 import ./src/proposer
@@ -45,6 +46,10 @@ pub fn Selector.resolve(self, text: Str) -> List<Span> fails Miss {
   claim if succeeds {
     result.size > 0 and span_lists.are_apart(result) and every span in result { span.fits(text) }
   }
+
+  // It returns just what the selector names, and misses only if that isn't there.
+  claim succeeds == meaning.resolves(Document(text), @parts)
+  claim if succeeds { meaning.is_selection(Document(text), @parts, result) }
 
   resolver.resolve(Document(text), @parts)
 }

@@ -4,10 +4,55 @@
 
 import ./document { Document }
 import ./patterns { Pattern, matches_at }
+import ./span_lists { covers, has_empty }
 import ./spans { Span }
-import ./syntax { Bound, Direction, Move, Range, Search, Step }
+import ./syntax { Bound, Direction, Move, Part, Range, Search, Step }
 
 const spaces_and_tabs = ascii_set(" \t")
+
+// Whether every range is found, and every subtraction takes something and leaves something.
+pub spec fn resolves(document: Document, parts: [Part]) -> Bool {
+  last = parts.last() else return true
+  earlier = parts[..parts.size - 1]
+  span = span_of(document, last.range) else return false
+  resolves(document, earlier)
+    and if last.operation is :subtract {
+      (any at in span.start..span.end { selects(document, earlier, at) })
+        and any at in 0..=document.text.size {
+          selects(document, parts, at) or selects_empty(document, parts, at)
+        }
+    }
+}
+
+// Whether the byte at an offset is selected. The last range that has it decides.
+pub spec fn selects(document: Document, parts: [Part], at: Int) -> Bool {
+  last = parts.last() else return false
+  if span_of(document, last.range) is some(span) and span.start <= at < span.end {
+    return last.operation is :join
+  }
+
+  selects(document, parts[..parts.size - 1], at)
+}
+
+// Whether an empty span is selected at an offset. One stays until it touches a byte that's
+// selected, or is inside a range that's subtracted.
+pub spec fn selects_empty(document: Document, parts: [Part], at: Int) -> Bool {
+  last = parts.last() else return false
+  span = span_of(document, last.range) else return false
+  was_selected = selects_empty(document, parts[..parts.size - 1], at)
+  match last.operation {
+    :join => (was_selected or span.start == at == span.end)
+      and not selects(document, parts, at - 1)
+      and not selects(document, parts, at)
+    :subtract => was_selected and not span.start < at < span.end
+  }
+}
+
+// Whether the spans have just the bytes and the empty spans that the parts select.
+pub spec fn is_selection(document: Document, parts: [Part], spans: [Span]) -> Bool {
+  (every at: Int { covers(spans, at) == selects(document, parts, at) })
+    and every at: Int { has_empty(spans, at) == selects_empty(document, parts, at) }
+}
 
 // The span that a range names, or none if it misses.
 pub spec fn span_of(document: Document, range: Range) -> Span? {
@@ -288,5 +333,16 @@ pub proof fn first_miss_decides(document: Document, steps: [Step], count: Int, o
 
   if count < steps.size {
     first_miss_decides(document, steps[..steps.size - 1], count, origin)
+  }
+}
+
+pub proof fn each_part_has_to_resolve(document: Document, parts: [Part], count: Int) {
+  require 0 <= count <= parts.size
+  decreases parts.size
+
+  claim if resolves(document, parts) { resolves(document, parts[..count]) }
+
+  if count < parts.size {
+    each_part_has_to_resolve(document, parts[..parts.size - 1], count)
   }
 }

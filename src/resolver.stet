@@ -16,19 +16,41 @@ pub fn resolve(document: Document, parts: [Part]) -> List<Span> {
 
   claim if succeeds and parts.size > 0 { result.size > 0 }
 
+  claim succeeds == meaning.resolves(document, parts)
+  claim if succeeds { meaning.is_selection(document, parts, result) }
+
   var selected = List<Span>()
-  for part in parts { selected = apply(document, selected, part) }
+  for index, part in parts {
+    invariant are_apart(selected) and every span in selected { span.fits(document.text) }
+    invariant meaning.resolves(document, parts[..index])
+    invariant meaning.is_selection(document, parts[..index], selected)
+
+    proof meaning.each_part_has_to_resolve(document, parts, index + 1)
+    selected = apply(document, selected, part, proof_only(parts[..index + 1]))
+  }
 
   selected
 }
 
-fn apply(document: Document, selected: [Span], part: Part) -> List<Span> {
+// `so_far` is the selector up to and including this part, which only the claims need.
+fn apply(
+  document: Document,
+  selected: [Span],
+  part: Part,
+  so_far: ProofOnly<List<Part>>,
+) -> List<Span> {
   proved require are_apart(selected), every span in selected { span.fits(document.text) }
+  proved require so_far.last() == part
+  spec earlier = so_far[..so_far.size - 1]
+  proved require meaning.resolves(document, earlier),
+    meaning.is_selection(document, earlier, selected)
 
   claim if succeeds {
     are_apart(result) and every span in result { span.fits(document.text) }
   }
 
+  claim succeeds == meaning.resolves(document, so_far)
+  claim if succeeds { meaning.is_selection(document, so_far, result) }
   claim if succeeds { result.size > 0 }
   claim if succeeds {
     every at: Int {
@@ -49,6 +71,14 @@ fn apply(document: Document, selected: [Span], part: Part) -> List<Span> {
 
   rest = span_lists.subtract(selected, span)
   if rest.is_empty() { fail miss(part.range.written, :nothing_left) }
+  prove every kept in selected {
+    if kept.overlaps(span) {
+      meaning.selects(document, earlier, max(kept.start, span.start))
+    }
+  }
+
+  prove meaning.selects(document, so_far, rest[0].start)
+    or meaning.selects_empty(document, so_far, rest[0].start)
   rest
 }
 

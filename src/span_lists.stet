@@ -10,6 +10,10 @@ pub spec fn covers(spans: [Span], at: Int) -> Bool {
   any span in spans { span.has(at) }
 }
 
+pub spec fn has_empty(spans: [Span], at: Int) -> Bool {
+  any span in spans { span.start == at == span.end }
+}
+
 // Adds a span, merging it with any that it overlaps or touches.
 pub fn join(spans: [Span], added: Span) -> List<Span> {
   proved require are_apart(spans)
@@ -17,6 +21,12 @@ pub fn join(spans: [Span], added: Span) -> List<Span> {
   claim are_apart(result) and result.size > 0
   claim every at: Int { covers(result, at) == (covers(spans, at) or added.has(at)) }
   claim every span in result { has_known_ends(span, spans, added) }
+  claim every at: Int {
+    has_empty(result, at)
+      == ((has_empty(spans, at) or added.start == at == added.end)
+        and not covers(result, at - 1)
+        and not covers(result, at))
+  }
 
   first = spans.partition_point(span => span.end < added.start)
   after = spans.partition_point(span => span.start <= added.end)
@@ -39,6 +49,9 @@ pub fn subtract(spans: [Span], removed: Span) -> List<Span> {
   }
 
   claim every span in result { has_known_ends(span, spans, removed) }
+  claim every at: Int {
+    has_empty(result, at) == (has_empty(spans, at) and not removed.start < at < removed.end)
+  }
 
   first = spans.partition_point(span => span.end <= removed.start)
   after = spans.partition_point(span => span.start < removed.end)
