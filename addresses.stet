@@ -12,6 +12,7 @@ import ./src/misses
 import ./src/parser
 import ./src/proposer
 import ./src/resolver
+import ./src/rules
 import ./src/span_lists
 import ./src/spans
 import ./src/syntax
@@ -48,19 +49,46 @@ pub fn Selector.resolve(self, text: Str) -> List<Span> fails Miss {
   }
 
   // It returns just what the selector names, and misses only if that isn't there.
-  claim succeeds == meaning.resolves(Document(text), @parts)
-  claim if succeeds { meaning.is_selection(Document(text), @parts, result) }
+  spec document = Document(text)
+  claim succeeds == meaning.resolves(document, @parts)
+  claim if succeeds { meaning.is_selection(document, @parts, result) }
+
+  // In each of its ranges, the search for the end begins after the start, a unique search has one
+  // match, and nothing is clipped to fit.
+  claim if succeeds {
+    every part in @parts {
+      rules.seeks_end_after_start(document, part.range)
+        and rules.only_matches_once(document, part.range)
+        and rules.clips_nothing(document, part.range)
+    }
+  } by {
+    rules.hold_when_resolved(document, @parts)
+  }
 
   resolver.resolve(Document(text), @parts)
 }
 
 // Parses a selector and resolves it.
 pub fn resolve(notation: Str, text: Str) -> List<Span> fails SyntaxError | Miss {
+  // So all that's claimed of `Selector.resolve` holds here too.
+  claim if parse(notation) returns selector {
+    if selector.resolve(text) returns found { succeeds and result == found } else { fails Miss }
+  } else {
+    fails SyntaxError
+  }
+
   parse(notation).resolve(text)
 }
 
 // Returns the text of each span that a selector names.
 pub fn quote(notation: Str, text: Str) -> List<Text> fails SyntaxError | Miss {
+  claim never panics
+  claim succeeds == (resolve(notation, text) succeeds)
+  claim if succeeds and resolve(notation, text) returns found {
+    result.size == found.size
+      and every index, span in found { result[index] == text[span.start..span.end] }
+  }
+
   resolve(notation, text).map(span => copy text[span.start..span.end])
 }
 

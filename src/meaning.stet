@@ -149,13 +149,15 @@ pub spec fn char_starts(text: Str, low: Int, high: Int) -> [Int] {
   range_list(low, high).filter(at => text.is_boundary(at))
 }
 
-// The character that starts at an offset.
+// The character that starts at an offset, with the bytes that continue it in UTF-8.
 pub spec fn char_at(text: Str, start: Int) -> Span {
   require 0 <= start < text.size, text.is_boundary(start)
 
-  claim result.fits(text)
+  claim result.fits(text) and result.start == start < result.end
+  claim every at in start + 1..result.end { not text.is_boundary(at) }
 
-  Span { start, end: char_starts(text, start + 1, text.size).first() else text.size }
+  rest = text.bytes[start + 1..]
+  Span { start, end: start + 1 + (rest.find_where(byte => not 128 <= byte < 192) else rest.size) }
 }
 
 // One of the characters in `low..high`, where the first is number 1.

@@ -197,8 +197,11 @@ proof fn is_nth_char(text: Str, low: Size, high: Size, char: Span, number: Int) 
 
   meaning.position_of(low, char.start, high, at => text.is_boundary(at))
   prove chars_in(text, char.start + 1, char.end) == 0
-  if char.end < text.size {
-    meaning.position_of(char.start + 1, char.end, text.size, at => text.is_boundary(at))
+
+  prove every at in char.start + 1..char.end { not text.is_boundary(at) } by {
+    if text.is_boundary(at) {
+      meaning.position_of(char.start + 1, at, char.end, each => text.is_boundary(each))
+    }
   }
 
   prove meaning.char_at(text, char.start) == char
