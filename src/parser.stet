@@ -1,7 +1,13 @@
 // Parses the notation that README.md describes.
 
+part proofs/parser
+
 import scan { Scanner }
 import ./literals
+import ./spelling {
+  Outline, Route, continues, is_next, is_past, is_plain, of_closing, of_move, of_opening,
+  of_outline, of_pick, of_route, of_search, position, token_at,
+}
 import ./syntax {
   Bound, Count, Direction, Excerpt, Move, Operation, Part, Pick, Range, Search, Step,
 }
@@ -17,16 +23,35 @@ type Role = start | end
 pub fn parse(notation: Str) -> List<Part> {
   claim if succeeds { result.size > 0 }
 
+  // It reads back whatever the proposer relies on.
+  claim every outline: Outline {
+    if outline.can_be_spelled() and notation.bytes == of_outline(outline) {
+      succeeds and is_just(outline, result)
+    }
+  }
+
+  proof outlines_are_at_start(notation)
   var input = scan.new(notation)
   var parts: List<Part> = [Part { operation: :join, range: parse_range(edit input) }]
   while input.skip_to_token() is not none {
+    invariant every outline: Outline {
+      if outline_at(notation, outline) {
+        is_just(outline, parts) and is_plain(input) and position(input) == input.text.size
+      }
+    }
+
     decreases input.remaining()
 
+    prove every outline: Outline { not outline_at(notation, outline) }
     operation = parse_operation(edit input)
     parts.push(Part { operation, range: parse_range(edit input) })
   }
 
   parts
+}
+
+pub spec fn is_just(outline: Outline, parts: [Part]) -> Bool {
+  parts.size == 1 and parts[0].operation is :join and outline.describes(parts[0].range)
 }
 
 fn parse_operation(edit input: Scanner) -> Operation {
@@ -39,6 +64,18 @@ fn parse_operation(edit input: Scanner) -> Operation {
 
 fn parse_range(edit input: Scanner) -> Range {
   claim input.remaining() <= old input.remaining()
+  claim continues(input, old input)
+  claim every outline: Outline {
+    if is_plain(old input) and old input.offset() == 0 and outline_at((old input).text, outline) {
+      succeeds and outline.describes(result) and position(input) == input.text.size
+    }
+  }
+
+  spec is_at_start = is_plain(input) and input.offset() == 0
+  spec text = input.text
+  prove every outline: Outline {
+    if is_at_start and outline_at(text, outline) { position(input) == 0 and has_no_end(input) }
+  }
 
   offset = token_offset(edit input)
   if parse_end(edit input) is some(end) {
@@ -48,6 +85,15 @@ fn parse_range(edit input: Scanner) -> Range {
 
   has_from = eat_word(edit input, "from")
   has_after = not has_from and eat_word(edit input, "after")
+  prove every outline: Outline {
+    if is_at_start and outline_at(text, outline) {
+      not has_from
+        and has_after == not outline.includes_start
+        and has_route(input, outline.start)
+        and position(input) == of_opening(outline.includes_start).size
+    }
+  }
+
   start = Bound { steps: parse_place(edit input, :start), is_included: not has_after }
   var end = parse_end(edit input)
   written = excerpt_since(input, offset)
@@ -60,9 +106,33 @@ fn parse_range(edit input: Scanner) -> Range {
 
 fn parse_end(edit input: Scanner) -> Bound? {
   claim input.remaining() <= old input.remaining()
+  claim continues(input, old input)
+  claim if has_no_end(old input) {
+    succeeds and result is none and position(input) == position(old input)
+  }
 
-  is_included = input.eat_token(",") or eat_word(edit input, "to")
+  claim every route: Route, is_included: Bool {
+    if is_plain(old input) and end_at((old input).text, position(old input), route, is_included) {
+      succeeds
+        and result is some(bound)
+        and route.describes(bound.steps)
+        and bound.is_included == is_included
+        and not bound.or_end
+        and position(input) == input.text.size
+    }
+  }
+
+  is_included = eat_symbol(edit input, ",") or eat_word(edit input, "to")
   if not is_included and not eat_word(edit input, "until") { return none }
+  prove not has_no_end(old input)
+  prove every route: Route, is_to: Bool {
+    if is_plain(old input) and end_at((old input).text, position(old input), route, is_to) {
+      is_included == is_to
+        and has_route(input, route)
+        and position(input) + of_route(route).size == input.text.size
+    }
+  }
+
   steps = parse_place(edit input, :end)
   offset = token_offset(edit input)
   or_end = eat_words(edit input, "or", "end")
@@ -75,9 +145,20 @@ fn parse_end(edit input: Scanner) -> Bound? {
 
 fn parse_place(edit input: Scanner, role: Role) -> List<Step> {
   claim input.remaining() <= old input.remaining()
+  claim continues(input, old input)
+  claim every route: Route {
+    if has_route(old input, route) {
+      succeeds and route.describes(result) and is_past(input, old input, of_route(route))
+    }
+  }
 
   var steps = List<Step>()
   loop {
+    invariant continues(input, old input)
+    invariant every route: Route {
+      if has_route(old input, route) { is_on_route(old input, route, steps, input) }
+    }
+
     decreases (Int(steps.is_empty()), input.remaining())
 
     offset = token_offset(edit input)
@@ -93,6 +174,12 @@ fn parse_place(edit input: Scanner, role: Role) -> List<Step> {
 
 fn parse_first_move(edit input: Scanner, role: Role) -> Move {
   claim input.remaining() <= old input.remaining()
+  claim continues(input, old input)
+  claim every move: Move {
+    if is_plain(old input) and move_at((old input).text, position(old input), move) {
+      succeeds and result == move and is_past(input, old input, of_move(move))
+    }
+  }
 
   offset = input.offset()
   if parse_anchor(edit input) is some(move) { return move }
@@ -117,10 +204,24 @@ fn parse_first_move(edit input: Scanner, role: Role) -> Move {
 // Parses a move that only the first step of a place can make.
 fn parse_anchor(edit input: Scanner) -> Move? {
   claim input.remaining() <= old input.remaining()
+  claim continues(input, old input)
+  claim if has_word(old input, "start") {
+    succeeds and result == :start and is_past(input, old input, "start")
+  }
+
+  claim if has_word(old input, "end") {
+    succeeds and result == :end and is_past(input, old input, "end")
+  }
+
+  claim every search: Search {
+    if has_search(old input, search) {
+      succeeds and result is none and position(input) == position(old input)
+    }
+  }
 
   if eat_word(edit input, "start") { return :start }
   if eat_word(edit input, "end") { return :end }
-  if input.eat_token("$") or eat_words(edit input, "last", "line") { return :last_line }
+  if eat_symbol(edit input, "$") or eat_words(edit input, "last", "line") { return :last_line }
   if eat_word(edit input, "line") or (is_at_digit(edit input) and not is_at_ordinal(input)) {
     number = parse_count(edit input, "lines")
 
@@ -135,9 +236,24 @@ fn parse_anchor(edit input: Scanner) -> Move? {
 // Parses a move that begins at the place before it.
 fn parse_relative_move(edit input: Scanner) -> Move? {
   claim input.remaining() <= old input.remaining()
+  claim continues(input, old input)
+  claim if is_plain(old input) and stop_at((old input).text, position(old input)) {
+    succeeds and result is none and position(input) == position(old input)
+  }
+
+  claim every search: Search {
+    if is_next(old input, "then ")
+        and search_at((old input).text, position(old input) + 5, search) {
+      succeeds
+        and result == :search(search)
+        and position(input)
+          == token_at(input.text, position(old input) + 5 + of_search(search).size)
+    }
+  }
+
   claim if succeeds and result is not none { input.remaining() < old input.remaining() }
 
-  if input.eat_token(":") or eat_word(edit input, "column") {
+  if eat_symbol(edit input, ":") or eat_word(edit input, "column") {
     return :column(parse_count(edit input, "columns"))
   }
 
@@ -147,13 +263,14 @@ fn parse_relative_move(edit input: Scanner) -> Move? {
 
   if eat_word(edit input, "block") { return :block }
   if eat_word(edit input, "body") { return :body }
-  if input.eat_token("+") { return parse_offset(edit input, is_forward: true) }
-  if input.eat_token("-") { return parse_offset(edit input, is_forward: false) }
+  if eat_symbol(edit input, "+") { return parse_offset(edit input, is_forward: true) }
+  if eat_symbol(edit input, "-") { return parse_offset(edit input, is_forward: false) }
   none
 }
 
 fn parse_offset(edit input: Scanner, is_forward: Bool) -> Move {
   claim input.remaining() <= old input.remaining()
+  claim continues(input, old input)
 
   offset = token_offset(edit input)
   number = parse_number(edit input)
@@ -169,6 +286,12 @@ fn parse_offset(edit input: Scanner, is_forward: Bool) -> Move {
 // Returns none, and consumes nothing, if no search comes next.
 fn parse_search(edit input: Scanner) -> Search? {
   claim input.remaining() <= old input.remaining()
+  claim continues(input, old input)
+  claim every search: Search {
+    if has_search(old input, search) {
+      succeeds and result == search and is_past(input, old input, of_search(search))
+    }
+  }
 
   offset = token_offset(edit input)
   pick = parse_pick(edit input)
@@ -187,6 +310,16 @@ fn parse_search(edit input: Scanner) -> Search? {
 }
 
 fn parse_pick(edit input: Scanner) -> Pick {
+  claim input.remaining() <= old input.remaining()
+  claim continues(input, old input)
+  claim every search: Search {
+    if has_search(old input, search) {
+      succeeds
+        and result == search.pick
+        and position(input) == position(old input) + of_pick(search.pick).size
+    }
+  }
+
   offset = input.offset()
   if eat_word(edit input, "only") {
     if eat_word(edit input, "last") {
@@ -207,6 +340,12 @@ fn parse_pick(edit input: Scanner) -> Pick {
 }
 
 fn parse_direction(edit input: Scanner) -> Direction {
+  claim input.remaining() <= old input.remaining()
+  claim continues(input, old input)
+  claim if is_plain(old input) and input.text.get(position(old input)) is not some('l' | 'p') {
+    result is :next and position(input) == position(old input)
+  }
+
   if eat_word(edit input, "last") { return :last }
   if eat_word(edit input, "previous") { return :previous }
   :next
@@ -214,11 +353,28 @@ fn parse_direction(edit input: Scanner) -> Direction {
 
 // Whether something like 2nd comes next.
 fn is_at_ordinal(input: Scanner) -> Bool {
+  claim if result { input.rest.get(0) is some('0'..='9') }
+  claim every number: Count {
+    if is_plain(input)
+        and ordinal_at(input.text, input.offset(), input.offset() + decimal(number).size, number) {
+      result
+    }
+  }
+
   var ahead = copy input
   not ahead.eat_while(digits).is_empty() and ordinal_suffixes.has(ahead.eat_while(letters))
 }
 
 fn parse_number(edit input: Scanner) -> Size {
+  claim input.remaining() <= old input.remaining()
+  claim continues(input, old input)
+  spec start = position(old input)
+  claim every number: Count {
+    if is_plain(old input) and ordinal_at(input.text, start, start + decimal(number).size, number) {
+      succeeds and result == number and input.offset() == start + decimal(number).size
+    }
+  }
+
   offset = token_offset(edit input)
   written = input.eat_while(digits)
   if written.is_empty() { fail input.error("expected a number") }
@@ -235,10 +391,40 @@ fn is_at_digit(edit input: Scanner) -> Bool {
   input.skip_to_token() is some(byte) and byte.is_digit()
 }
 
-fn eat_word(edit input: Scanner, word: Str) -> Bool { input.eat_keyword(word, letters) }
+fn eat_word(edit input: Scanner, word: Str) -> Bool {
+  claim input.remaining() <= old input.remaining() - if result { word.size } else { 0 }
+  claim continues(input, old input)
+  claim if is_plain(old input) {
+    result == has_word(old input, word)
+      and input.offset() == position(old input) + if result { word.size } else { 0 }
+  }
+
+  input.eat_keyword(word, letters)
+}
+
+fn eat_symbol(edit input: Scanner, symbol: Str) -> Bool {
+  claim input.remaining() <= old input.remaining() - if result { symbol.size } else { 0 }
+  claim continues(input, old input)
+  claim if is_plain(old input) {
+    result == is_next(old input, symbol)
+      and input.offset() == position(old input) + if result { symbol.size } else { 0 }
+  }
+
+  input.eat_token(symbol)
+}
 
 // Consumes both words, or neither.
 fn eat_words(edit input: Scanner, first: Str, second: Str) -> Bool {
+  claim input.remaining() <= old input.remaining()
+  claim continues(input, old input)
+  claim if not result { identical(input, old input) }
+  claim if is_plain(old input) and result { has_word(old input, first) }
+
+  // This is the one pair of words that a proposal has.
+  claim if first == "blank" and second == "line" and has_word(old input, "blank line") {
+    result and input.offset() == position(old input) + 10
+  }
+
   var ahead = copy input
   if not (eat_word(edit ahead, first) and eat_word(edit ahead, second)) { return false }
   input = ahead
@@ -246,6 +432,10 @@ fn eat_words(edit input: Scanner, first: Str, second: Str) -> Bool {
 }
 
 fn token_offset(edit input: Scanner) -> Size {
+  claim input.remaining() <= old input.remaining()
+  claim continues(input, old input) and result == input.offset()
+  claim if is_plain(old input) { result == position(old input) }
+
   _ = input.skip_to_token()
   input.offset()
 }

@@ -2,6 +2,112 @@
 // and the parser to read them back.
 
 import scan { Scanner }
+import ./syntax { Move, Pick, Range, Search, Step }
+
+// The few forms of selector that are enough to name any span: one range, whose places each have
+// `start`, `end` or a forward search, and perhaps a second search.
+pub spec data Outline { start: Route, includes_start: Bool, end: Route?, includes_end: Bool }
+pub spec data Route { first: Move, second: Search? }
+
+pub spec fn Outline.can_be_spelled(self) -> Bool {
+  @start.can_be_spelled() and if @end is some(end) { end.can_be_spelled() } else { @includes_start }
+}
+
+pub spec fn Route.can_be_spelled(self) -> Bool {
+  (@first is :start | :end or (@first is :search(first) and can_spell(first)))
+    and if @second is some(second) { can_spell(second) }
+}
+
+// Whether a parsed range says what the outline does.
+pub spec fn Outline.describes(self, range: Range) -> Bool {
+  @start.describes(range.start.steps)
+    and range.start.is_included == @includes_start
+    and if @end is some(end) {
+      range.end is some(bound)
+        and end.describes(bound.steps)
+        and bound.is_included == @includes_end
+        and not bound.or_end
+    } else {
+      range.end is none
+    }
+}
+
+pub spec fn Route.describes(self, steps: [Step]) -> Bool {
+  steps.size > 0
+    and steps[0].move == @first
+    and if @second is some(second) {
+      steps.size == 2 and steps[1].move == :search(second)
+    } else {
+      steps.size == 1
+    }
+}
+
+pub spec fn of_outline(outline: Outline) -> [u8] {
+  start = of_opening(outline.includes_start) + of_route(outline.start)
+  end = outline.end else return start
+  start + " " + of_closing(outline.includes_end) + of_route(end)
+}
+
+pub spec fn of_opening(is_included: Bool) -> [u8] {
+  if is_included { [] } else { "after " }
+}
+
+pub spec fn of_closing(is_included: Bool) -> [u8] {
+  if is_included { "to " } else { "until " }
+}
+
+pub spec fn of_route(route: Route) -> [u8] {
+  second = route.second else return of_move(route.first)
+  of_move(route.first) + " then " + of_search(second)
+}
+
+pub spec fn of_move(move: Move) -> [u8] {
+  match move {
+    :start => "start"
+    :end => "end"
+    :search(search) => of_search(search)
+    else => []
+  }
+}
+
+// Whether a search is one that a proposal may have.
+pub spec fn can_spell(search: Search) -> Bool {
+  search.direction is :next and (search.names_lines or search.pattern is :literal(_))
+}
+
+pub spec fn of_search(search: Search) -> [u8] {
+  opaque
+
+  claim result.size == of_pick(search.pick).size + of_target(search).size
+
+  of_pick(search.pick) + of_target(search)
+}
+
+pub spec fn of_pick(pick: Pick) -> [u8] {
+  match pick {
+    :only => "only "
+    :nth(1) => []
+    :nth(number) => decimal(number) + ordinal_suffix(number) + " "
+  }
+}
+
+pub spec fn ordinal_suffix(number: Int) -> [u8] {
+  if 11 <= number % 100 <= 13 { return "th" }
+  match number % 10 {
+    1 => "st"
+    2 => "nd"
+    3 => "rd"
+    else => "th"
+  }
+}
+
+pub spec fn of_target(search: Search) -> [u8] {
+  match search.pattern {
+    :blank_line => "blank line"
+    :literal(literal) if search.names_lines => of_literal(literal)
+    :literal(literal) => "text " + of_literal(literal)
+  }
+}
 
 // A literal in whichever quotes it needs fewer escapes in.
 pub spec fn of_literal(literal: [u8]) -> [u8] {
@@ -56,6 +162,12 @@ pub spec fn in_hex(number: Int) -> [u8] {
 
 // Whether a scanner is just one that was made for its text and moved along, with no comments set.
 pub spec fn is_plain(input: Scanner) -> Bool {
+  opaque
+
+  claim if result {
+    input.offset() <= input.text.size and input.rest.bytes == input.text.bytes[input.offset()..]
+  }
+
   input.text.is_boundary(input.offset())
     and identical(input, scanner_at(input.text, input.offset()))
 }
@@ -75,8 +187,12 @@ pub spec fn continues(input: Scanner, before: Scanner) -> Bool {
 
 const whitespace = ascii_set(" \t\n\r\u{c}")
 
-// The offset of a scanner's next token.
-pub spec fn position(input: Scanner) -> Int { input.text.bytes.skip(input.offset(), whitespace) }
+// The offset of the first token at or after an offset.
+pub spec fn token_at(text: [u8], offset: Int) -> Int {
+  if 0 <= offset <= text.size { text.skip(offset, whitespace) } else { offset }
+}
+
+pub spec fn position(input: Scanner) -> Int { token_at(input.text, input.offset()) }
 
 // Whether a scanner's next token begins with what's written.
 pub spec fn is_next(input: Scanner, written: [u8]) -> Bool {
@@ -85,6 +201,5 @@ pub spec fn is_next(input: Scanner, written: [u8]) -> Bool {
 
 // Whether a scanner has consumed what was written next at `before`, and no other token.
 pub spec fn is_past(input: Scanner, before: Scanner, written: [u8]) -> Bool {
-  end = position(before) + written.size
-  end <= before.text.size and position(input) == before.text.bytes.skip(end, whitespace)
+  position(input) == token_at(before.text, position(before) + written.size)
 }
