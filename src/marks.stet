@@ -4,6 +4,8 @@ import ./document { Document }
 import ./literals
 import ./patterns { Literal, Pattern }
 import ./spans { Span }
+import ./spelling
+import ./syntax { Pick, Search }
 
 // `found` is one match of the pattern, and `place` is where a search that picks it leads.
 pub data Mark { pattern: Pattern, names_lines: Bool, found: Span, place: Span }
@@ -16,6 +18,17 @@ pub spec fn Mark.is_in(self, text: Str, room: Span) -> Bool {
     and @found.end <= @place.end <= room.end
 }
 
+// Whether `found` really is a match, and `place` is where it leads.
+pub spec fn Mark.is_true(self, document: Document) -> Bool {
+  patterns.is_match(document.text, @pattern, Span { start: 0, end: document.text.size }, @found)
+    and @place == (if @names_lines { document.lines_around(@found) } else { @found })
+    and (@names_lines or @pattern is :literal(_))
+}
+
+pub spec fn Mark.search(self, pick: Pick) -> Search {
+  Search { pattern: @pattern, pick, direction: :next, names_lines: @names_lines }
+}
+
 // A short literal is less likely to be touched by an edit, and a long one likelier to be unique.
 // These are the sizes in bytes that are tried.
 const widths = [40, 200]
@@ -23,6 +36,8 @@ const widths = [40, 200]
 const padding = ascii_set(" \t\r\n")
 
 pub fn Mark.notation(self) -> Text {
+  claim result.bytes == spelling.of_target(@search(:nth(1)))
+
   match @pattern {
     :blank_line => "blank line"
     :literal(literal) if @names_lines => literals.write(literal)
@@ -34,9 +49,10 @@ pub fn Mark.notation(self) -> Text {
 pub fn at_start(document: Document, room: Span) -> List<Mark> {
   require room.fits(document.text)
 
+  claim never panics
   claim result.is_empty() == room.is_empty()
   claim every mark in result {
-    mark.is_in(document.text, room) and mark.place.start == room.start
+    mark.is_true(document) and mark.is_in(document.text, room) and mark.place.start == room.start
   }
 
   if room.is_empty() { return [] }
@@ -55,9 +71,10 @@ pub fn at_start(document: Document, room: Span) -> List<Mark> {
 pub fn at_end(document: Document, room: Span) -> List<Mark> {
   require room.fits(document.text)
 
+  claim never panics
   claim result.is_empty() == room.is_empty()
   claim every mark in result {
-    mark.is_in(document.text, room) and mark.place.end == room.end
+    mark.is_true(document) and mark.is_in(document.text, room) and mark.place.end == room.end
   }
 
   if room.is_empty() { return [] }
@@ -74,9 +91,12 @@ pub fn at_end(document: Document, room: Span) -> List<Mark> {
 // Marks that name a line. They leave out its indentation and its ending, which often change.
 pub fn of_line(document: Document, line: Span) -> List<Mark> {
   require line.fits(document.text), not line.is_empty()
+  proved require document.line(document.line_number_at(line.start)) == line
 
   claim not result.is_empty()
-  claim every mark in result { mark.is_in(document.text, line) and mark.place == line }
+  claim every mark in result {
+    mark.is_true(document) and mark.is_in(document.text, line) and mark.place == line
+  }
 
   if patterns.blank_line_at(document.text, line.start) is not none {
     return [Mark { pattern: :blank_line, names_lines: true, found: line, place: line }]
@@ -92,15 +112,23 @@ pub fn of_line(document: Document, line: Span) -> List<Mark> {
 }
 
 fn of_text(text: Str, span: Span) -> Mark {
-  claim result.found == span and result.place == span and span.fits(text)
+  require span.fits(text), not span.is_empty()
 
-  characters = text.slice(span.start, span.end) else panic("a mark is cut between characters")
-  literal = Literal.of(characters) else panic("a mark has at least one character")
+  claim result.found == span and result.place == span and not result.names_lines
+  claim result.pattern is :literal(literal)
+    and literal.size == span.end - span.start
+    and appears_at(text, literal, span.start)
+
+  literal: Literal = copy text[span.start..span.end]
   Mark { pattern: :literal(literal), names_lines: false, found: span, place: span }
 }
 
 // The start of a text, cut between words if that keeps at least half of the width.
 fn head(text: Str, width: Int) -> Str {
+  require width >= 4
+
+  claim text.is_boundary(result.size) and result.is_empty() == text.is_empty()
+
   if text.size <= width { return text }
   start = text.first_bytes(width)
   (words, _) = start.cut_last(' ')
@@ -109,10 +137,32 @@ fn head(text: Str, width: Int) -> Str {
 
 // The end of a text, cut in the same way, and without indentation unless that's all there is.
 fn tail(text: Str, width: Int) -> Str {
-  end = text.last_bytes(width)
+  require width >= 4
+
+  claim text.is_boundary(text.size - result.size) and result.is_empty() == text.is_empty()
+
+  end = last_bytes(text, width)
   if text.size > width and end.cut(' ').1 is some(words) and words.size >= width / 2 {
     return words
   }
 
   if end.is_blank() { end } else { end.trim_start() }
+}
+
+// This is `Str.last_bytes`, whose own claims don't say that it keeps anything.
+fn last_bytes(text: Str, width: Int) -> Str {
+  require width >= 4
+
+  claim text.is_boundary(text.size - result.size) and result.is_empty() == text.is_empty()
+
+  spec last_char = text.first_bytes(text.size - 1).size
+  var start = max(text.size - width, 0)
+  while not text.is_boundary(start) {
+    invariant 0 <= start <= last_char
+    decreases text.size - start
+
+    start += 1
+  }
+
+  text[start..]
 }

@@ -25,3 +25,8 @@ test "a long line has a short mark that's cut between words, and a longer one" {
   expect at_end(document, Span { start: 0, end: long.size - 1 })[0].notation()
     == "text 'delta echo foxtrot golf hotel india'"
 }
+
+test "the end of a text is cut as std cuts it" (sample: Text) {
+  width = each(4, 5, 6, 7, 40)
+  expect last_bytes(sample, width) == sample.last_bytes(width)
+}
