@@ -110,6 +110,7 @@ InvalidSpan is Shown {
 // Returns a selector that resolves to exactly this span. It names the span by searches, so that it
 // usually finds the same passage after the text is edited.
 pub fn propose(span: Span, text: Str) -> Text fails InvalidSpan {
+  claim never panics
   claim terminates
   claim fails == not span.fits(text)
   claim if succeeds { resolve(result, text) == [span] }

@@ -119,8 +119,15 @@ pub fn only(text: Str, pattern: Pattern, region: Span) -> Span fails TooFew | Am
 pub fn count_matches(text: Str, pattern: Pattern, region: Span) -> Size {
   require region.fits(text)
 
+  claim result == total(text, pattern, region)
+
   var low = region.start, found = 0
   while first_from(text, pattern, region, low) is some(next) {
+    invariant region.start <= low <= region.end
+    invariant count(text, pattern, region, region.start, low) == found
+    decreases region.end - low
+
+    proof split_count(text, pattern, region, region.start, next.start, next.start + 1)
     found += 1
     low = next.start + 1
   }

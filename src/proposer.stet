@@ -1,12 +1,17 @@
 // Proposes a selector for a span. It prefers unique searches, since an edit that makes one
 // ambiguous causes a miss, where it would silently move a numbered one.
 
+part proofs/proposer
+
 import ./document { Document }
 import ./marks { Mark }
+import ./meaning
 import ./parser
 import ./patterns
 import ./resolver
 import ./spans { Span }
+import ./spelling { Outline, Route }
+import ./syntax { Count, Pick }
 
 // How many lines above a repeated mark to look for a unique one to count from. Any further, and
 // there would be about as much to disturb the count as from the top.
@@ -15,15 +20,33 @@ const landmark_reach = 40
 // A mark at one end of a span: just inside it if it's included, and otherwise just outside.
 data Edge { mark: Mark, is_included: Bool }
 
-// The notation for an edge's place.
-data Address { notation: Text, edge: Edge }
+// A way to find an edge's mark: which of its matches to pick, after a unique landmark if it has
+// one.
+data Address { landmark: Mark? = none, pick: Pick, edge: Edge }
+
+fn Address.notation(self) -> Text {
+  claim result.bytes == spelling.of_route(@route())
+
+  target = @edge.mark.notation()
+  search = match @pick {
+    :only => "only {target}"
+    :nth(1) => target
+    :nth(number) => "{ordinal(number)} {target}"
+  }
+
+  if @landmark is some(landmark) { "only {landmark.notation()} then {search}" } else { search }
+}
 
 pub fn propose(document: Document, span: Span) -> Text {
   require span.fits(document.text)
 
+  claim never panics
   claim resolves_to(document, result, span)
 
-  for notation in candidates(document, span) {
+  notations = candidates(document, span)
+  for index, notation in notations {
+    invariant index < notations.size
+
     if resolves_to(document, notation, span) { return notation }
   }
 
@@ -31,6 +54,9 @@ pub fn propose(document: Document, span: Span) -> Text {
 }
 
 pub fn resolves_to(document: Document, notation: Str, span: Span) -> Bool {
+  claim if is_sure(document, notation, span) { result }
+
+  proof outlines_resolve(document, span)
   resolved = resolver.resolve(document, parser.parse(notation)) catch _ { return false }
   resolved == [span]
 }
@@ -39,11 +65,15 @@ pub fn resolves_to(document: Document, notation: Str, span: Span) -> Bool {
 fn candidates(document: Document, span: Span) -> List<Text> {
   require span.fits(document.text)
 
+  claim result.last() is some(notation) and is_sure(document, notation, span)
+
+  proof edges_are_sure(document)
   if span.end == 0 { return ["start"] }
   if span.start == document.text.size { return ["end"] }
 
   start = start_of(document, span)
-  place = start.notation
+  place = start.notation()
+  proof place_is_sure(document, start)
   if start.edge.is_included and start.edge.mark.place == span { return [place] }
 
   // A block or a paragraph is named as one, so that it's still whole after it's edited.
@@ -53,7 +83,8 @@ fn candidates(document: Document, span: Span) -> List<Text> {
   if not span.is_empty() { found.push("{opening} until blank line") }
 
   end = end_of(document, span, start.edge.mark.place.end)
-  found.push("{opening} {if end.edge.is_included { "to" } else { "until" }} {end.notation}")
+  proof range_is_sure(document, start, end, span)
+  found.push("{opening} {if end.edge.is_included { "to" } else { "until" }} {end.notation()}")
   found
 }
 
@@ -68,6 +99,7 @@ fn start_of(document: Document, span: Span) -> Address {
   require span.fits(document.text), span.end > 0
 
   claim result.edge.mark.is_in(document.text, Span { start: 0, end: span.end })
+  claim result.finds_its_mark(document, 0) and result.edge.begins(span)
 
   inside = marks.at_start(document, span)
 
@@ -86,6 +118,8 @@ fn end_of(document: Document, span: Span, floor: Size) -> Address {
   require span.fits(document.text), document.text.is_boundary(floor), floor <= span.end
   require floor < document.text.size
 
+  claim result.finds_its_mark(document, floor) and result.edge.ends(span)
+
   inside = marks.at_end(document, Span { start: floor, end: span.end })
   outside = marks.at_start(document, Span { start: span.end, end: document.text.size })
   edges = edges_of(inside, outside)
@@ -103,37 +137,46 @@ fn edges_of(inside: [Mark], outside: [Mark]) -> List<Edge> {
 // The first edge whose mark is unique in the region.
 fn unique(document: Document, edges: [Edge], region: Span) -> Address? {
   require region.fits(document.text)
+  proved require every edge in edges { can_be_found(document, edge.mark, region) }
+
+  claim if result is some(address) {
+    edges.has(address.edge) and address.finds_its_mark(document, region.start)
+  }
 
   edge = try edges.first_where(edge => is_unique(document, edge.mark, region))
-  Address { notation: "only {edge.mark.notation()}", edge }
+  Address { pick: :only, edge }
 }
 
 // The first edge whose mark is the region's first match.
 fn nearest(document: Document, edges: [Edge], region: Span) -> Address? {
   require region.fits(document.text)
-  proved require every edge in edges { edge.mark.is_in(document.text, region) }
+  proved require every edge in edges { can_be_found(document, edge.mark, region) }
+
+  claim if result is some(address) {
+    edges.has(address.edge) and address.finds_its_mark(document, region.start)
+  }
 
   edge = try edges.first_where(edge => number_of(document, edge.mark, region.start) == 1)
-  Address { notation: edge.mark.notation(), edge }
+  Address { pick: :nth(1), edge }
 }
 
 // Counts matches from a unique line above the edge, or failing that from the region's start.
 fn counted(document: Document, edge: Edge, region: Span) -> Address {
   require region.fits(document.text)
-  proved require edge.mark.is_in(document.text, region)
+  proved require can_be_found(document, edge.mark, region)
 
-  notation = if landmark_above(document, edge.mark, region) is some(landmark) {
-    "only {landmark.notation()} then {numbered(document, edge.mark, landmark.place.end)}"
-  } else {
-    numbered(document, edge.mark, region.start)
-  }
+  claim result.edge == edge and result.finds_its_mark(document, region.start)
 
-  Address { notation, edge }
+  landmark = landmark_above(document, edge.mark, region)
+  from = landmark?.place.end else region.start
+  Address { landmark, pick: :nth(number_of(document, edge.mark, from)), edge }
 }
 
 fn landmark_above(document: Document, mark: Mark, region: Span) -> Mark? {
   require region.fits(document.text)
+  proved require can_be_found(document, mark, region)
 
+  claim if result is some(landmark) { picks(document, :only, landmark, region.start) }
   claim if result is some(landmark) {
     landmark.place.fits(document.text) and landmark.place.end <= mark.found.start
   }
@@ -154,22 +197,24 @@ fn landmark_above(document: Document, mark: Mark, region: Span) -> Mark? {
 fn is_unique(document: Document, mark: Mark, region: Span) -> Bool {
   require region.fits(document.text)
 
+  claim if result and can_be_found(document, mark, region) {
+    picks(document, :only, mark, region.start)
+  }
+
   if mark.pattern is :blank_line { return false }
   _ = patterns.only(document.text, mark.pattern, region) catch _ { return false }
+  proof only_match_is_picked(document, mark, region)
   true
 }
 
-// A search that finds the mark when it begins at `from`.
-fn numbered(document: Document, mark: Mark, from: Size) -> Text {
+// Which match the mark is, for a search that begins at `from`.
+fn number_of(document: Document, mark: Mark, from: Size) -> Count {
   require document.text.is_boundary(from), mark.found.fits(document.text), from <= mark.found.start
+  proved require mark.is_true(document)
 
-  number = number_of(document, mark, from)
-  if number == 1 { mark.notation() } else { "{ordinal(number)} {mark.notation()}" }
-}
+  claim picks(document, :nth(result), mark, from)
 
-fn number_of(document: Document, mark: Mark, from: Size) -> Size {
-  require document.text.is_boundary(from), mark.found.fits(document.text), from <= mark.found.start
-
+  proof counted_match_is_picked(document, mark, from)
   patterns.count_matches(document.text, mark.pattern, Span { start: from, end: mark.found.end })
 }
 
@@ -181,6 +226,10 @@ table ordinal_suffix(tens: Int, units: Int) -> Str {
   _ | _ => "th"
 }
 
-fn ordinal(number: Size) -> Text { "{number}{ordinal_suffix(number / 10 % 10, number % 10)}" }
+fn ordinal(number: Size) -> Text {
+  claim result.bytes == decimal(number) + spelling.ordinal_suffix(number)
+
+  "{number}{ordinal_suffix(number / 10 % 10, number % 10)}"
+}
 
 expect [1, 2, 3, 4, 11, 21, 112].map(n => ordinal(n)).join(" ") == "1st 2nd 3rd 4th 11th 21st 112th"

@@ -19,9 +19,18 @@ pub fn resolve(document: Document, parts: [Part]) -> List<Span> {
   claim succeeds == meaning.resolves(document, parts)
   claim if succeeds { meaning.is_selection(document, parts, result) }
 
+  claim if succeeds and parts is [part] {
+    meaning.span_of(document, part.range) is some(span) and result == [span]
+  }
+
   var selected = List<Span>()
   for index, part in parts {
     invariant are_apart(selected) and every span in selected { span.fits(document.text) }
+    invariant if index == 0 { selected.is_empty() }
+    invariant if index == 1 {
+      meaning.span_of(document, parts[0].range) is some(span) and selected == [span]
+    }
+
     invariant meaning.resolves(document, parts[..index])
     invariant meaning.is_selection(document, parts[..index], selected)
 
@@ -52,6 +61,10 @@ fn apply(
   claim succeeds == meaning.resolves(document, so_far)
   claim if succeeds { meaning.is_selection(document, so_far, result) }
   claim if succeeds { result.size > 0 }
+  claim if succeeds and selected.is_empty() {
+    meaning.span_of(document, part.range) is some(span) and result == [span]
+  }
+
   claim if succeeds {
     every at: Int {
       covers(result, at) == match part.operation {

@@ -19,6 +19,7 @@ pub fn join(spans: [Span], added: Span) -> List<Span> {
   proved require are_apart(spans)
 
   claim are_apart(result) and result.size > 0
+  claim if spans.is_empty() { result == [added] }
   claim every at: Int { covers(result, at) == (covers(spans, at) or added.has(at)) }
   claim every span in result { has_known_ends(span, spans, added) }
   claim every at: Int {

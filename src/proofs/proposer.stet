@@ -1,0 +1,204 @@
+// Why the last candidate always resolves to its span.
+
+part of proposer
+
+// Whether a selector is spelled as an outline that names the span.
+pub spec fn is_sure(document: Document, notation: [u8], span: Span) -> Bool {
+  any outline: Outline {
+    outline.can_be_spelled()
+      and notation == spelling.of_outline(outline)
+      and names(document, outline, span)
+  }
+}
+
+spec fn names(document: Document, outline: Outline, span: Span) -> Bool {
+  start = reached_by(document, outline.start, Span.at(0)) else return false
+  route = outline.end else return start == span
+  end = reached_by(document, route, start) else return false
+  span.start == (if outline.includes_start { start.start } else { start.end })
+    and span.end == (if outline.includes_end { end.end } else { end.start })
+    and not (span.is_empty() and (outline.includes_start or outline.includes_end))
+}
+
+spec fn reached_by(document: Document, route: Route, origin: Span) -> Span? {
+  require origin.fits(document.text)
+
+  claim if result is some(place) { place.fits(document.text) }
+
+  first = try meaning.destination(document, route.first, origin, origin.end)
+  second = route.second else return first
+  meaning.destination(document, :search(second), first, origin.end)
+}
+
+spec fn Address.route(self) -> Route {
+  search = @edge.mark.search(@pick)
+  landmark = @landmark else return Route { first: :search(search), second: none }
+  Route { first: :search(landmark.search(:only)), second: search }
+}
+
+// Whether an address's searches lead to its mark, when they begin at `floor`.
+spec fn Address.finds_its_mark(self, document: Document, floor: Size) -> Bool {
+  landmark = @landmark else return picks(document, @pick, @edge.mark, floor)
+  picks(document, :only, landmark, floor) and picks(document, @pick, @edge.mark, landmark.place.end)
+}
+
+// Whether a search that begins at `from` picks the mark's own match.
+spec fn picks(document: Document, pick: Pick, mark: Mark, from: Size) -> Bool {
+  text = document.text
+  mark.is_true(document)
+    and text.is_boundary(from)
+    and from <= mark.found.start
+    and meaning.chosen(text, mark.search(pick), Span { start: from, end: text.size }) == mark.found
+}
+
+spec fn can_be_found(document: Document, mark: Mark, region: Span) -> Bool {
+  mark.is_true(document) and mark.is_in(document.text, region) and region.end == document.text.size
+}
+
+spec fn Edge.begins(self, span: Span) -> Bool {
+  if @is_included {
+    @mark.place.start == span.start and not span.is_empty()
+  } else {
+    @mark.place.end == span.start
+  }
+}
+
+spec fn Edge.ends(self, span: Span) -> Bool {
+  if @is_included { @mark.place.end == span.end } else { @mark.place.start == span.end }
+}
+
+proof fn only_match_is_picked(document: Document, mark: Mark, region: Span) {
+  require region.fits(document.text), patterns.total(document.text, mark.pattern, region) == 1
+
+  claim if can_be_found(document, mark, region) { picks(document, :only, mark, region.start) }
+
+  if can_be_found(document, mark, region) {
+    meaning.position_of(
+      region.start,
+      mark.found.start,
+      region.end,
+      at => patterns.matches_at(document.text, mark.pattern, region, at),
+    )
+  }
+}
+
+// The matches that end by the end of a mark are the mark's own, and those that start before it.
+proof fn counted_match_is_picked(document: Document, mark: Mark, from: Size) {
+  require mark.is_true(document), document.text.is_boundary(from), from <= mark.found.start
+
+  spec text = document.text
+  spec near = Span { start: from, end: mark.found.end }
+  spec number = patterns.total(text, mark.pattern, near)
+  claim 1 <= number <= text.size and picks(document, :nth(number), mark, from)
+
+  region = Span { start: from, end: text.size }
+  prove every at in from..mark.found.end {
+    patterns.matches_at(text, mark.pattern, near, at)
+      == (at <= mark.found.start and patterns.matches_at(text, mark.pattern, region, at))
+  }
+
+  meaning.position_of(
+    from,
+    mark.found.start,
+    near.end,
+    at => patterns.matches_at(text, mark.pattern, near, at),
+  )
+  meaning.position_of(
+    from,
+    mark.found.start,
+    region.end,
+    at => patterns.matches_at(text, mark.pattern, region, at),
+  )
+  prove patterns.count(text, mark.pattern, near, mark.found.start + 1, near.end) == 0
+  prove patterns.count(text, mark.pattern, near, from, mark.found.start)
+    == patterns.count(text, mark.pattern, region, from, mark.found.start)
+}
+
+proof fn route_reaches_mark(document: Document, address: Address, origin: Span) {
+  require origin.fits(document.text), address.finds_its_mark(document, origin.end)
+
+  claim address.route().can_be_spelled()
+  claim reached_by(document, address.route(), origin) == address.edge.mark.place
+}
+
+proof fn edges_are_sure(document: Document) {
+  claim is_sure(document, "start", Span.at(0))
+    and is_sure(document, "end", Span.at(document.text.size))
+
+  outline_is_sure(document, alone(Route { first: :start, second: none }), Span.at(0))
+  outline_is_sure(document, alone(Route { first: :end, second: none }), Span.at(document.text.size))
+}
+
+proof fn place_is_sure(document: Document, start: Address) {
+  require start.finds_its_mark(document, 0)
+
+  claim is_sure(document, spelling.of_route(start.route()), start.edge.mark.place)
+
+  route_reaches_mark(document, start, Span.at(0))
+  outline_is_sure(document, alone(start.route()), start.edge.mark.place)
+}
+
+proof fn range_is_sure(document: Document, start: Address, end: Address, span: Span) {
+  require start.finds_its_mark(document, 0), end.finds_its_mark(document, start.edge.mark.place.end)
+  require start.edge.begins(span),
+    end.edge.ends(span),
+    not (span.is_empty() and end.edge.is_included)
+
+  spec outline = Outline {
+    start: start.route(),
+    includes_start: start.edge.is_included,
+    end: end.route(),
+    includes_end: end.edge.is_included,
+  }
+
+  claim is_sure(document, spelling.of_outline(outline), span)
+
+  route_reaches_mark(document, start, Span.at(0))
+  route_reaches_mark(document, end, start.edge.mark.place)
+  outline_is_sure(document, outline, span)
+}
+
+spec fn alone(start: Route) -> Outline {
+  Outline { start, includes_start: true, end: none, includes_end: true }
+}
+
+proof fn outline_is_sure(document: Document, outline: Outline, span: Span) {
+  require outline.can_be_spelled(), names(document, outline, span)
+
+  claim is_sure(document, spelling.of_outline(outline), span)
+}
+
+// A selector that's parsed from an outline means what the outline names.
+proof fn outlines_resolve(document: Document, span: Span) {
+  claim every outline: Outline, parts: List<syntax.Part> {
+    if names(document, outline, span) and parser.is_just(outline, parts) {
+      meaning.resolves(document, parts) and meaning.span_of(document, parts[0].range) == span
+    }
+  } by {
+    if names(document, outline, span) and parser.is_just(outline, parts) {
+      outline_resolves(document, outline, parts[0].range, span)
+    }
+  }
+}
+
+proof fn outline_resolves(document: Document, outline: Outline, range: syntax.Range, span: Span) {
+  require names(document, outline, span), outline.describes(range)
+
+  claim meaning.span_of(document, range) == span
+
+  steps_follow_route(document, outline.start, range.start.steps, Span.at(0))
+  if outline.end is some(route)
+      and range.end is some(bound)
+      and reached_by(document, outline.start, Span.at(0)) is some(start) {
+    steps_follow_route(document, route, bound.steps, start)
+  }
+}
+
+proof fn steps_follow_route(document: Document, route: Route, steps: [syntax.Step], origin: Span) {
+  require origin.fits(document.text), route.describes(steps)
+
+  claim meaning.place_of(document, steps, origin) == reached_by(document, route, origin)
+
+  prove meaning.place_of(document, steps[..1], origin)
+    == meaning.destination(document, route.first, origin, origin.end)
+}
