@@ -10,3 +10,8 @@ test "a literal is written with few escapes" {
   expect write(`'"\`) == `'\'"\\'`
   expect write("é\t\r\n\u{1b}\u{202e}") == `'é\t\r\n\u{1b}\u{202e}'`
 }
+
+test "a code point may be written in either case, and with zeros before it" {
+  var input = scan.new(each(`'\u{e9}'`, `'\u{E9}'`, `'\u{0000e9}'`))
+  expect parse(edit input) == "é"
+}
