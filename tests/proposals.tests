@@ -56,6 +56,12 @@ test "matches are counted when nothing is unique" {
   expect proposal("1:3", "aaaa") == "3rd text 'a'"
 }
 
+test "a blank line is never taken to be unique" { expect proposal("2", "a\n\na\n") == "blank line" }
+
+test "an end that isn't unique is the nearest match, and not a counted one, if it can be" {
+  expect proposal("1,3", "x\na\na\nb\nb\n") == "only 'x' until 'b'"
+}
+
 test "a proposal finds the same passage after edits around it" {
   edited = "// Added\n\n{code.replace("// Shapes", "// Figures\nimport math")}fn more() \{\n}\n"
   notation = each("3", "2,4", "7,10", "9", "10", "4,8", "3:18,3:21", "8:3,9:8")
@@ -78,6 +84,8 @@ test "a span that isn't in the text is refused" {
   expect propose(Span { start: 1, end: 4 }, "abc") fails InvalidSpan { text_size: 3, .. }
   expect "{InvalidSpan { span: Span { start: 0, end: 1 }, text_size: 2 }}"
     == "bytes 0 to 1 split a character"
+  expect "{InvalidSpan { span: Span { start: 1, end: 4 }, text_size: 3 }}"
+    == "bytes 1 to 4 run past the end of the text"
 }
 
 test "every span of some awkward texts has a proposal" {
