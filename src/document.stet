@@ -133,6 +133,4 @@ proof fn one_break_in_line(text: [u8], start: Int, end: Int) {
   require is_line(text, start, end), end < text.size
 
   claim breaks_before(text, end) == breaks_before(text, start) + 1
-
-  prove breaks_before(text, end - 1) == breaks_before(text, start)
 }

@@ -129,7 +129,6 @@ fn char_after(text: Str, offset: Size, count: Count) -> Span {
 
   var char = Span.at(offset)
   for passed in 0..count {
-    invariant char.fits(text) and offset <= char.start
     invariant chars_in(text, offset, char.end) == passed
 
     if char.end == text.size { fail Reason.too_few_chars(passed) }

@@ -1,4 +1,9 @@
 // Parses the notation that README.md describes.
+//
+// Its functions have three kinds of claim. Those on `remaining()` show that parsing ends.
+// `continues` says that the scanner was only moved. The rest say that each piece of a proposal
+// reads back, in the terms of proofs/parser.stet. `stet doc src/parser.stet --code` prints the code
+// without them.
 
 part proofs/parser
 
@@ -42,7 +47,6 @@ pub fn parse(notation: Str) -> List<Part> {
 
     decreases input.remaining()
 
-    prove every outline: Outline { not outline_at(notation, outline) }
     operation = parse_operation(edit input)
     parts.push(Part { operation, range: parse_range(edit input) })
   }

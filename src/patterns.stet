@@ -111,6 +111,9 @@ pub fn only(text: Str, pattern: Pattern, region: Span) -> Span fails TooFew | Am
   }
 
   first = first_from(text, pattern, region, region.start) else fail TooFew { found: 0 }
+
+  // The total is this match and those after it.
+  proof split_count(text, pattern, region, region.start, first.start, region.end)
   second = first_from(text, pattern, region, first.start + 1) else return first
   proof split_count(text, pattern, region, first.start + 1, second.start, region.end)
   fail Ambiguous { first, second }
@@ -123,11 +126,9 @@ pub fn count_matches(text: Str, pattern: Pattern, region: Span) -> Size {
 
   var low = region.start, found = 0
   while first_from(text, pattern, region, low) is some(next) {
-    invariant region.start <= low <= region.end
     invariant count(text, pattern, region, region.start, low) == found
     decreases region.end - low
 
-    proof split_count(text, pattern, region, region.start, next.start, next.start + 1)
     found += 1
     low = next.start + 1
   }

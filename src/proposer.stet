@@ -203,7 +203,6 @@ fn is_unique(document: Document, mark: Mark, region: Span) -> Bool {
 
   if mark.pattern is :blank_line { return false }
   _ = patterns.only(document.text, mark.pattern, region) catch _ { return false }
-  proof only_match_is_picked(document, mark, region)
   true
 }
 

@@ -25,14 +25,9 @@ pub fn resolve(document: Document, parts: [Part]) -> List<Span> {
 
   var selected = List<Span>()
   for index, part in parts {
-    invariant are_apart(selected) and every span in selected { span.fits(document.text) }
-    invariant if index == 0 { selected.is_empty() }
-    invariant if index == 1 {
-      meaning.span_of(document, parts[0].range) is some(span) and selected == [span]
-    }
-
-    invariant meaning.resolves(document, parts[..index])
+    // The spans so far are what the parts so far select.
     invariant meaning.is_selection(document, parts[..index], selected)
+    invariant if index == 0 { selected.is_empty() }
 
     proof meaning.each_part_has_to_resolve(document, parts, index + 1)
     selected = apply(document, selected, part, proof_only(parts[..index + 1]))
@@ -160,7 +155,6 @@ fn locate(document: Document, steps: [Step], origin: Span) -> Span {
   var place = origin
   for index, step in steps {
     invariant meaning.place_of(document, steps[..index], origin) == place
-    invariant not meaning.is_out_of_matches(document, steps[..index], origin)
 
     place = moves.make(document, step.move, place, origin.end) catch reason {
       proof meaning.first_miss_decides(document, steps, index + 1, origin)

@@ -47,15 +47,6 @@ proof fn begin_reading(before: Scanner, quote: u8, input: Scanner) {
   }
 
   claim is_reading(before, quote, [], input)
-
-  prove every literal: Literal {
-    if is_next(before, of_literal(literal)) {
-      quote == spelling.quote_for(literal)
-        and is_partway(literal, [], input.rest, beyond(before, literal))
-    }
-  } by {
-    prove [quote] + input.rest.bytes == of_literal(literal) + beyond(before, literal)
-  }
 }
 
 proof fn read_on(before: Scanner, quote: u8, text: [u8], input: Scanner) {

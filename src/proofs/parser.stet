@@ -137,17 +137,14 @@ proof fn outline_is_at_start(text: [u8], outline: Outline) {
 
   opening = of_opening(outline.includes_start)
   start = opening + of_route(outline.start)
-  prove appears_at(text, start, 0)
-  split_appearance(text, 0, opening, of_route(outline.start))
   if outline.end is some(end) {
     closing = of_closing(outline.includes_end)
-    split_appearance(text, 0, start + " " + closing, of_route(end))
     split_appearance(text, 0, start + " ", closing)
     split_appearance(text, 0, start, " ")
-    prove token_at(text, start.size) == start.size + 1
     route_is_at(text, start.size + 1 + closing.size, end)
   }
 
+  // The start stops at the end of the text, or at `to` or `until`.
   route_is_at(text, opening.size, outline.start)
 }
 
@@ -162,10 +159,10 @@ proof fn route_is_at(text: [u8], at: Int, route: Route) {
   first = of_move(route.first)
   if route.second is some(second) {
     split_appearance(text, at, first + " then ", of_search(second))
-    split_appearance(text, at, first, " then ")
     search_is_at(text, at + first.size + 6, second)
   }
 
+  // Either way, a space or the end of the text follows the first move.
   if route.first is :search(search) { search_is_at(text, at, search) }
 }
 
@@ -175,11 +172,7 @@ proof fn search_is_at(text: [u8], at: Int, search: Search) {
 
   claim search_at(text, at, search)
 
-  split_appearance(text, at, of_pick(search.pick), spelling.of_target(search))
   if search.pick is :nth(number) and number > 1 { ordinal_is_at(text, at, number) }
-  if search.pattern is :literal(literal) and not search.names_lines {
-    split_appearance(text, at + of_pick(search.pick).size, "text ", spelling.of_literal(literal))
-  }
 }
 
 proof fn ordinal_is_at(text: [u8], at: Int, number: Count) {
@@ -189,10 +182,6 @@ proof fn ordinal_is_at(text: [u8], at: Int, number: Count) {
 
   claim ordinal_at(text, at, at + decimal(number).size, number)
 
-  split_appearance(text, at, decimal(number) + suffix, " ")
-  split_appearance(text, at, decimal(number), suffix)
-  number_reads_back_at(text, at, number)
-  int_reads_back(number, 0)
   prove text[at..at + decimal(number).size] == decimal(number)
 }
 

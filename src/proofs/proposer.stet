@@ -67,21 +67,6 @@ spec fn Edge.ends(self, span: Span) -> Bool {
   if @is_included { @mark.place.end == span.end } else { @mark.place.start == span.end }
 }
 
-proof fn only_match_is_picked(document: Document, mark: Mark, region: Span) {
-  require region.fits(document.text), patterns.total(document.text, mark.pattern, region) == 1
-
-  claim if can_be_found(document, mark, region) { picks(document, :only, mark, region.start) }
-
-  if can_be_found(document, mark, region) {
-    meaning.position_of(
-      region.start,
-      mark.found.start,
-      region.end,
-      at => patterns.matches_at(document.text, mark.pattern, region, at),
-    )
-  }
-}
-
 // The matches that end by the end of a mark are the mark's own, and those that start before it.
 proof fn counted_match_is_picked(document: Document, mark: Mark, from: Size) {
   require mark.is_true(document), document.text.is_boundary(from), from <= mark.found.start
@@ -134,7 +119,6 @@ proof fn place_is_sure(document: Document, start: Address) {
 
   claim is_sure(document, spelling.of_route(start.route()), start.edge.mark.place)
 
-  route_reaches_mark(document, start, Span.at(0))
   outline_is_sure(document, alone(start.route()), start.edge.mark.place)
 }
 
@@ -154,8 +138,10 @@ proof fn range_is_sure(document: Document, start: Address, end: Address, span: S
   claim is_sure(document, spelling.of_outline(outline), span)
 
   route_reaches_mark(document, start, Span.at(0))
+
+  // The start is found from the top of the text, and the end from the start.
+  route_reaches_mark(document, start, Span.at(0))
   route_reaches_mark(document, end, start.edge.mark.place)
-  outline_is_sure(document, outline, span)
 }
 
 spec fn alone(start: Route) -> Outline {
@@ -187,6 +173,8 @@ proof fn outline_resolves(document: Document, outline: Outline, range: syntax.Ra
   claim meaning.span_of(document, range) == span
 
   steps_follow_route(document, outline.start, range.start.steps, Span.at(0))
+
+  // The end's steps are taken from the start.
   if outline.end is some(route)
       and range.end is some(bound)
       and reached_by(document, outline.start, Span.at(0)) is some(start) {

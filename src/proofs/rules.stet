@@ -41,17 +41,6 @@ proof fn holds_its_match(document: Document, search: Search, place: Span, floor:
       patterns.matches_at(document.text, search.pattern, Span { start: 0, end: reached.end }, at)
     }
   }
-
-  region = meaning.searched(document.text, search.direction, place, floor)
-  if meaning.chosen(document.text, search, region) is some(span)
-      and meaning.found(document, search, place, floor) is some(reached) {
-    prove patterns.matches_at(
-      document.text,
-      search.pattern,
-      Span { start: 0, end: reached.end },
-      span.start,
-    )
-  }
 }
 
 proof fn hold_of_steps(document: Document, steps: [Step], origin: Span, or_end: Bool) {
@@ -81,14 +70,6 @@ proof fn hold_of_steps(document: Document, steps: [Step], origin: Span, or_end: 
         meaning.first_miss_decides(document, steps, index + 1, origin)
       }
     }
-  }
-
-  prove every count in 0..=steps.size {
-    if place_of(document, steps[..count], origin) is none {
-      place_of(document, steps, origin) is none
-    }
-  } by {
-    meaning.first_miss_decides(document, steps, count, origin)
   }
 }
 
