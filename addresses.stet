@@ -70,7 +70,10 @@ pub fn Selector.resolve(self, text: Str) -> List<Span> fails Miss {
 
 // Parses a selector and resolves it.
 pub fn resolve(notation: Str, text: Str) -> List<Span> fails SyntaxError | Miss {
-  // So all that's claimed of `Selector.resolve` holds here too.
+  claim never panics
+  claim terminates
+
+  // It gives the answer of `Selector.resolve`, so all that's claimed there holds here too.
   claim if parse(notation) returns selector {
     if selector.resolve(text) returns found { succeeds and result == found } else { fails Miss }
   } else {
@@ -83,6 +86,7 @@ pub fn resolve(notation: Str, text: Str) -> List<Span> fails SyntaxError | Miss 
 // Returns the text of each span that a selector names.
 pub fn quote(notation: Str, text: Str) -> List<Text> fails SyntaxError | Miss {
   claim never panics
+  claim terminates
   claim succeeds == (resolve(notation, text) succeeds)
   claim if succeeds and resolve(notation, text) returns found {
     result.size == found.size
@@ -113,6 +117,9 @@ pub fn propose(span: Span, text: Str) -> Text fails InvalidSpan {
   claim never panics
   claim terminates
   claim fails == not span.fits(text)
+
+  // The code calls `fits` too, so this says it without: any span that can be quoted is accepted.
+  claim succeeds == (text.slice(span.start, span.end) is not none)
   claim if succeeds { resolve(result, text) == [span] }
 
   if not span.fits(text) { fail InvalidSpan { span, text_size: text.size } }
