@@ -11,7 +11,7 @@
 3. Nothing is clipped to fit. If I ask for a line, a column, an offset or an occurrence that isn't there, or for a range that runs backward, I'm told so.
 4. A proposed selector resolves to exactly the span that it was made for, and I can get one for any span of the text.
 5. A join has all of its ranges and nothing else, and what I subtract is gone.
-6. The spans that I get are inside the text and in order, don't overlap, and never split a character.
+6. I get at least one span. The spans are inside the text and in order, don't overlap, and never split a character.
 
 ## Other rules that a user would notice
 - A line ends at LF or CR LF. A text that ends with one has no empty line after it, and an empty text has no lines.
@@ -22,6 +22,7 @@
 - After a search that names a line, the next search begins on the following line.
 - `+0` is the last line that a place touches, and `-0` is the first.
 - A range that includes a line or a character can't be empty, so `5,4` and `5 until 5` are misses.
+- A range may end inside its start, so `2 until 2:4` is the first three characters of line 2. Only a search's match has to come after the start.
 - An empty span stays in a join unless it touches another span, or is inside one that's subtracted.
 - A block has the blank lines between its lines, but not those after them. A line with nothing under it is a block of one line, and asking for its `body` is a miss.
 - A block is a miss if its heading is blank, or if tabs and spaces are mixed so that neither line's indentation begins with the other's.

@@ -83,17 +83,28 @@ Any number of steps can follow a place:
 `propose` prefers `only` searches, which miss if an edit makes them ambiguous, and it names a block or a paragraph as one. For a line that's repeated, it counts from a unique line above, or else from the top. Such a count, or an end that isn't unique, can be moved by an edit that adds another match.
 
 ## What's proved
-These hold for every text. The first four are proved of each search, step, range or operation by itself.
-- The searches for the end of a range look only at the text after its start.
-- An `only` search succeeds exactly when the part that it searches has one match. A numbered search succeeds exactly when it has enough.
-- A line number, or an offset in lines or characters, reaches exactly what it counts to, and misses if that isn't there. A column never leaves its line. Neither end of a range is moved to make it fit.
-- Each `and` adds exactly its range's bytes, and each `except` removes exactly its range's bytes.
-- The spans are inside the text and in order, don't overlap or touch, and split no character.
-- Every call ends, and parsing and resolving never panic.
+These hold for every text, and for every selector once it's parsed. The claims are on the public calls in addresses.stet.
+- **The search for the end of a range begins after its start.** That covers `to`, `until` and `or end`, and every search among the end's steps.
+- **An `only` search has exactly one match** in the part that it searches, or the selector misses. With `or end` it may have none, but never two.
+- **Nothing is clipped.** A line, a column, an offset or an occurrence is the very one that was counted to, in the direction that was asked for, and it's a miss if that isn't there. Neither end of a range is moved to make it fit. Only `or end` excuses a miss, and only that of a search with too few matches.
+- **A selector gives just what it names, and misses only if that isn't there.** That includes `last line`, blank lines, where a block ends, and which bytes and empty spans are left by `and` and `except`.
+- There's at least one span. The spans are inside the text and in order, don't overlap or touch, and split no character. `quote` returns the text of each.
+- **Every span of a text gets a proposal.** `propose` fails only for a span that runs past the end or splits a character.
+- Every call ends, and none panics.
 
-**Checked on every call:** `propose` parses and resolves its answer before it returns it, so it can't return one for another span. It panics if it has none, and that it always has one is only tested: on every span of some awkward texts, and on generated ones.
+**Checked on every call:** `propose` tries a few selectors, and parses and resolves each before it returns one, so it can't return one for another span. The last that it tries is proved to pass that check.
 
-**Only tested:** that the notation is parsed as it's described here, which lines are blank, which character a column names, where a block ends, the messages, and how well a proposal survives edits. Generated selectors are compared with a slow model, which also covers which text each search is given, and how the proved parts are put together.
+**Where the proofs stop:**
+- What a parsed selector names is defined in src/meaning.stet. That it matches the notation above is for a reader to judge. The first three rules are also stated by themselves, in src/rules.stet.
+- Parsing is only proved right for the forms that the last proposal uses: one range of forward searches, as `propose` spells it, or `start` or `end`.
+- They don't cover running out of memory, or how long a call takes.
+
+**Only tested:**
+- That the rest of the notation is parsed as it's described here, with its numbers unchanged, and that anything else is a syntax error.
+- Which part a miss blames, its reason and its message.
+- That a proposal is made of searches, which one is preferred, and how well it survives edits.
+
+Generated selectors are also compared with a slow model that shares no code with the package or with src/meaning.stet, from the notation to the spans or the part that missed.
 
 ## Speed
 Resolving or proposing indexes the text's lines, and each search scans it. On a text of 100 MB, resolving one range took about 0.1 s or less, and so did a proposal. A proposal in 100 MB of one repeated letter took 4 s.
