@@ -55,3 +55,8 @@ test "an offset needs somewhere to count from" {
   expect syntax_error("1 +0 chars") == "3: characters are counted from 1"
   expect syntax_error("1,+") == "3: expected a number"
 }
+
+test "a range of columns with a dash is refused, and isn't read as lines to go up" {
+  expect syntax_error(each("3:1-2", "1,3:1-2", "line 3 column 1-2", "'three':1-2", "3:1-2:2"))
+    .ends_with(": write a range of columns as 10:1,10:5")
+}
