@@ -394,6 +394,29 @@ test "every two steps from a range's start agree with the model" {
   }
 }
 
+fn ends_in_position(place: Place) -> Bool {
+  if place.steps.last() is some(next) { next is :column(_) } else { place.first is :line(_) }
+}
+
+// People write ranges with a dash, so one that's read as an offset would quote the wrong text.
+test "a dash that touches a line's or a column's number is refused, and any other is an offset" (
+  place: Place,
+  count: Small,
+) {
+  opening = each("", "after ", "1,", "until ", "1 and ")
+  written = write_place(place.first, place.steps).replace(":", each(":", "column "))
+  offset = "-{count}{each("", " lines", " chars", ":2")}"
+  (touching, apart) = ("{opening}{written}{offset}", "{opening}{written} {offset}")
+  expected = resolved(apart, sample)
+  if ends_in_position(place) {
+    expect addresses.parse(touching) fails addresses.SyntaxError { .. }
+  } else if expected is :spans(_) {
+    expect resolved(touching, sample) == expected
+  } else {
+    expect resolved(touching, sample) is :missed(_)
+  }
+}
+
 type Index = Int where 0 <= it <= 6
 
 test "joins and subtractions agree with a flag for each byte" (parts: [(Bool, Index, Index)]) {
