@@ -27,6 +27,7 @@
 - A block has the blank lines between its lines, but not those after them. A line with nothing under it is a block of one line, and asking for its `body` is a miss.
 - A block is a miss if its heading is blank, or if tabs and spaces are mixed so that neither line's indentation begins with the other's.
 - `or end` only excuses a search that has too few matches. It doesn't excuse an ambiguous one, or an offset.
-- `10-20` is a syntax error, since it looks like a range. So are an empty literal and an unknown escape.
+- `10-20` and `10:1-5` are syntax errors, since they look like ranges. After a line's or a column's number, an offset needs a space before its minus sign.
+- An empty literal and an unknown escape are syntax errors.
 - Only the first part of a selector that misses is reported.
 - The proposal for an empty span at an edge of the text is `start` or `end`, and not a search.

@@ -227,11 +227,7 @@ fn parse_anchor(edit input: Scanner) -> Move? {
   if eat_word(edit input, "end") { return :end }
   if eat_symbol(edit input, "$") or eat_words(edit input, "last", "line") { return :last_line }
   if eat_word(edit input, "line") or (is_at_digit(edit input) and not is_at_ordinal(input)) {
-    number = parse_count(edit input, "lines")
-
-    // 10-20 looks like a range, so reading it as an offset would mislead.
-    if input.rest.starts_with("-") { fail input.error("write a range of lines as 10,20") }
-    return :line(number)
+    return :line(parse_position(edit input, "lines", "10,20"))
   }
 
   none
@@ -258,7 +254,7 @@ fn parse_relative_move(edit input: Scanner) -> Move? {
   claim if succeeds and result is not none { input.remaining() < old input.remaining() }
 
   if eat_symbol(edit input, ":") or eat_word(edit input, "column") {
-    return :column(parse_count(edit input, "columns"))
+    return :column(parse_position(edit input, "columns", "10:1,10:5"))
   }
 
   if eat_word(edit input, "then") {
@@ -384,6 +380,20 @@ fn parse_number(edit input: Scanner) -> Size {
   if written.is_empty() { fail input.error("expected a number") }
   if written.to_int() is some(number) and Size.of(number) is some(size) { return size }
   fail input.error_at(offset, "this number is too large for any text")
+}
+
+// Parses the number of a line or a column. 10-20 and 10:1-5 look like ranges, so reading the dash
+// as an offset would mislead.
+fn parse_position(edit input: Scanner, things: Str, sample_range: Str) -> Count {
+  claim input.remaining() <= old input.remaining()
+  claim continues(input, old input)
+
+  number = parse_count(edit input, things)
+  if input.rest.starts_with("-") {
+    fail input.error("write a range of {things} as {sample_range}")
+  }
+
+  number
 }
 
 fn parse_count(edit input: Scanner, things: Str) -> Count {
