@@ -73,6 +73,12 @@ test "a proposal for a block follows it when it grows" {
   expect quote(proposal("7,10"), edited) == quote("7,12", edited)
 }
 
+test "a proposal for the text's last paragraph follows it when it grows" {
+  notation = proposal("3,4", "# Setup\n\nUnpack it.\nRun it.\n")
+  expect quote(notation, "# Setup\n\nUnpack it.\nRun it.\nReboot.\n\n# Use\n")
+    == ["Unpack it.\nRun it.\nReboot.\n"]
+}
+
 test "a proposal misses, rather than moves, when its line is copied" {
   expect resolve(proposal("3"), "total = side * side\n{code}") fails Miss {
     reason: :not_unique(1, 4),
