@@ -142,3 +142,39 @@ test "a span of any text has a proposal" (before: Text, inside: Text, after: Tex
   span = Span { start: before.size, end: before.size + inside.size }
   expect resolve(propose(span, text), text) == [span]
 }
+
+table Shape | indentation: Str | closing: Str? {
+  paragraph | ""               | none
+  block     | "  "             | none
+  braces    | "  "             | "}"
+}
+
+type Length = Int where 1 <= it <= 3
+
+// A passage has a first line, and `length` more before any closing brace.
+data Passage { shape: Shape, length: Length }
+type Passages = List<Passage> where 1 <= it.size <= 5
+
+fn write_passage(passage: Passage, name: Int, added: Int, ending: Str) -> Text {
+  var lines = List.filled_by(
+    passage.length + added,
+    index => "{passage.shape.indentation}line {name}.{index}",
+  )
+
+  lines.insert(0, "top {name}")
+  if passage.shape.closing is some(closing) { lines.push(closing) }
+  lines.join(ending)
+}
+
+test "a proposal for any paragraph or block follows it when it grows" (passages: Passages) {
+  ending = each("\n", "\r\n")
+  gap = "{ending}{each("", " ")}{ending}"
+  last_ending = each("", ending, gap)
+  before = List.filled_by(passages.size, name => write_passage(passages[name], name, 0, ending))
+  after = List.filled_by(passages.size, name => write_passage(passages[name], name, 1, ending))
+  for name in 0..passages.size {
+    picked = "'top {name}',+{before[name].count(ending)}"
+    notation = proposal(picked, before.join(gap) + last_ending)
+    expect quote(notation, after.join(gap) + "{gap}more") == [after[name] + ending]
+  }
+}
