@@ -82,6 +82,11 @@ fn candidates(document: Document, span: Span) -> List<Text> {
   if ends_with_bracket(document, span) { found.push("{opening} to body +1") }
   if not span.is_empty() { found.push("{opening} until blank line") }
 
+  // Lines that merely end the text aren't named this way, or they'd take in whatever is appended.
+  if follows_break(document, span.start) and span.end == document.text.size {
+    found.push("{opening} until blank line or end")
+  }
+
   end = end_of(document, span, start.edge.mark.place.end)
   proof range_is_sure(document, start, end, span)
   found.push("{opening} {if end.edge.is_included { "to" } else { "until" }} {end.notation()}")
@@ -93,6 +98,12 @@ fn ends_with_bracket(document: Document, span: Span) -> Bool {
 
   last_line = document.text[span.start..span.end].trim_end().cut_last('\n').1 else return false
   last_line.trim_start().get(0) is some('}' | ')' | ']')
+}
+
+// Whether an offset is at the top of the text, or straight after a blank line.
+fn follows_break(document: Document, offset: Size) -> Bool {
+  above = document.line(document.lines_ended_by(offset)) else return offset == 0
+  patterns.blank_line_at(document.text, above.start)?.end == offset
 }
 
 fn start_of(document: Document, span: Span) -> Address {

@@ -79,6 +79,12 @@ test "a proposal for the text's last paragraph follows it when it grows" {
     == ["Unpack it.\nRun it.\nReboot.\n"]
 }
 
+test "a proposal for just the last lines of a text doesn't take in what's appended" {
+  text = "{each("", "\n", "title\n\n")}one\ntwo\nthree\n"
+  picked = each("from 'two'", "from text 'ne'")
+  expect quote(proposal(picked, text), "{text}four\n") == quote(picked, text)
+}
+
 test "a proposal misses, rather than moves, when its line is copied" {
   expect resolve(proposal("3"), "total = side * side\n{code}") fails Miss {
     reason: :not_unique(1, 4),
