@@ -39,3 +39,25 @@ test "a block's miss gives the lines that are at fault" {
 test "only the first part that misses is reported" {
   expect resolve("1 and 'x' to 'y' except 99", text) fails Miss { part: "'x'", offset: 6, .. }
 }
+
+const python = "def f():\n  a\n  b\nrest"
+
+test "a range that begins after several lines is said to start on the last of them" {
+  expect complaint("after 1 block to 2", python)
+    == "after 1 block to 2: its end, on line 2, doesn't come after its start, on line 3"
+}
+
+test "the end of the text isn't said to be on a line that's not there" {
+  ending = each("", "\n")
+  expect resolve("end to 2", python + ending) fails Miss { reason: :reversed(4, 2), .. }
+  expect resolve("1 except after 4", python + ending) fails Miss {
+    reason: :nothing_subtracted(4),
+    ..,
+  }
+
+  expect complaint("start except end", "") == "end: the text is empty"
+}
+
+test "a heading of several lines with no body is named by all of them" {
+  expect complaint("'def f' block body", python) == "body: nothing is indented under lines 1 to 3"
+}
