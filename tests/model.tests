@@ -1,7 +1,7 @@
 // Compares the package with a slow model, which shares none of its code.
 // The model lists every line, character and match, and picks from those lists.
 
-import addresses { Span }
+import addresses { Reason, Span }
 
 type Piece = a | b | accent | space | tab | lf | crlf | indented_line
 type Small = Int where 1 <= it <= 4
@@ -280,12 +280,41 @@ fn pair(text: Str, opening: Start, closing: End) -> Span? {
   if low <= high { Span { start: low, end: high } } else { none }
 }
 
+// Whether what a miss says of the text is so, as its reader would check it.
+fn is_true_of(text: Str, reason: Reason) -> Bool {
+  all = lines(text)
+  match reason {
+    :no_such_line(line, line_count) => line_count == all.size and all.get(line - 1) is none
+    :no_such_column(line, number, char_count) => all.get(line - 1) is some(span)
+      and column(text, span, number) is none
+      and text.lines()[line - 1].char_count() == char_count
+    :too_few_chars(available) => 0 <= available <= chars(text).size
+    :not_found(:nowhere) => true
+    :not_found(:other_case(line) | :outside(line)) => 1 <= line <= all.size
+    :too_few_matches(found) => 1 <= found <= text.size
+    :not_unique(first, second) => 1 <= first <= second <= all.size
+    :blank_heading(line) => all.get(line - 1) is some(span) and is_blank(text, span)
+    :no_body(line) => all.get(line - 1) is some(span) and block(text, span) == span
+    :mixed_indentation(heading, line) => 1 <= heading < line <= all.size
+      and not indentation(text, all[heading - 1]).starts_with(indentation(text, all[line - 1]))
+      and not indentation(text, all[line - 1]).starts_with(indentation(text, all[heading - 1]))
+    :reversed(start_line, end_line) => 1 <= end_line <= start_line <= all.size
+    :nothing_subtracted(line) => min(1, all.size) <= line <= all.size
+    :nothing_left => true
+  }
+}
+
 type Outcome = spans(List<Span>) | missed(part: Text)
 
-// A syntax error fails the test.
+// A syntax error fails the test, and so does a miss that says something false.
 fn resolved(notation: Str, text: Str) -> Outcome {
   selector = addresses.parse(notation)
-  :spans(selector.resolve(text) catch miss { return :missed(miss.part) })
+  found = selector.resolve(text) catch miss {
+    expect ("{miss}", is_true_of(text, miss.reason)) == ("{miss}", true)
+    return :missed(miss.part)
+  }
+
+  :spans(found)
 }
 
 fn modeled(text: Str, range: Range) -> Outcome {
