@@ -30,4 +30,5 @@
 - `10-20` and `10:1-5` are syntax errors, since they look like ranges. After a line's or a column's number, an offset needs a space before its minus sign.
 - An empty literal and an unknown escape are syntax errors.
 - Only the first part of a selector that misses is reported.
+- A miss says that `after A` starts on the last line of A, and that the end of the text is on its last line.
 - The proposal for an empty span at an edge of the text is `start` or `end`, and not a search.

@@ -9,7 +9,7 @@ import ./spans { Span }
 const indenting = ascii_set(" \t")
 
 // The heading is the lines that a place touches, and its indentation is that of the first.
-type Block { heading_line: Int, whole: Span, body: Span }
+type Block { whole: Span, body: Span }
 
 // The block under a place, with its heading.
 pub fn whole(document: Document, place: Span) -> Span {
@@ -29,7 +29,10 @@ pub fn body(document: Document, place: Span) -> Span {
   claim meaning.body(document, place) == if succeeds { some(result) } else { none }
 
   block = find(document, place)
-  if block.body.is_empty() { fail Reason.no_body(block.heading_line) }
+  if block.body.is_empty() {
+    fail Reason.no_body(document.first_line_of(block.whole), document.last_line_of(block.whole))
+  }
+
   block.body
 }
 
@@ -78,11 +81,7 @@ fn find(document: Document, place: Span) -> Block {
     end = line.end
   }
 
-  Block {
-    heading_line,
-    whole: Span { start: heading.start, end },
-    body: Span { start: heading.end, end },
-  }
+  Block { whole: Span { start: heading.start, end }, body: Span { start: heading.end, end } }
 }
 
 // The spaces and tabs that begin a line, or none if it's blank.

@@ -88,6 +88,22 @@ pub fn Document.line_number_at(self, offset: Size) -> Int {
   @lines_ended_by(offset) + 1
 }
 
+// The first and last lines of a span, for a message. Unlike `line_number_at`, these put the end of
+// the text on its last line, so they never name one that isn't there.
+pub fn Document.first_line_of(self, span: Span) -> Int {
+  claim min(1, @line_count()) <= result <= @line_count()
+
+  min(@line_number_at(span.start), @line_count())
+}
+
+pub fn Document.last_line_of(self, span: Span) -> Int {
+  require span.end <= @text.size
+
+  claim @first_line_of(span) <= result <= @line_count()
+
+  if span.is_empty() { @first_line_of(span) } else { @lines_begun_before(span.end) }
+}
+
 // A span of whole lines, without the LF or CR LF at its end.
 pub fn Document.without_ending(self, lines: Span) -> Span {
   require lines.fits(@text)

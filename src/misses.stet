@@ -5,7 +5,8 @@ import ./syntax { Excerpt }
 // `part` is the piece of the selector that missed, and `offset` is its byte offset in the selector.
 pub data Miss { part: Text, offset: Size, reason: Reason }
 
-// Lines and columns are counted from 1.
+// Lines and columns are counted from 1. The end of a text is on its last line, or on line 0 if the
+// text is empty.
 pub type Reason =
   | no_such_line(line: Int, line_count: Int)
   | no_such_column(line: Int, column: Int, char_count: Int)
@@ -14,7 +15,7 @@ pub type Reason =
   | too_few_matches(found: Int)
   | not_unique(first_line: Int, second_line: Int)
   | blank_heading(line: Int)
-  | no_body(heading_line: Int)
+  | no_body(first_line: Int, last_line: Int)
   | mixed_indentation(heading_line: Int, line: Int)
   | reversed(start_line: Int, end_line: Int)
   | nothing_subtracted(line: Int)
@@ -34,7 +35,7 @@ Miss is Shown {
 
 fn explain(reason: Reason) -> Text {
   match reason {
-    :no_such_line(_, 0) => "the text is empty"
+    :no_such_line(_, 0) | :nothing_subtracted(0) => "the text is empty"
     :no_such_line(line, line_count) =>
       "there's no line {line}, as the text has {line_count.with_noun("line")}"
     :no_such_column(line, column, char_count) =>
@@ -49,7 +50,9 @@ fn explain(reason: Reason) -> Text {
     :not_unique(first_line, second_line) =>
       "it has to be unique, but matches on line {first_line} and again on line {second_line}"
     :blank_heading(line) => "line {line} is blank, so it can't begin a block"
-    :no_body(heading_line) => "nothing is indented under line {heading_line}"
+    :no_body(first_line, last_line) if first_line < last_line =>
+      "nothing is indented under lines {first_line} to {last_line}"
+    :no_body(line, _) => "nothing is indented under line {line}"
     :mixed_indentation(heading_line, line) =>
       "lines {heading_line} and {line} mix tabs and spaces, so neither is plainly indented further"
     :reversed(start_line, end_line) =>

@@ -74,7 +74,7 @@ fn apply(
 
   // Its author meant to hide something, which is probably still showing.
   if not selected.any(kept => kept.overlaps(span)) {
-    fail miss(part.range.written, :nothing_subtracted(document.line_number_at(span.start)))
+    fail miss(part.range.written, :nothing_subtracted(document.first_line_of(span)))
   }
 
   rest = span_lists.subtract(selected, span)
@@ -111,9 +111,13 @@ fn resolve_range(document: Document, range: Range) -> Span {
   }
 
   between(start, range.start.is_included, end, bound.is_included) else {
-    start_line = document.line_number_at(start.start)
-    end_line = document.line_number_at(end.start)
-    fail miss(range.written, :reversed(start_line, end_line))
+    start_line = if range.start.is_included {
+      document.first_line_of(start)
+    } else {
+      document.last_line_of(start)
+    }
+
+    fail miss(range.written, :reversed(start_line, document.first_line_of(end)))
   }
 }
 

@@ -294,7 +294,8 @@ fn is_true_of(text: Str, reason: Reason) -> Bool {
     :too_few_matches(found) => 1 <= found <= text.size
     :not_unique(first, second) => 1 <= first <= second <= all.size
     :blank_heading(line) => all.get(line - 1) is some(span) and is_blank(text, span)
-    :no_body(line) => all.get(line - 1) is some(span) and block(text, span) == span
+    :no_body(first, last) => 1 <= first <= last <= all.size
+      and body(text, Span { start: all[first - 1].start, end: all[last - 1].end }) is none
     :mixed_indentation(heading, line) => 1 <= heading < line <= all.size
       and not indentation(text, all[heading - 1]).starts_with(indentation(text, all[line - 1]))
       and not indentation(text, all[line - 1]).starts_with(indentation(text, all[heading - 1]))
