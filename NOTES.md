@@ -2,8 +2,12 @@
 
 ## Open questions about the spec
 - **Does `'Setup'` name the word, or the line that holds it?** The spec doesn't say. Here it names the line, as in sed, so that `after 'Setup' until blank line` doesn't begin with the rest of a heading. `text 'Setup'` names the word alone.
-- **Is a range with nothing in it a miss?** Here it isn't. If a blank line comes straight after the heading, `after 'Setup' until blank line` gives one empty span.
+- **Is a range with nothing in it a miss?** Here it isn't. If a blank line comes straight after the heading, `after 'Setup' until blank line` gives one empty span. An `except` that leaves only an empty span isn't a miss either, so `1 and end except 1` quotes nothing.
 - **Is subtracting a range that sticks out "clipping"?** Here it isn't, so `1,10 except from 8` gives lines 1 to 7. Each range still has to fit the text, and one that subtracts nothing is a miss.
+- **May a range end inside its start?** Here it may, so `2 until 2:4` is the first three characters of line 2, and `'def f' block to 3` is just the block's lines down to line 3. Only a search's match has to come after the start. It could be a miss instead.
+- **Should a proposal end on a repeated line, or before a unique one?** Here it prefers the unique one, so the last lines of a function may be `only 'x = 1' until only 'fn b() {'`, which also quotes a function that's later added above `fn b`. Ending with `to '}'` would leave that out, but would be cut short by a brace that's added inside.
+- **Should a block know about braces or comments?** Here it only goes by indentation. So a comment at the margin ends a Python function early, and `to block +1` is the next line whether or not that's the closing brace. Neither is a miss.
+- **Should `20:1 - 5` be refused, as `20:1-5` is?** Here a dash with a space before it is always an offset, so that's line 15.
 
 ## Rules that must always hold
 1. The search for the end of a range begins after its start.
@@ -22,7 +26,6 @@
 - After a search that names a line, the next search begins on the following line.
 - `+0` is the last line that a place touches, and `-0` is the first.
 - A range that includes a line or a character can't be empty, so `5,4` and `5 until 5` are misses.
-- A range may end inside its start, so `2 until 2:4` is the first three characters of line 2. Only a search's match has to come after the start.
 - An empty span stays in a join unless it touches another span, or is inside one that's subtracted.
 - A block has the blank lines between its lines, but not those after them. A line with nothing under it is a block of one line, and asking for its `body` is a miss.
 - A block is a miss if its heading is blank, or if tabs and spaces are mixed so that neither line's indentation begins with the other's.

@@ -31,7 +31,7 @@ demo/main.stet is a longer example, which `stet run demo/main.stet` runs.
 | `parse(selector)` | A `Selector`, whose `resolve(text)` can be used on many texts | `SyntaxError` |
 | `propose(span, text)` | A selector that resolves to exactly that span | `InvalidSpan` |
 
-Each failure prints as a sentence. A `Miss` also has the `part` of the selector that missed, its `offset` in the selector, and a `reason` to match on, whose cases are in src/misses.stet.
+Each failure prints as a sentence. A `Miss` also has the `part` of the selector that missed, its `offset` in the selector, and a `reason` to match on, whose cases are in src/misses.stet. Building a `Span` whose start is after its end panics, so put a user's selection in order first.
 
 ## The notation
 A selector is one or more ranges, and a range is one or two places.
@@ -73,14 +73,19 @@ Any number of steps can follow a place:
 `from A` and `after A` run to the end of the text, and `to B` and `until B` begin at its start.
 
 - B's searches only see the text after A, so `'##' until '##'` is one section.
-- B can begin with a step, which is taken from A. `10,+5` is lines 10 to 15, and `'fn f' to block +1` is a function with its closing brace.
+- B can begin with a step, which is taken from A. `10,+5` is lines 10 to 15, and `'fn f' to block then '}'` is a function with its closing brace, if it has a heading of one line and an indented body. Blocks only go by indentation, and braces aren't matched.
 - If B isn't found, that's a miss. To take the rest of the text instead, write `until blank line or end`.
 
 ### Joining and subtracting
-`1,3 and 'def f' block except 'log('` is worked out from left to right. Each range is found in the whole text, whatever comes before it. Spans that overlap or touch are merged. An `except` that takes nothing, or leaves nothing, is a miss.
+`1,3 and 'def f' block except 'log('` is worked out from left to right. Each range is found in the whole text, whatever comes before it. Spans that overlap or touch are merged. So `except 'log('` takes out the text's first such line, and leaves any others. An `except` that takes nothing, or leaves nothing, is a miss.
 
 ## Proposals
-`propose` prefers `only` searches, which miss if an edit makes them ambiguous, and it names a block or a paragraph as one. For a line that's repeated, it counts from a unique line above, or else from the top. Such a count, or an end that isn't unique, can be moved by an edit that adds another match.
+`propose` prefers `only` searches, which miss if an edit makes them ambiguous, and it names a block or a paragraph of several lines as one, which then follows it as it grows or is split. For a line that's repeated, it counts from a unique line above, or else from the top.
+
+A proposal is only sure to be right for the text that it was made for. These edits change what it quotes, with no miss:
+- Adding or removing a match moves a count, or an end that isn't unique.
+- An edge that's repeated may be named by the text next to it, as in `until only 'fn next'`. Anything that's added between the two is then quoted too.
+- A closing brace is named as the line after its block, so it's lost if a blank line is added above it.
 
 ## What's proved
 These hold for every text, and for every selector once it's parsed. The claims are on the public calls in addresses.stet.
@@ -101,10 +106,10 @@ These hold for every text, and for every selector once it's parsed. The claims a
 
 **Only tested:**
 - That the rest of the notation is parsed as it's described here, with its numbers unchanged, and that anything else is a syntax error.
-- Which part a miss blames, its reason and its message.
+- Which part a miss blames, its reason, the lines that it names and its message.
 - That a proposal is made of searches, which one is preferred, and how well it survives edits.
 
-Generated selectors are also compared with a slow model that shares no code with the package or with src/meaning.stet, from the notation to the spans or the part that missed.
+Generated selectors are also compared with a slow model that shares no code with the package or with src/meaning.stet, from the notation to the spans or the part that missed. The model also checks that the lines a miss names fit its reason.
 
 ## Speed
-Resolving or proposing indexes the text's lines, and each search scans it. On a text of 100 MB, resolving one range took about 0.1 s or less, and so did a proposal. A proposal in 100 MB of one repeated letter took 4 s.
+Resolving or proposing indexes the text's lines, and each search scans it. On a text of 100 MB, resolving one range took about 0.1 s or less, and so did a proposal. A proposal for nearly all of 100 MB of one repeated letter took 12 s. The time to join ranges grows with the square of their number: 10,000 took 0.05 s, and 100,000 took 8 s.

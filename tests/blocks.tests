@@ -24,6 +24,11 @@ test "an offset takes in a closing brace" {
   expect quote("'if x' to block +1", braces) == ["  if x \{\n    a\n  }\n"]
 }
 
+test "a search takes in a closing brace, even after a blank line" {
+  function = "fn f() \{\n  if x \{\n    a\n  }\n{each("", "\n")}}\n"
+  expect quote("'fn f' to block then '}'", "{function}fn g() \{}\n") == [function]
+}
+
 test "a heading may have several lines" {
   expect quote("'fn f' to ') \{' block +1", braces) == quote("1,7", braces)
   expect quote(`'Int,\n)' block`, braces) == quote("2,3", braces)
