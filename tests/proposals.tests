@@ -73,6 +73,20 @@ test "a proposal for a block follows it when it grows" {
   expect quote(proposal("7,10"), edited) == quote("7,12", edited)
 }
 
+const functions = "fn a() \{\n  start()\n  x = 1\n}\nfn b() \{\n  y = 2\n}\n"
+
+// The text with some lines added below one of its own.
+fn with_added(text: Str, below: Int, added: Str) -> Text {
+  lines = text.split_inclusive('\n')
+  lines[..below].join("") + added + lines[below..].join("")
+}
+
+test "a proposal for a function keeps its brace when lines are added above that" {
+  added = each("\n", "// done\n", "  if y \{\n    z()\n  }\n")
+  expect quote(proposal("1,4", functions), with_added(functions, 3, added))
+    == ["fn a() \{\n  start()\n  x = 1\n{added}}\n"]
+}
+
 test "a proposal for the text's last paragraph follows it when it grows" {
   notation = proposal("3,4", "# Setup\n\nUnpack it.\nRun it.\n")
   expect quote(notation, "# Setup\n\nUnpack it.\nRun it.\nReboot.\n\n# Use\n")
