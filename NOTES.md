@@ -34,4 +34,5 @@
 - An empty literal and an unknown escape are syntax errors.
 - Only the first part of a selector that misses is reported.
 - A miss says that `after A` starts on the last line of A, and that the end of the text is on its last line.
+- To a proposal, a line that begins with `}`, `)` or `]` closes a block if only blank lines and comments at the margin come between them. A comment is a line that begins with one of `/ # - ; %`. A block with no body has to open that bracket in its heading.
 - The proposal for an empty span at an edge of the text is `start` or `end`, and not a search.

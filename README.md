@@ -86,7 +86,7 @@ A proposal is only sure to be right for the text that it was made for. These edi
 - Adding or removing a match moves a count, or an end that isn't unique.
 - An edge that's repeated may be named by the text next to it, as in `until only 'fn next'`. Anything that's added between the two is then quoted too.
 - A blank line that's added inside a paragraph ends it there.
-- A closing brace is named as the line after its block, so it's lost if a blank line is added above it.
+- A closing bracket is named as the first of its kind after its block, as in `to block then '}'`. So blank lines and comments at the margin can be added above it, but one that has that bracket in it ends the quote.
 
 ## What's proved
 These hold for every text, and for every selector once it's parsed. The claims are on the public calls in addresses.stet.

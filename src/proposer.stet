@@ -3,6 +3,7 @@
 
 part proofs/proposer
 
+import ./blocks
 import ./document { Document }
 import ./marks { Mark }
 import ./meaning
@@ -16,6 +17,15 @@ import ./syntax { Count, Pick }
 // How many lines above a repeated mark to look for a unique one to count from. Any further, and
 // there would be about as much to disturb the count as from the top.
 const landmark_reach = 40
+
+table Bracket | opening: Str | closing: Str {
+  curly       | "\{"         | "}"
+  round       | "("          | ")"
+  square      | "["          | "]"
+}
+
+// What a comment begins with, in most languages.
+const comment_starts = ascii_set("/#-;%")
 
 // A mark at one end of a span: just inside it if it's included, and otherwise just outside.
 data Edge { mark: Mark, is_included: Bool }
@@ -78,8 +88,7 @@ fn candidates(document: Document, span: Span) -> List<Text> {
 
   // A block or a paragraph is named as one, so that it's still whole after it's edited.
   opening = if start.edge.is_included { place } else { "after {place}" }
-  var found: List<Text> = [if start.edge.is_included { "{place} block" } else { "{place} body" }]
-  if ends_with_bracket(document, span) { found.push("{opening} to body +1") }
+  var found: List<Text> = [as_block(document, start, span)]
   if not span.is_empty() { found.push("{opening} until blank line") }
 
   // Lines that merely end the text aren't named this way, or they'd take in whatever is appended.
@@ -93,11 +102,46 @@ fn candidates(document: Document, span: Span) -> List<Text> {
   found
 }
 
-fn ends_with_bracket(document: Document, span: Span) -> Bool {
+// The span as a block whose heading is at an address, or as its body if that's left out.
+fn as_block(document: Document, heading: Address, span: Span) -> Text {
   require span.fits(document.text)
+  require heading.edge.mark.place.fits(document.text), not heading.edge.mark.place.is_empty()
 
-  last_line = document.text[span.start..span.end].trim_end().cut_last('\n').1 else return false
-  last_line.trim_start().get(0) is some('}' | ')' | ']')
+  place = heading.notation()
+
+  // The bracket is searched for, since blank lines and comments above it aren't in the block.
+  if closing_bracket(document, heading.edge.mark.place, span) is some(bracket) {
+    opening = if heading.edge.is_included { place } else { "after {place}" }
+    return "{opening} to block then '{bracket.closing}'"
+  }
+
+  if heading.edge.is_included { "{place} block" } else { "{place} body" }
+}
+
+// The bracket that begins a span's last line, if it closes the block under a heading.
+fn closing_bracket(document: Document, heading: Span, span: Span) -> Bracket? {
+  require heading.fits(document.text), not heading.is_empty(), span.fits(document.text)
+
+  text = document.text
+  last = try document.line(document.last_line_of(span))
+  words = text[last.start..last.end].trim_start()
+  bracket = try Bracket.all.first_where(bracket => words.starts_with(bracket.closing))
+  block = blocks.whole(document, heading) catch _ { return none }
+  if block.end > last.start { return none }
+
+  // Any line is a block, but one with no body only has a closing bracket if it opens one.
+  has_body = block != document.lines_around(heading)
+  if not has_body and not leaves_open(text[block.start..block.end], bracket) { return none }
+  if text[block.end..last.start].split('\n').all(is_blank_or_comment) { bracket } else { none }
+}
+
+fn leaves_open(line: Str, bracket: Bracket) -> Bool {
+  line.find_last_bytes(bracket.opening) is some(at)
+    and not line.bytes[at..].contains(bracket.closing)
+}
+
+fn is_blank_or_comment(line: Str) -> Bool {
+  line.is_blank() or (line.get(0) is some(byte) and comment_starts.has(byte))
 }
 
 // Whether an offset is at the top of the text, or straight after a blank line.

@@ -9,7 +9,7 @@ fn expect_searches(text: Str, span: Span) {
   [part] = parser.parse(notation) else panic("a proposal has one range")
   expect part.range.start.steps[0].move is :search(_)
   steps = part.range.start.steps + (part.range.end?.steps else [])
-  expect steps.all(step => step.move is :search(_) | :block | :body | :lines_after(1))
+  expect steps.all(step => step.move is :search(_) | :block | :body)
 }
 
 test "every span of an awkward text is named by searches" {

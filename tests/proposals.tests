@@ -40,7 +40,7 @@ test "a unique line or phrase is named by one search" {
 
 test "a block or a paragraph is named as one" {
   expect proposal("2,4") == "only 'fn area(side) \{' block"
-  expect proposal("7,10") == "only 'fn perimeter(side) \{' to body +1"
+  expect proposal("7,10") == "only 'fn perimeter(side) \{' to block then '}'"
   expect proposal("1,5") == "only '// Shapes' until blank line"
 }
 
