@@ -35,4 +35,5 @@
 - Only the first part of a selector that misses is reported.
 - A miss says that `after A` starts on the last line of A, and that the end of the text is on its last line.
 - To a proposal, a line that begins with `}`, `)` or `]` closes a block if only blank lines and comments at the margin come between them. A comment is a line that begins with one of `/ # - ; %`. A block with no body has to open that bracket in its heading.
+- The proposal for one line names that line, even if it's a whole paragraph or body. Lines that are both a block and the body of the line above are proposed as the block, and a block is preferred to a paragraph.
 - The proposal for an empty span at an edge of the text is `start` or `end`, and not a search.

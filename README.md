@@ -80,7 +80,7 @@ Any number of steps can follow a place:
 `1,3 and 'def f' block except 'log('` is worked out from left to right. Each range is found in the whole text, whatever comes before it. Spans that overlap or touch are merged. So `except 'log('` takes out the text's first such line, and leaves any others. An `except` that takes nothing, or leaves nothing, is a miss.
 
 ## Proposals
-`propose` prefers `only` searches, which miss if an edit makes them ambiguous, and it names a block or a paragraph of several lines as one, so that the quote grows with it. For a line that's repeated, it counts from a unique line above, or else from the top.
+`propose` prefers `only` searches, which miss if an edit makes them ambiguous, and it names a block, a body or a paragraph of several lines as one, so that the quote grows with it. A block or a body may have its closing bracket. For a line that's repeated, it counts from a unique line above, or else from the top.
 
 A proposal is only sure to be right for the text that it was made for. These edits change what it quotes, with no miss:
 - Adding or removing a match moves a count, or an end that isn't unique.

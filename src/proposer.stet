@@ -89,6 +89,10 @@ fn candidates(document: Document, span: Span) -> List<Text> {
   // A block or a paragraph is named as one, so that it's still whole after it's edited.
   opening = if start.edge.is_included { place } else { "after {place}" }
   var found: List<Text> = [as_block(document, start, span)]
+  if heading_above(document, span) is some(heading) {
+    found.push(as_block(document, heading, span))
+  }
+
   if not span.is_empty() { found.push("{opening} until blank line") }
 
   // Lines that merely end the text aren't named this way, or they'd take in whatever is appended.
@@ -116,6 +120,15 @@ fn as_block(document: Document, heading: Address, span: Span) -> Text {
   }
 
   if heading.edge.is_included { "{place} block" } else { "{place} body" }
+}
+
+// The line above a span, if the span begins with that line's whole body.
+fn heading_above(document: Document, span: Span) -> Address? {
+  line = try document.line(document.lines_ended_by(span.start))
+  body = blocks.body(document, line) catch _ { return none }
+  if body.start != span.start or body.end > span.end { return none }
+  address = start_of(document, line)
+  Address { ..address, edge: Edge { mark: address.edge.mark, is_included: false } }
 }
 
 // The bracket that begins a span's last line, if it closes the block under a heading.

@@ -69,3 +69,23 @@ test "a proposal for any block and its closing bracket keeps the bracket, and gr
   grown = text_of([heading] + longer_body + longer_gap + [closing], ending)
   expect (notation, quote(notation, above + grown + below)) == (notation, [grown])
 }
+
+test "a proposal for any body grows, with or without its closing bracket" (
+  bracket: Bracket,
+  statements: Statements,
+  added: Statements,
+) {
+  ending = each("\n", "\r\n")
+  heading = "top {bracket.opening}{ending}"
+  closing = "{bracket.closing}{ending}"
+  above = each("", "{heading}  x = 1{ending}{closing}// again{ending}") + heading
+  (picked_closing, below) = each(("", ""), ("", "\nnext\n"), ("", closing), (closing, "next\n"))
+  lines = body_of([each(Statement.plain, :spaced)] + statements + [:plain], "")
+  picked = text_of(lines, ending) + picked_closing
+  first = above.count("\n") + 1
+  notation = proposal(first, first + picked.count("\n") - 1, above + picked + below)
+
+  more = body_of(added, "")
+  grown = text_of(more + lines + more, ending) + picked_closing
+  expect (notation, quote(notation, above + grown + below)) == (notation, [grown])
+}

@@ -44,6 +44,11 @@ test "a block or a paragraph is named as one" {
   expect proposal("1,5") == "only '// Shapes' until blank line"
 }
 
+test "so is a body, by its heading" {
+  expect proposal("3,4") == "only 'fn area(side) \{' body"
+  expect proposal("8,10") == "after only 'fn perimeter(side) \{' to block then '}'"
+}
+
 test "a repeated line or word is named from something unique nearby" {
   expect proposal("9") == "only 'total = 4 * side' then 'return total'"
   expect proposal("10") == "only 'total = 4 * side' then '}'"
