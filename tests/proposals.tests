@@ -92,6 +92,24 @@ test "a proposal for a function keeps its brace when lines are added above that"
     == ["fn a() \{\n  start()\n  x = 1\n{added}}\n"]
 }
 
+test "a proposal for the last lines of a function doesn't take in one that's added below" {
+  edited = with_added(functions, 4, "fn c() \{\n  z = 3\n}\n")
+  expect quote(proposal("3,4", functions), edited) == ["  x = 1\n}\n"]
+}
+
+test "a proposal that ends on a brace isn't cut short by one that's added further up" {
+  edited = with_added(functions, 2, "  if y \{\n    z()\n  }\n")
+  expect quote(proposal("2,4", functions), edited)
+    == ["  start()\n  if y \{\n    z()\n  }\n  x = 1\n}\n"]
+}
+
+test "a proposal for a paragraph's last lines only grows if it has the whole paragraph" {
+  text = "open()\nread()\nclose()\n\nexit()\n"
+  edited = with_added(text, 3, "log()\n")
+  expect quote(proposal("2,3", text), edited) == ["read()\nclose()\n"]
+  expect quote(proposal("1,3", text), edited) == ["open()\nread()\nclose()\nlog()\n"]
+}
+
 test "a proposal for the text's last paragraph follows it when it grows" {
   notation = proposal("3,4", "# Setup\n\nUnpack it.\nRun it.\n")
   expect quote(notation, "# Setup\n\nUnpack it.\nRun it.\nReboot.\n\n# Use\n")
