@@ -89,3 +89,78 @@ test "a proposal for any body grows, with or without its closing bracket" (
   grown = text_of(more + lines + more, ending) + picked_closing
   expect (notation, quote(notation, above + grown + below)) == (notation, [grown])
 }
+
+// There are few kinds of line, so that most are repeated. Only a `numbered` one never is.
+type Line = word | indented | deeper | brace | indented_brace | comment | blank | numbered
+type Lines = List<Line> where it.size <= 10
+
+fn write_line(line: Line, number: Int) -> Text {
+  match line {
+    :word => "a"
+    :indented => "  b"
+    :deeper => "    a \{"
+    :brace => "}"
+    :indented_brace => "  }"
+    :comment => "// c"
+    :blank => ""
+    :numbered => "line {number};"
+  }
+}
+
+fn write_lines(lines: [Line]) -> List<Text> {
+  List.filled_by(lines.size, index => write_line(lines[index], index + 1))
+}
+
+fn quote_or_none(notation: Str, text: Str) -> List<Text>? {
+  quote(notation, text) catch _ { return none }
+}
+
+// Whether several lines are a whole paragraph, block or body, and so are meant to grow.
+fn is_whole(lines: [Text], first: Int, last: Int) -> Bool {
+  text = text_of(lines, "\n")
+  picked = quote_or_none("{first},{last}", text)
+  is_paragraph = not lines[first - 1..last].has("")
+    and (first == 1 or lines[first - 2].is_empty())
+    and (last == lines.size or lines[last].is_empty())
+
+  first < last
+    and (is_paragraph
+      or quote_or_none("{first} block", text) == picked
+      or quote_or_none("{first} -1 body", text) == picked)
+}
+
+test "a proposal for any other whole lines never takes in what's added below them" (kinds: Lines) {
+  ending = each("\n", "\r\n")
+  lines = write_lines(kinds)
+  for last in 1..=lines.size {
+    for first in 1..=last {
+      if lines[last - 1].is_empty() or is_whole(lines, first, last) { continue }
+      notation = proposal(first, last, text_of(lines, ending))
+      picked = text_of(lines[first - 1..last], ending)
+
+      // It needs nothing that's below them.
+      expect (notation, quote(notation, text_of(lines[..last], ending))) == (notation, [picked])
+      for added in Line.all {
+        edited = text_of(lines[..last] + [write_line(added, 0)] + lines[last..], ending)
+        if quote_or_none(notation, edited) is some(pieces) {
+          expect (notation, pieces) == (notation, [picked])
+        }
+      }
+    }
+  }
+}
+
+type Repeats = Int where 0 <= it <= 3
+
+test "a repeated last line is counted from a unique one, so a copy above that is passed over" (
+  kinds: Lines,
+  repeats: Repeats,
+) {
+  last = write_line(each(Line.word, :brace, :comment), 0)
+  (above, below) = (["top"] + write_lines(kinds), ["unique"] + List.filled(repeats + 1, last))
+  text = text_of(above + below + [last], "\n")
+  notation = proposal(1, above.size + below.size, text)
+  grown = above + [last] + below
+  expect (notation, quote(notation, text_of(grown + [last], "\n")))
+    == (notation, [text_of(grown, "\n")])
+}
