@@ -5,7 +5,6 @@
 - **Is a range with nothing in it a miss?** Here it isn't. If a blank line comes straight after the heading, `after 'Setup' until blank line` gives one empty span. An `except` that leaves only an empty span isn't a miss either, so `1 and end except 1` quotes nothing.
 - **Is subtracting a range that sticks out "clipping"?** Here it isn't, so `1,10 except from 8` gives lines 1 to 7. Each range still has to fit the text, and one that subtracts nothing is a miss.
 - **May a range end inside its start?** Here it may, so `2 until 2:4` is the first three characters of line 2, and `'def f' block to 3` is just the block's lines down to line 3. Only a search's match has to come after the start. It could be a miss instead.
-- **Should a proposal end on a repeated line, or before a unique one?** Here it prefers the unique one, so the last lines of a function may be `only 'x = 1' until only 'fn b() {'`, which also quotes a function that's later added above `fn b`. Ending with `to '}'` would leave that out, but would be cut short by a brace that's added inside.
 - **Should a block know about braces or comments?** Here it only goes by indentation. So a comment at the margin ends a Python function early, and `to block +1` is the next line whether or not that's the closing brace. Neither is a miss.
 - **Should `20:1 - 5` be refused, as `20:1-5` is?** Here a dash with a space before it is always an offset, so that's line 15.
 
@@ -16,6 +15,7 @@
 4. A proposed selector resolves to exactly the span that it was made for, and I can get one for any span of the text.
 5. A join has all of its ranges and nothing else, and what I subtract is gone.
 6. I get at least one span. The spans are inside the text and in order, don't overlap, and never split a character.
+7. If I pick whole lines, the last not blank, that aren't a whole paragraph, block or body, then lines added just below them are never silently quoted too. A miss is acceptable.
 
 ## Other rules that a user would notice
 - A line ends at LF or CR LF. A text that ends with one has no empty line after it, and an empty text has no lines.
@@ -36,4 +36,5 @@
 - A miss says that `after A` starts on the last line of A, and that the end of the text is on its last line.
 - To a proposal, a line that begins with `}`, `)` or `]` closes a block if only blank lines and comments at the margin come between them. A comment is a line that begins with one of `/ # - ; %`. A block with no body has to open that bracket in its heading.
 - The proposal for one line names that line, even if it's a whole paragraph or body. Lines that are both a block and the body of the line above are proposed as the block, and a block is preferred to a paragraph.
+- A proposal looks up to 40 lines above a repeated line for a unique one to count from.
 - The proposal for an empty span at an edge of the text is `start` or `end`, and not a search.

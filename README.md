@@ -82,9 +82,12 @@ Any number of steps can follow a place:
 ## Proposals
 `propose` prefers `only` searches, which miss if an edit makes them ambiguous, and it names a block, a body or a paragraph of several lines as one, so that the quote grows with it. A block or a body may have its closing bracket. For a line that's repeated, it counts from a unique line above, or else from the top.
 
+A whole paragraph has no blank line inside, and a blank line or the text's edge on each side. If you pick whole lines that aren't a whole paragraph, block or body, and the last isn't blank, the proposal ends on that last line, so lines that are added below it are never quoted. If it's repeated, it's counted from a unique line close above it inside the span, or else from the span's start.
+
 A proposal is only sure to be right for the text that it was made for. These edits change what it quotes, with no miss:
 - Adding or removing a match moves a count, or an end that isn't unique.
-- An edge that's repeated may be named by the text next to it, as in `until only 'fn next'`. Anything that's added between the two is then quoted too.
+- So a copy of the last line that's added inside a span may cut the quote short. Another line that has the same text in it counts as a copy.
+- A span that begins or ends with a blank line, or in the middle of a line, may have an edge named by the text next to it, as in `until only 'fn next'` or `until blank line`. Anything that's added between the two is then quoted too.
 - A blank line that's added inside a paragraph ends it there.
 - A closing bracket is named as the first of its kind after its block, as in `to block then '}'`. So blank lines and comments at the margin can be added above it, but one that has that bracket in it ends the quote.
 

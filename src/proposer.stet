@@ -93,11 +93,12 @@ fn candidates(document: Document, span: Span) -> List<Text> {
     found.push(as_block(document, heading, span))
   }
 
-  if not span.is_empty() { found.push("{opening} until blank line") }
-
-  // Lines that merely end the text aren't named this way, or they'd take in whatever is appended.
-  if follows_break(document, span.start) and span.end == document.text.size {
-    found.push("{opening} until blank line or end")
+  // Lines that merely end a paragraph or the text aren't, or they'd take in what's added below.
+  if begins_paragraph(document, span.start) or not is_lines_ending_in_words(document, span) {
+    if not span.is_empty() { found.push("{opening} until blank line") }
+    if follows_break(document, span.start) and span.end == document.text.size {
+      found.push("{opening} until blank line or end")
+    }
   }
 
   end = end_of(document, span, start.edge.mark.place.end)
@@ -157,6 +158,19 @@ fn is_blank_or_comment(line: Str) -> Bool {
   line.is_blank() or (line.get(0) is some(byte) and comment_starts.has(byte))
 }
 
+// Whether a span is whole lines, and the last of them isn't blank.
+fn is_lines_ending_in_words(document: Document, span: Span) -> Bool {
+  require span.fits(document.text)
+
+  if span.is_empty() or document.lines_around(span) != span { return false }
+  last = document.lines_around(Span { start: span.end - 1, end: span.end })
+  patterns.blank_line_at(document.text, last.start) is none
+}
+
+fn begins_paragraph(document: Document, offset: Size) -> Bool {
+  follows_break(document, offset) and patterns.blank_line_at(document.text, offset) is none
+}
+
 // Whether an offset is at the top of the text, or straight after a blank line.
 fn follows_break(document: Document, offset: Size) -> Bool {
   above = document.line(document.lines_ended_by(offset)) else return offset == 0
@@ -184,14 +198,24 @@ fn start_of(document: Document, span: Span) -> Address {
 // The search for the end begins at `floor`.
 fn end_of(document: Document, span: Span, floor: Size) -> Address {
   require span.fits(document.text), document.text.is_boundary(floor), floor <= span.end
-  require floor < document.text.size
+  require floor < document.text.size, floor < span.end or span.is_empty()
 
   claim result.finds_its_mark(document, floor) and result.edge.ends(span)
+  claim if is_lines_ending_in_words(document, span) { result.edge.is_included }
 
   inside = marks.at_end(document, Span { start: floor, end: span.end })
+  region = Span { start: floor, end: document.text.size }
+
+  // Whole lines end on their own last line, even if it's repeated. To end before the line below
+  // would take in any that were added between the two, and to end on the nearest match would stop
+  // at a copy that was added anywhere inside.
+  if is_lines_ending_in_words(document, span) {
+    last_line = edges_of(inside, [])
+    return unique(document, last_line, region) else counted(document, last_line[0], region)
+  }
+
   outside = marks.at_start(document, Span { start: span.end, end: document.text.size })
   edges = edges_of(inside, outside)
-  region = Span { start: floor, end: document.text.size }
   unique(document, edges, region)
     else nearest(document, edges, region)
     else counted(document, edges[0], region)

@@ -63,8 +63,13 @@ test "matches are counted when nothing is unique" {
 
 test "a blank line is never taken to be unique" { expect proposal("2", "a\n\na\n") == "blank line" }
 
-test "an end that isn't unique is the nearest match, and not a counted one, if it can be" {
-  expect proposal("1,3", "x\na\na\nb\nb\n") == "only 'x' until 'b'"
+test "whole lines end on their last, which is counted from a unique one or from their start" {
+  expect proposal("1,3", "x\na\na\nb\nb\n") == "only 'x' to 2nd 'a'"
+  expect proposal("1,3", "x\ny\na\na\nb\n") == "only 'x' to only 'y' then 'a'"
+}
+
+test "any other end that isn't unique is the nearest match, and not a counted one, if it can be" {
+  expect proposal("1:2,3", "-x\na\na\nb\nb\n") == `only text 'x' until 'b'`
 }
 
 test "a proposal finds the same passage after edits around it" {
