@@ -87,6 +87,7 @@ pub fn resolve(notation: Str, text: Str) -> List<Span> fails SyntaxError | Miss 
 pub fn quote(notation: Str, text: Str) -> List<Text> fails SyntaxError | Miss {
   claim never panics
   claim terminates
+  claim if succeeds { any piece in result { not piece.is_empty() } }
   claim succeeds == (resolve(notation, text) succeeds)
   claim if succeeds and resolve(notation, text) returns found {
     result.size == found.size
