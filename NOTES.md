@@ -2,7 +2,6 @@
 
 ## Open questions about the spec
 - **Does `'Setup'` name the word, or the line that holds it?** The spec doesn't say. Here it names the line, as in sed, so that `after 'Setup' until blank line` doesn't begin with the rest of a heading. `text 'Setup'` names the word alone.
-- **Is a range with nothing in it a miss?** Here it isn't. If a blank line comes straight after the heading, `after 'Setup' until blank line` gives one empty span. An `except` that leaves only an empty span isn't a miss either, so `1 and end except 1` quotes nothing.
 - **Is subtracting a range that sticks out "clipping"?** Here it isn't, so `1,10 except from 8` gives lines 1 to 7. Each range still has to fit the text, and one that subtracts nothing is a miss.
 - **May a range end inside its start?** Here it may, so `2 until 2:4` is the first three characters of line 2, and `'def f' block to 3` is just the block's lines down to line 3. Only a search's match has to come after the start. It could be a miss instead.
 - **Should a block know about braces or comments?** Here it only goes by indentation. So a comment at the margin ends a Python function early, and `to block +1` is the next line whether or not that's the closing brace. Neither is a miss.
@@ -16,6 +15,7 @@
 5. A join has all of its ranges and nothing else, and what I subtract is gone.
 6. I get at least one span. The spans are inside the text and in order, don't overlap, and never split a character.
 7. If I pick whole lines, the last not blank, that aren't a whole paragraph, block or body, then lines added just below them are never silently quoted too. A miss is acceptable.
+8. If `quote` succeeds, I get at least one character.
 
 ## Other rules that a user would notice
 - A line ends at LF or CR LF. A text that ends with one has no empty line after it, and an empty text has no lines.
@@ -33,6 +33,7 @@
 - `10-20` and `10:1-5` are syntax errors, since they look like ranges. After a line's or a column's number, an offset needs a space before its minus sign.
 - An empty literal and an unknown escape are syntax errors.
 - Only the first part of a selector that misses is reported.
+- A quote with no text blames the whole selector, and names the line of its first span, or says that the text is empty.
 - A miss says that `after A` starts on the last line of A, and that the end of the text is on its last line.
 - To a proposal, a line that begins with `}`, `)` or `]` closes a block if only blank lines and comments at the margin come between them. A comment is a line that begins with one of `/ # - ; %`. A block with no body has to open that bracket in its heading.
 - The proposal for one line names that line, even if it's a whole paragraph or body. Lines that are both a block and the body of the line above are proposed as the block, and a block is preferred to a paragraph.

@@ -27,11 +27,13 @@ demo/main.stet is a longer example, which `stet run demo/main.stet` runs.
 | Call | Returns | Fails with |
 |-|-|-|
 | `resolve(selector, text)` | One or more `Span { start, end }`, in order. They're byte offsets, and `end` is left out. | `SyntaxError`, `Miss` |
-| `quote(selector, text)` | The text of each of those spans | `SyntaxError`, `Miss` |
+| `quote(selector, text)` | The text of each of those spans, with at least one character in all | `SyntaxError`, `Miss` |
 | `parse(selector)` | A `Selector`, whose `resolve(text)` can be used on many texts | `SyntaxError` |
 | `propose(span, text)` | A selector that resolves to exactly that span | `InvalidSpan` |
 
 Each failure prints as a sentence. A `Miss` also has the `part` of the selector that missed, its `offset` in the selector, and a `reason` to match on, whose cases are in src/misses.stet. Building a `Span` whose start is after its end panics, so put a user's selection in order first.
+
+An empty span is a useful position, so `resolve` returns it, but `quote` misses with the reason `no_text` if every span is empty. That's what `after 'Setup' until blank line` gives when there's a blank line under the heading, as in most Markdown. To quote the paragraph under such a heading, write `after 'Setup' then blank line until blank line`, and add `or end` if it may be the text's last.
 
 ## The notation
 A selector is one or more ranges, and a range is one or two places.
@@ -97,7 +99,8 @@ These hold for every text, and for every selector once it's parsed. The claims a
 - **An `only` search has exactly one match** in the part that it searches, or the selector misses. With `or end` it may have none, but never two.
 - **Nothing is clipped.** A line, a column, an offset or an occurrence is the very one that was counted to, in the direction that was asked for, and it's a miss if that isn't there. Neither end of a range is moved to make it fit. Only `or end` excuses a miss, and only that of a search with too few matches.
 - **A selector gives just what it names, and misses only if that isn't there.** That includes `last line`, blank lines, where a block ends, and which bytes and empty spans are left by `and` and `except`.
-- There's at least one span. The spans are inside the text and in order, don't overlap or touch, and split no character. `quote` returns the text of each.
+- There's at least one span. The spans are inside the text and in order, don't overlap or touch, and split no character.
+- **If `quote` succeeds, you get at least one character.** It returns the text of each span, and only refuses a selector that resolves if all of its spans are empty.
 - **Every span of a text gets a proposal.** `propose` fails only for a span that runs past the end or splits a character.
 - Every call ends, and none panics.
 

@@ -83,18 +83,32 @@ pub fn resolve(notation: Str, text: Str) -> List<Span> fails SyntaxError | Miss 
   parse(notation).resolve(text)
 }
 
-// Returns the text of each span that a selector names.
+// Returns the text of each span that a selector names. It's a miss if they're all empty.
 pub fn quote(notation: Str, text: Str) -> List<Text> fails SyntaxError | Miss {
   claim never panics
   claim terminates
-  claim if succeeds { any piece in result { not piece.is_empty() } }
-  claim succeeds == (resolve(notation, text) succeeds)
+  claim if succeeds {
+    any piece in result { not piece.is_empty() }
+  }
+
+  claim succeeds
+    == (resolve(notation, text) returns found and any span in found { span.start < span.end })
+  claim if fails and resolve(notation, text) succeeds {
+    fails Miss { offset: 0, reason: :no_text(_), .. }
+  }
+
   claim if succeeds and resolve(notation, text) returns found {
     result.size == found.size
       and every index, span in found { result[index] == text[span.start..span.end] }
   }
 
-  resolve(notation, text).map(span => copy text[span.start..span.end])
+  selected = resolve(notation, text)
+  if selected.all(span => span.is_empty()) {
+    line = Document(text).first_line_of(selected[0])
+    fail Miss { part: notation, offset: 0, reason: :no_text(line) }
+  }
+
+  selected.map(span => copy text[span.start..span.end])
 }
 
 // A span that runs past the end of its text, or splits a character.

@@ -20,6 +20,7 @@ pub type Reason =
   | reversed(start_line: Int, end_line: Int)
   | nothing_subtracted(line: Int)
   | nothing_left
+  | no_text(line: Int)
 
 // The closest thing to a match that wasn't found: one with other capitals, or one in a part of the
 // text that wasn't searched.
@@ -35,7 +36,7 @@ Miss is Shown {
 
 fn explain(reason: Reason) -> Text {
   match reason {
-    :no_such_line(_, 0) | :nothing_subtracted(0) => "the text is empty"
+    :no_such_line(_, 0) | :nothing_subtracted(0) | :no_text(0) => "the text is empty"
     :no_such_line(line, line_count) =>
       "there's no line {line}, as the text has {line_count.with_noun("line")}"
     :no_such_column(line, column, char_count) =>
@@ -60,5 +61,6 @@ fn explain(reason: Reason) -> Text {
     :nothing_subtracted(line) =>
       "it starts on line {line}, and takes nothing from what was selected"
     :nothing_left => "subtracting it leaves nothing"
+    :no_text(line) => "the selector names no text, and its first span is on line {line}"
   }
 }

@@ -1,7 +1,7 @@
 // Compares the package with a slow model, which shares none of its code.
 // The model lists every line, character and match, and picks from those lists.
 
-import addresses { Reason, Span }
+import addresses { Miss, Reason, Span }
 
 type Piece = a | b | accent | space | tab | lf | crlf | indented_line
 type Small = Int where 1 <= it <= 4
@@ -302,6 +302,7 @@ fn is_true_of(text: Str, reason: Reason) -> Bool {
     :reversed(start_line, end_line) => 1 <= end_line <= start_line <= all.size
     :nothing_subtracted(line) => min(1, all.size) <= line <= all.size
     :nothing_left => true
+    :no_text(_) => false  // Only `quote` gives this reason.
   }
 }
 
@@ -315,7 +316,23 @@ fn resolved(notation: Str, text: Str) -> Outcome {
     return :missed(miss.part)
   }
 
+  expect_quote_of(notation, text, found)
   :spans(found)
+}
+
+// A quote has the text of each span, unless that's no text at all.
+fn expect_quote_of(notation: Str, text: Str, found: [Span]) {
+  pieces = found.map(span => copy text[span.start..span.end])
+  if pieces.join("").is_empty() {
+    line = lines(text).count(line => line.start <= found[0].start)
+    expect addresses.quote(notation, text) fails Miss {
+      part: notation,
+      offset: 0,
+      reason: :no_text(line),
+    }
+  } else {
+    expect addresses.quote(notation, text) == pieces
+  }
 }
 
 fn modeled(text: Str, range: Range) -> Outcome {
