@@ -60,3 +60,14 @@ test "a range of columns with a dash is refused, and isn't read as lines to go u
   expect syntax_error(each("3:1-2", "1,3:1-2", "line 3 column 1-2", "'three':1-2", "3:1-2:2"))
     .ends_with(": write a range of columns as 10:1,10:5")
 }
+
+test "a dash with a space after it is refused too, after a line's or a column's number" {
+  expect syntax_error("20:1 - 5") == "5: write a range of columns as 10:1,10:5"
+  expect syntax_error(each("20 - 5", "20 - 5 lines")) == "3: write a range of lines as 10,20"
+  expect syntax_error("10,20 - 5") == "6: write a range of lines as 10,20"
+}
+
+test "a dash that touches just its own number, or that follows a search, is an offset" {
+  numbered = List.filled_by(30, index => "line number {index + 1}\n").join("")
+  expect quote(each("20 -5", "20:1 -5", "'number 20' - 5"), numbered) == ["line number 15\n"]
+}
