@@ -2,6 +2,7 @@
 // The model lists every line, character and match, and picks from those lists.
 
 import addresses { Miss, Reason, Span }
+import ./helpers { syntax_error }
 
 type Piece = a | b | accent | space | tab | lf | crlf | indented_line
 type Small = Int where 1 <= it <= 4
@@ -461,6 +462,30 @@ test "a dash that touches a line's or a column's number is refused, and any othe
     expect resolved(touching, sample) == expected
   } else {
     expect resolved(touching, sample) is :missed(_)
+  }
+}
+
+const gaps: List<Text> = ["", " ", "  ", "\t", "\n", "\r\n", "\u{c}"]
+
+test "after a line's or a column's number, an offset has whitespace before its dash and not after" (
+  place: Place,
+  count: Small,
+) {
+  written =
+    each("", "1,") + write_place(place.first, place.steps).replace(":", each(":", "column "))
+  unit = each("", " lines", " chars")
+  expected = resolved("{written} -{count}{unit}", sample)
+  for before in gaps {
+    for after in gaps {
+      notation = "{written}{before}-{after}{count}{unit}"
+      if ends_in_position(place) and (before.is_empty() or not after.is_empty()) {
+        expect syntax_error(notation).starts_with("{written.size + before.size}: write a range of")
+      } else if expected is :spans(_) {
+        expect resolved(notation, sample) == expected
+      } else {
+        expect resolved(notation, sample) is :missed(_)
+      }
+    }
   }
 }
 
