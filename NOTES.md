@@ -5,7 +5,6 @@
 - **Is subtracting a range that sticks out "clipping"?** Here it isn't, so `1,10 except from 8` gives lines 1 to 7. Each range still has to fit the text, and one that subtracts nothing is a miss.
 - **May a range end inside its start?** Here it may, so `2 until 2:4` is the first three characters of line 2, and `'def f' block to 3` is just the block's lines down to line 3. Only a search's match has to come after the start. It could be a miss instead.
 - **Should a block know about braces or comments?** Here it only goes by indentation. So a comment at the margin ends a Python function early, and `to block +1` is the next line whether or not that's the closing brace. Neither is a miss.
-- **Should `20:1 - 5` be refused, as `20:1-5` is?** Here a dash with a space before it is always an offset, so that's line 15.
 
 ## Rules that must always hold
 1. The search for the end of a range begins after its start.
@@ -30,7 +29,7 @@
 - A block has the blank lines between its lines, but not those after them. A line with nothing under it is a block of one line, and asking for its `body` is a miss.
 - A block is a miss if its heading is blank, or if tabs and spaces are mixed so that neither line's indentation begins with the other's.
 - `or end` only excuses a search that has too few matches. It doesn't excuse an ambiguous one, or an offset.
-- `10-20` and `10:1-5` are syntax errors, since they look like ranges. After a line's or a column's number, an offset needs a space before its minus sign.
+- `10-20`, `10 - 20` and `10:1 - 5` are syntax errors, since they look like ranges. Straight after a line's or a column's number, a dash is an offset only if it has whitespace before it and none after it. The error points at the dash.
 - An empty literal and an unknown escape are syntax errors.
 - Only the first part of a selector that misses is reported.
 - A quote with no text blames the whole selector, and names the line of its first span, or says that the text is empty.

@@ -64,6 +64,8 @@ Any number of steps can follow a place:
 | `'def f' block` | That line, and those indented under it |
 | `'def f' body` | Just those indented under it |
 
+Straight after a line's or a column's number, write an offset upward as `20 -5`. `20-5` and `20:1 - 5` look like ranges, so they're syntax errors.
+
 ### Ranges
 | Write | Start | End |
 |-|-|-|

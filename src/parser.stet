@@ -382,15 +382,17 @@ fn parse_number(edit input: Scanner) -> Size {
   fail input.error_at(offset, "this number is too large for any text")
 }
 
-// Parses the number of a line or a column. 10-20 and 10:1-5 look like ranges, so reading the dash
-// as an offset would mislead.
+// Parses the number of a line or a column. 10-20 and 10:1 - 5 look like ranges, so a dash is only
+// an offset here if it has whitespace before it and none after it.
 fn parse_position(edit input: Scanner, things: Str, sample_range: Str) -> Count {
   claim input.remaining() <= old input.remaining()
   claim continues(input, old input)
 
   number = parse_count(edit input, things)
-  if input.rest.starts_with("-") {
-    fail input.error("write a range of {things} as {sample_range}")
+  var ahead = copy input
+  dash = token_offset(edit ahead)
+  if ahead.eat("-") and (dash == input.offset() or token_offset(edit ahead) > dash + 1) {
+    fail input.error_at(dash, "write a range of {things} as {sample_range}")
   }
 
   number
