@@ -1,10 +1,7 @@
 # Notes
 
 ## Open questions about the spec
-- **Does `'Setup'` name the word, or the line that holds it?** The spec doesn't say. Here it names the line, as in sed, so that `after 'Setup' until blank line` doesn't begin with the rest of a heading. `text 'Setup'` names the word alone.
-- **Is subtracting a range that sticks out "clipping"?** Here it isn't, so `1,10 except from 8` gives lines 1 to 7. Each range still has to fit the text, and one that subtracts nothing is a miss.
-- **May a range end inside its start?** Here it may, so `2 until 2:4` is the first three characters of line 2, and `'def f' block to 3` is just the block's lines down to line 3. Only a search's match has to come after the start. It could be a miss instead.
-- **Should a block know about braces or comments?** Here it only goes by indentation. So a comment at the margin ends a Python function early, and `to block +1` is the next line whether or not that's the closing brace. Neither is a miss.
+None.
 
 ## Rules that must always hold
 1. The search for the end of a range begins after its start.
@@ -25,8 +22,11 @@
 - After a search that names a line, the next search begins on the following line.
 - `+0` is the last line that a place touches, and `-0` is the first.
 - A range that includes a line or a character can't be empty, so `5,4` and `5 until 5` are misses.
+- A range may end inside its start, so `2 until 2:4` is the first three characters of line 2. Only a search's match has to come after the start.
+- A subtracted range may stick out, so `1,10 except from 8` gives lines 1 to 7. It still has to fit the text.
 - An empty span stays in a join unless it touches another span, or is inside one that's subtracted.
 - A block has the blank lines between its lines, but not those after them. A line with nothing under it is a block of one line, and asking for its `body` is a miss.
+- `block` and `body` go by indentation alone. So a comment at the margin ends one, and `to block +1` is the next line whether or not that's the closing brace. Neither is a miss.
 - A block is a miss if its heading is blank, or if tabs and spaces are mixed so that neither line's indentation begins with the other's.
 - `or end` only excuses a search that has too few matches. It doesn't excuse an ambiguous one, or an offset.
 - `10-20`, `10 - 20` and `10:1 - 5` are syntax errors, since they look like ranges. Straight after a line's or a column's number, a dash is an offset only if it has whitespace before it and none after it. The error points at the dash.
