@@ -92,7 +92,8 @@ A proposal is only sure to be right for the text that it was made for. These edi
 - Adding or removing a match moves a count, or an end that isn't unique.
 - So a copy of the last line that's added inside a span may cut the quote short. Another line that has the same text in it counts as a copy.
 - A span that begins or ends with a blank line, or in the middle of a line, may have an edge named by the text next to it, as in `until only 'fn next'` or `until blank line`. Anything that's added between the two is then quoted too.
-- A blank line that's added inside a paragraph ends it there.
+- A blank line that's added inside a paragraph ends it there. A function that's picked with the comment above it, or with a heading of several lines, isn't one block, so it may be named as a paragraph.
+- A comment at the margin that's added among a block's indented lines ends it there, or at the next closing bracket if the proposal has one.
 - A closing bracket is named as the first of its kind after its block, as in `to block then '}'`. So blank lines and comments at the margin can be added above it, but one that has that bracket in it ends the quote.
 
 ## What's proved
@@ -116,9 +117,9 @@ These hold for every text, and for every selector once it's parsed. The claims a
 **Only tested:**
 - That the rest of the notation is parsed as it's described here, with its numbers unchanged, and that anything else is a syntax error.
 - Which part a miss blames, its reason, the lines that it names and its message.
-- That a proposal is made of searches, which one is preferred, and how well it survives edits.
+- That a proposal is made of searches, which one is preferred, and how well it survives edits. That includes leaving out lines that are added below it, and keeping its closing bracket.
 
 Generated selectors are also compared with a slow model that shares no code with the package or with src/meaning.stet, from the notation to the spans or the part that missed. The model also checks that the lines a miss names fit its reason.
 
 ## Speed
-Resolving or proposing indexes the text's lines, and each search scans it. On a text of 100 MB, resolving one range took about 0.1 s or less, and so did a proposal. A proposal for nearly all of 100 MB of one repeated letter took 12 s. The time to join ranges grows with the square of their number: 10,000 took 0.05 s, and 100,000 took 8 s.
+Resolving or proposing indexes the text's lines, and each search scans it. On a text of 100 MB, resolving one range took about 0.1 s or less, and a proposal took 0.1 to 0.4 s. A proposal for nearly all of 100 MB took 2 s if that was one repeated line, and 14 s if it was one repeated letter. The time to join ranges grows with the square of their number: 10,000 took 0.05 s, and 100,000 took 8 s.

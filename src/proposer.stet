@@ -86,14 +86,14 @@ fn candidates(document: Document, span: Span) -> List<Text> {
   proof place_is_sure(document, start)
   if start.edge.is_included and start.edge.mark.place == span { return [place] }
 
-  // A block or a paragraph is named as one, so that it's still whole after it's edited.
+  // A block, a body or a paragraph is named as one, so that it's still whole after it's edited.
   opening = if start.edge.is_included { place } else { "after {place}" }
   var found: List<Text> = [as_block(document, start, span)]
   if heading_above(document, span) is some(heading) {
     found.push(as_block(document, heading, span))
   }
 
-  // Lines that merely end a paragraph or the text aren't, or they'd take in what's added below.
+  // Lines that are only the end of a paragraph would take in whatever is added below them.
   if begins_paragraph(document, span.start) or not is_lines_ending_in_words(document, span) {
     if not span.is_empty() { found.push("{opening} until blank line") }
     if follows_break(document, span.start) and span.end == document.text.size {
