@@ -12,6 +12,9 @@ None.
 6. I get at least one span. The spans are inside the text and in order, don't overlap, and never split a character.
 7. If I pick whole lines, the last not blank, that aren't a whole paragraph, block or body, then lines added just below them are never silently quoted too. A miss is acceptable.
 8. If `quote` succeeds, I get at least one character.
+9. `R in S` never gives anything outside S, and never cuts anything to fit S.
+10. `every` skips no match. It gives just what I'd get by joining the same range for the 1st match, the 2nd and so on to the last, and misses if that would.
+11. If I pick a whole block of several lines whose heading is repeated, but unique inside an enclosing block with a unique heading, the proposal misses once my block is removed.
 
 ## Other rules that a user would notice
 - A line ends at LF or CR LF. A text that ends with one has no empty line after it, and an empty text has no lines.
@@ -29,12 +32,19 @@ None.
 - `block` and `body` go by indentation alone. So a comment at the margin ends one, and `to block +1` is the next line whether or not that's the closing brace. Neither is a miss.
 - A block is a miss if its heading is blank, or if tabs and spaces are mixed so that neither line's indentation begins with the other's.
 - `or end` only excuses a search that has too few matches. It doesn't excuse an ambiguous one, or an offset.
+- In a scope, a step to a line or a character that the text doesn't have misses as it would anywhere else, so `9 in 12,14` says that there's no line 20. A step to one that's there, but outside the scope, misses as `outside_scope`.
+- A line's number or `last line` in an empty scope misses as `outside_scope`, unless the whole text is empty.
+- A match of `every` whose line sticks out of the scope is a miss, and isn't passed over. A match of several lines is said to be on its first.
+- `except every` takes out an empty span that's between two results that touch, since their join has it inside. A result that's empty takes nothing.
 - `10-20`, `10 - 20` and `10:1 - 5` are syntax errors, since they look like ranges. Straight after a line's or a column's number, a dash is an offset only if it has whitespace before it and none after it. The error points at the dash.
 - An empty literal and an unknown escape are syntax errors.
-- Only the first part of a selector that misses is reported.
+- Only the first part of a selector that misses is reported. A scope is found before the range that's in it, so its miss comes first.
+- A range that runs backward is blamed without its scopes, and an `except` that takes or leaves nothing is blamed with them.
 - A quote with no text blames the whole selector, and names the line of its first span, or says that the text is empty.
 - A miss says that `after A` starts on the last line of A, and that the end of the text is on its last line.
 - To a proposal, a line that begins with `}`, `)` or `]` closes a block if only blank lines and comments at the margin come between them. A comment is a line that begins with one of `/ # - ; %`. A block with no body has to open that bracket in its heading.
 - The proposal for one line names that line, even if it's a whole paragraph or body. Lines that are both a block and the body of the line above are proposed as the block, and a block is preferred to a paragraph.
+- To a proposal, a heading is repeated if its text, without the indentation, is anywhere in another line. So `elif x:` repeats `if x:`.
+- A proposal's scope is the nearest block that has a unique heading and holds all of the pick, however far above it begins. It's that block's `body` if its heading has the picked heading's text in it. A comment at the margin ends a block, so nothing below one is enclosed by what's above it.
 - A proposal looks up to 40 lines above a repeated line for a unique one to count from.
 - The proposal for an empty span at an edge of the text is `start` or `end`, and not a search.
