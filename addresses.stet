@@ -53,14 +53,10 @@ pub fn Selector.resolve(self, text: Str) -> List<Span> fails Miss {
   claim succeeds == meaning.resolves(document, @parts)
   claim if succeeds { meaning.is_selection(document, @parts, result) }
 
-  // In each of its ranges, the search for the end begins after the start, a unique search has one
-  // match, and nothing is clipped to fit.
+  // In each of its ranges and scopes, the search for the end begins after the start, a unique
+  // search has one match, nothing is clipped to fit, and nothing is outside the scope around it.
   claim if succeeds {
-    every part in @parts {
-      rules.seeks_end_after_start(document, part.range)
-        and rules.only_matches_once(document, part.range)
-        and rules.clips_nothing(document, part.range)
-    }
+    every part in @parts { rules.are_kept_by_part(document, part) }
   } by {
     rules.hold_when_resolved(document, @parts)
   }

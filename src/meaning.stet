@@ -3,6 +3,7 @@
 // claims of their own.
 
 import ./document { Document }
+import ./limits { Limits }
 import ./patterns { Pattern, matches_at }
 import ./span_lists { covers, has_empty }
 import ./spans { Span }
@@ -14,7 +15,7 @@ const spaces_and_tabs = ascii_set(" \t")
 pub spec fn resolves(document: Document, parts: [Part]) -> Bool {
   last = parts.last() else return true
   earlier = parts[..parts.size - 1]
-  span = span_of(document, last.range) else return false
+  span = span_of_part(document, last) else return false
   resolves(document, earlier)
     and if last.operation is :subtract {
       (any at in span.start..span.end { selects(document, earlier, at) })
@@ -27,7 +28,7 @@ pub spec fn resolves(document: Document, parts: [Part]) -> Bool {
 // Whether the byte at an offset is selected. The last range that has it decides.
 pub spec fn selects(document: Document, parts: [Part], at: Int) -> Bool {
   last = parts.last() else return false
-  if span_of(document, last.range) is some(span) and span.start <= at < span.end {
+  if span_of_part(document, last) is some(span) and span.start <= at < span.end {
     return last.operation is :join
   }
 
@@ -38,7 +39,7 @@ pub spec fn selects(document: Document, parts: [Part], at: Int) -> Bool {
 // selected, or is inside a range that's subtracted.
 pub spec fn selects_empty(document: Document, parts: [Part], at: Int) -> Bool {
   last = parts.last() else return false
-  span = span_of(document, last.range) else return false
+  span = span_of_part(document, last) else return false
   was_selected = selects_empty(document, parts[..parts.size - 1], at)
   match last.operation {
     :join => (was_selected or span.start == at == span.end)
@@ -54,13 +55,28 @@ pub spec fn is_selection(document: Document, parts: [Part], spans: [Span]) -> Bo
     and every at: Int { has_empty(spans, at) == selects_empty(document, parts, at) }
 }
 
-// The span that a range names, or none if it misses.
-pub spec fn span_of(document: Document, range: Range) -> Span? {
-  claim if result is some(span) { span.fits(document.text) }
+// The span that a part's range names in its scope, or none if any of them misses.
+pub spec fn span_of_part(document: Document, part: Part) -> Span? {
+  span_of(document, part.range, try scope_of(document, part.scopes))
+}
 
-  start = try start_of(document, range)
+// The first of some scopes, each of which is found inside the next. With none, it's the whole text.
+pub spec fn scope_of(document: Document, scopes: [Range]) -> Span? {
+  claim if result is some(scope) { scope.fits(document.text) }
+
+  first = scopes.first() else return Span { start: 0, end: document.text.size }
+  span_of(document, first, try scope_of(document, scopes[1..]))
+}
+
+// The span that a range names in a scope, or none if it misses.
+pub spec fn span_of(document: Document, range: Range, scope: Span) -> Span? {
+  require scope.fits(document.text)
+
+  claim if result is some(span) { span.fits(document.text) and scope.holds(span) }
+
+  start = try start_of(document, range, scope)
   bound = range.end else return start
-  end = try end_of(document, bound, start)
+  end = try end_of(document, bound, start, scope)
   low = if range.start.is_included { start.start } else { start.end }
   high = if bound.is_included { end.end } else { end.start }
 
@@ -75,63 +91,81 @@ pub spec fn span_of(document: Document, range: Range) -> Span? {
   }
 }
 
-pub spec fn start_of(document: Document, range: Range) -> Span? {
-  place_of(document, range.start.steps, Span.at(0))
+pub spec fn start_of(document: Document, range: Range, scope: Span) -> Span? {
+  require scope.fits(document.text)
+
+  place_of(document, range.start.steps, Span.at(scope.start), Limits { scope, floor: scope.start })
 }
 
 // The place at the far end of a range, whose steps are taken from its start.
-pub spec fn end_of(document: Document, bound: Bound, start: Span) -> Span? {
-  require start.fits(document.text)
+pub spec fn end_of(document: Document, bound: Bound, start: Span, scope: Span) -> Span? {
+  require scope.fits(document.text), start.fits(document.text), scope.holds(start)
 
-  if bound.or_end and is_out_of_matches(document, bound.steps, start) {
-    Span.at(document.text.size)
+  limits = Limits { scope, floor: start.end }
+  if bound.or_end and is_out_of_matches(document, bound.steps, start, limits) {
+    Span.at(scope.end)
   } else {
-    place_of(document, bound.steps, start)
+    place_of(document, bound.steps, start, limits)
   }
 }
 
 // Where some steps lead from `origin`, or none if any of them misses.
-pub spec fn place_of(document: Document, steps: [Step], origin: Span) -> Span? {
-  require origin.fits(document.text)
+pub spec fn place_of(document: Document, steps: [Step], origin: Span, limits: Limits) -> Span? {
+  require limits.allow(document.text, origin)
 
-  claim if result is some(place) { place.fits(document.text) }
+  claim if result is some(place) { limits.allow(document.text, place) }
 
   last = steps.last() else return origin
-  before = try place_of(document, steps[..steps.size - 1], origin)
-  destination(document, last.move, before, origin.end)
+  before = try place_of(document, steps[..steps.size - 1], origin, limits)
+  destination(document, last.move, before, limits)
 }
 
 // Whether the first of the steps to miss is a search that has too few matches.
-pub spec fn is_out_of_matches(document: Document, steps: [Step], origin: Span) -> Bool {
-  require origin.fits(document.text)
+pub spec fn is_out_of_matches(
+  document: Document,
+  steps: [Step],
+  origin: Span,
+  limits: Limits,
+) -> Bool {
+  require limits.allow(document.text, origin)
 
   last = steps.last() else return false
   earlier = steps[..steps.size - 1]
-  before =
-    place_of(document, earlier, origin) else return is_out_of_matches(document, earlier, origin)
-  last.move is :search(search) and runs_out(document.text, search, before, origin.end)
+  before = place_of(document, earlier, origin, limits)
+    else return is_out_of_matches(document, earlier, origin, limits)
+  last.move is :search(search) and runs_out(document.text, search, before, limits)
 }
 
-// Where one step leads from a place, or none if it misses.
-pub spec fn destination(document: Document, move: Move, place: Span, floor: Size) -> Span? {
-  require place.fits(document.text), document.text.is_boundary(floor)
+// Where one step leads from a place, or none if it misses or isn't wholly inside the scope.
+pub spec fn destination(document: Document, move: Move, place: Span, limits: Limits) -> Span? {
+  require limits.allow(document.text, place)
 
-  claim if result is some(reached) { reached.fits(document.text) }
+  claim if result is some(span) { limits.allow(document.text, span) }
 
-  text = document.text
+  span = try reached(document, move, place, limits)
+  if limits.scope.start <= span.start and span.end <= limits.scope.end { span } else { none }
+}
+
+// The same, even if it's outside the scope.
+pub spec fn reached(document: Document, move: Move, place: Span, limits: Limits) -> Span? {
+  require limits.allow(document.text, place)
+
+  claim if result is some(span) { span.fits(document.text) }
+
+  (text, scope) = (document.text, limits.scope)
   first_line = document.line_number_at(place.start)
   last_line = document.lines_begun_before(place.end)
   match move {
-    :start => Span.at(0)
-    :end => Span.at(text.size)
-    :line(number) => numbered_line(document, number)
-    :last_line => numbered_line(document, document.line_count())
+    :start => Span.at(scope.start)
+    :end => Span.at(scope.end)
+    :line(number) => numbered_line(document, document.line_number_at(scope.start) + number - 1)
+    :last_line => numbered_line(document, document.lines_begun_before(scope.end))
     :column(number) => column(document, first_line, number)
     :lines_after(count) => numbered_line(document, last_line + count)
     :lines_before(count) => numbered_line(document, first_line - count)
     :chars_after(count) => nth_char(text, place.end, text.size, count)
     :chars_before(count) => nth_last_char(text, 0, place.start, count)
-    :search(search) => found(document, search, place, floor)
+    :search(search) => found(document, search, place, limits)
     :block => block(document, place)
     :body => body(document, place)
   }
@@ -186,14 +220,15 @@ pub spec fn column(document: Document, line_number: Int, number: Int) -> Span? {
   nth_char(document.text, content.start, content.end, number)
 }
 
-// The part of the text that a search from a place looks at. It has nothing before `floor`.
-pub spec fn searched(text: Str, direction: Direction, place: Span, floor: Size) -> Span {
-  require place.fits(text), text.is_boundary(floor)
+// The part of the scope that a search from a place looks at. It has nothing before the floor.
+pub spec fn searched(text: Str, direction: Direction, place: Span, limits: Limits) -> Span {
+  require limits.allow(text, place)
 
+  floor = limits.floor
   if direction is :previous {
     if place.start < floor { Span.at(floor) } else { Span { start: floor, end: place.start } }
   } else {
-    Span { start: if place.end < floor { floor } else { place.end }, end: text.size }
+    Span { start: if place.end < floor { floor } else { place.end }, end: limits.scope.end }
   }
 }
 
@@ -228,20 +263,20 @@ pub spec fn chosen(text: Str, search: Search, region: Span) -> Span? {
 }
 
 // Where a search leads from a place.
-pub spec fn found(document: Document, search: Search, place: Span, floor: Size) -> Span? {
-  require place.fits(document.text), document.text.is_boundary(floor)
+pub spec fn found(document: Document, search: Search, place: Span, limits: Limits) -> Span? {
+  require limits.allow(document.text, place)
 
-  region = searched(document.text, search.direction, place, floor)
+  region = searched(document.text, search.direction, place, limits)
   span = try chosen(document.text, search, region)
   if search.names_lines { document.lines_around(span) } else { span }
 }
 
 // Whether a search has too few matches, and not too many.
-pub spec fn runs_out(text: Str, search: Search, place: Span, floor: Size) -> Bool {
-  require place.fits(text), text.is_boundary(floor)
+pub spec fn runs_out(text: Str, search: Search, place: Span, limits: Limits) -> Bool {
+  require limits.allow(text, place)
 
   needed = if search.pick is :nth(number) { number } else { 1 }
-  patterns.total(text, search.pattern, searched(text, search.direction, place, floor)) < needed
+  patterns.total(text, search.pattern, searched(text, search.direction, place, limits)) < needed
 }
 
 // The spaces and tabs that begin a line, or none if it's blank or isn't there.
@@ -324,17 +359,23 @@ pub proof fn position_of(low: Int, at: Int, high: Int, passes: fn(Int) -> Bool) 
 }
 
 // No later step makes up for one that missed.
-pub proof fn first_miss_decides(document: Document, steps: [Step], count: Int, origin: Span) {
-  require origin.fits(document.text), 0 <= count <= steps.size
-  require place_of(document, steps[..count], origin) is none
+pub proof fn first_miss_decides(
+  document: Document,
+  steps: [Step],
+  count: Int,
+  origin: Span,
+  limits: Limits,
+) {
+  require limits.allow(document.text, origin), 0 <= count <= steps.size
+  require place_of(document, steps[..count], origin, limits) is none
   decreases steps.size
 
-  claim place_of(document, steps, origin) is none
-  claim is_out_of_matches(document, steps, origin)
-    == is_out_of_matches(document, steps[..count], origin)
+  claim place_of(document, steps, origin, limits) is none
+  claim is_out_of_matches(document, steps, origin, limits)
+    == is_out_of_matches(document, steps[..count], origin, limits)
 
   if count < steps.size {
-    first_miss_decides(document, steps[..steps.size - 1], count, origin)
+    first_miss_decides(document, steps[..steps.size - 1], count, origin, limits)
   }
 }
 

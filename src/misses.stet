@@ -17,6 +17,7 @@ pub type Reason =
   | blank_heading(line: Int)
   | no_body(first_line: Int, last_line: Int)
   | mixed_indentation(heading_line: Int, line: Int)
+  | outside_scope(first_line: Int, last_line: Int)
   | reversed(start_line: Int, end_line: Int)
   | nothing_subtracted(line: Int)
   | nothing_left
@@ -56,6 +57,9 @@ fn explain(reason: Reason) -> Text {
     :no_body(line, _) => "nothing is indented under line {line}"
     :mixed_indentation(heading_line, line) =>
       "lines {heading_line} and {line} mix tabs and spaces, so neither is plainly indented further"
+    :outside_scope(first_line, last_line) if first_line < last_line =>
+      "it leads outside its scope, which is on lines {first_line} to {last_line}"
+    :outside_scope(line, _) => "it leads outside its scope, which is on line {line}"
     :reversed(start_line, end_line) =>
       "its end, on line {end_line}, doesn't come after its start, on line {start_line}"
     :nothing_subtracted(line) =>

@@ -2,35 +2,61 @@
 
 import ./blocks
 import ./document { Document, begins_line, is_line }
+import ./limits { Limits }
 import ./meaning
 import ./misses { Reason }
 import ./searches
 import ./spans { Span }
 import ./syntax { Count, Move }
 
-// Moves on from a place. A search looks at nothing before `floor`.
-pub fn make(document: Document, move: Move, place: Span, floor: Size) -> Span {
-  require place.fits(document.text), document.text.is_boundary(floor)
+// Moves on from a place, to another in the scope.
+pub fn make(document: Document, move: Move, place: Span, limits: Limits) -> Span {
+  require limits.allow(document.text, place)
 
-  claim if succeeds { result.fits(document.text) }
-  claim meaning.destination(document, move, place, floor)
+  claim if succeeds { limits.allow(document.text, result) }
+  claim meaning.destination(document, move, place, limits)
     == if succeeds { some(result) } else { none }
   claim (fails Reason.not_found(_) or fails Reason.too_few_matches(_))
-    == (move is :search(search) and meaning.runs_out(document.text, search, place, floor))
+    == (move is :search(search) and meaning.runs_out(document.text, search, place, limits))
+
+  // An empty scope has no lines to count. If the text is empty too, the miss says that instead.
+  if move is :line(_) | :last_line and limits.scope.is_empty() and not document.text.is_empty() {
+    fail outside(document, limits.scope)
+  }
+
+  reached = reach(document, move, place, limits)
+  if not limits.scope.holds(reached) { fail outside(document, limits.scope) }
+  reached
+}
+
+fn outside(document: Document, scope: Span) -> Reason {
+  require scope.fits(document.text)
+
+  :outside_scope(document.first_line_of(scope), document.last_line_of(scope))
+}
+
+// Where a move leads, which may be outside the scope.
+fn reach(document: Document, move: Move, place: Span, limits: Limits) -> Span {
+  require limits.allow(document.text, place)
+
+  claim if succeeds { result.fits(document.text) }
+  claim meaning.reached(document, move, place, limits) == if succeeds { some(result) } else { none }
+  claim (fails Reason.not_found(_) or fails Reason.too_few_matches(_))
+    == (move is :search(search) and meaning.runs_out(document.text, search, place, limits))
 
   // A step that counts lines gets the very line that it counted to, or else misses.
-  claim if line_asked_for(document, move, place) is some(number) {
+  claim if line_asked_for(document, move, place, limits.scope) is some(number) {
     succeeds == (1 <= number <= document.line_count())
       and if succeeds { document.line(number) == result }
   }
 
-  // Only an empty text has no last line, and nothing comes after it.
+  // The last line is the one that has the scope's last byte, if there is such a byte.
   claim if move is :last_line {
-    fails == document.text.is_empty()
+    fails == (limits.scope.end == 0)
       and if succeeds {
         begins_line(document.text, result.start)
           and is_line(document.text, result.start, result.end)
-          and result.end == document.text.size
+          and result.has(limits.scope.end - 1)
       }
   }
 
@@ -56,26 +82,26 @@ pub fn make(document: Document, move: Move, place: Span, floor: Size) -> Span {
   }
 
   match move {
-    :start => Span.at(0)
-    :end => Span.at(document.text.size)
-    :line(number) => line(document, number)
-    :last_line => line(document, document.line_count())
+    :start => Span.at(limits.scope.start)
+    :end => Span.at(limits.scope.end)
+    :line(number) => line(document, document.lines_ended_by(limits.scope.start) + number)
+    :last_line => line(document, document.lines_begun_before(limits.scope.end))
     :column(number) => column(document, document.line_number_at(place.start), number)
     :lines_after(count) => line(document, document.lines_begun_before(place.end) + count)
     :lines_before(count) => line(document, document.line_number_at(place.start) - count)
     :chars_after(count) => char_after(document.text, place.end, count)
     :chars_before(count) => char_before(document.text, place.start, count)
-    :search(search) => searches.run(document, search, place, floor)
+    :search(search) => searches.run(document, search, place, limits)
     :block => blocks.whole(document, place)
     :body => blocks.body(document, place)
   }
 }
 
-pub spec fn line_asked_for(document: Document, move: Move, place: Span) -> Int? {
+pub spec fn line_asked_for(document: Document, move: Move, place: Span, scope: Span) -> Int? {
   require place.fits(document.text)
 
   match move {
-    :line(number) => number
+    :line(number) => document.lines_ended_by(scope.start) + number
     :lines_after(count) => document.lines_begun_before(place.end) + count
     :lines_before(count) => document.lines_ended_by(place.start) + 1 - count
     else => none

@@ -37,7 +37,7 @@ pub fn parse(notation: Str) -> List<Part> {
 
   proof outlines_are_at_start(notation)
   var input = scan.new(notation)
-  var parts: List<Part> = [Part { operation: :join, range: parse_range(edit input) }]
+  var parts: List<Part> = [parse_part(edit input, :join)]
   while input.skip_to_token() is not none {
     invariant every outline: Outline {
       if outline_at(notation, outline) {
@@ -48,14 +48,17 @@ pub fn parse(notation: Str) -> List<Part> {
     decreases input.remaining()
 
     operation = parse_operation(edit input)
-    parts.push(Part { operation, range: parse_range(edit input) })
+    parts.push(parse_part(edit input, operation))
   }
 
   parts
 }
 
 pub spec fn is_just(outline: Outline, parts: [Part]) -> Bool {
-  parts.size == 1 and parts[0].operation is :join and outline.describes(parts[0].range)
+  parts.size == 1
+    and parts[0].operation is :join
+    and parts[0].scopes.is_empty()
+    and outline.describes(parts[0].range)
 }
 
 fn parse_operation(edit input: Scanner) -> Operation {
@@ -64,6 +67,30 @@ fn parse_operation(edit input: Scanner) -> Operation {
   if eat_word(edit input, "and") { return :join }
   if eat_word(edit input, "except") { return :subtract }
   fail input.error("expected `and`, `except` or the end of the selector")
+}
+
+fn parse_part(edit input: Scanner, operation: Operation) -> Part {
+  claim input.remaining() <= old input.remaining()
+  claim continues(input, old input)
+  claim every outline: Outline {
+    if is_plain(old input) and old input.offset() == 0 and outline_at((old input).text, outline) {
+      succeeds
+        and result.operation == operation
+        and result.scopes.is_empty()
+        and outline.describes(result.range)
+        and position(input) == input.text.size
+    }
+  }
+
+  range = parse_range(edit input)
+  var scopes = List<Range>()
+  while eat_word(edit input, "in") {
+    decreases input.remaining()
+
+    scopes.push(parse_range(edit input))
+  }
+
+  Part { operation, range, scopes, written: excerpt_since(input, range.written.offset) }
 }
 
 fn parse_range(edit input: Scanner) -> Range {

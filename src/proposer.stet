@@ -5,6 +5,7 @@ part proofs/proposer
 
 import ./blocks
 import ./document { Document }
+import ./limits { Limits }
 import ./marks { Mark }
 import ./meaning
 import ./parser

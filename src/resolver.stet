@@ -1,6 +1,7 @@
 // Finds the parts of a document that a parsed selector names.
 
 import ./document { Document }
+import ./limits { Limits }
 import ./meaning
 import ./misses { Miss, miss }
 import ./moves
@@ -20,7 +21,7 @@ pub fn resolve(document: Document, parts: [Part]) -> List<Span> {
   claim if succeeds { meaning.is_selection(document, parts, result) }
 
   claim if succeeds and parts is [part] {
-    meaning.span_of(document, part.range) is some(span) and result == [span]
+    meaning.span_of_part(document, part) is some(span) and result == [span]
   }
 
   var selected = List<Span>()
@@ -57,28 +58,28 @@ fn apply(
   claim if succeeds { meaning.is_selection(document, so_far, result) }
   claim if succeeds { result.size > 0 }
   claim if succeeds and selected.is_empty() {
-    meaning.span_of(document, part.range) is some(span) and result == [span]
+    meaning.span_of_part(document, part) is some(span) and result == [span]
   }
 
   claim if succeeds {
     every at: Int {
       covers(result, at) == match part.operation {
-        :join => covers(selected, at) or resolve_range(document, part.range).has(at)
-        :subtract => covers(selected, at) and not resolve_range(document, part.range).has(at)
+        :join => covers(selected, at) or resolve_part(document, part).has(at)
+        :subtract => covers(selected, at) and not resolve_part(document, part).has(at)
       }
     }
   }
 
-  span = resolve_range(document, part.range)
+  span = resolve_part(document, part)
   if part.operation is :join { return span_lists.join(selected, span) }
 
   // Its author meant to hide something, which is probably still showing.
   if not selected.any(kept => kept.overlaps(span)) {
-    fail miss(part.range.written, :nothing_subtracted(document.first_line_of(span)))
+    fail miss(part.written, :nothing_subtracted(document.first_line_of(span)))
   }
 
   rest = span_lists.subtract(selected, span)
-  if rest.is_empty() { fail miss(part.range.written, :nothing_left) }
+  if rest.is_empty() { fail miss(part.written, :nothing_left) }
   prove every kept in selected {
     if kept.overlaps(span) {
       meaning.selects(document, earlier, max(kept.start, span.start))
@@ -90,9 +91,33 @@ fn apply(
   rest
 }
 
-fn resolve_range(document: Document, range: Range) -> Span {
+fn resolve_part(document: Document, part: Part) -> Span {
   claim if succeeds { result.fits(document.text) }
-  claim meaning.span_of(document, range) == if succeeds { some(result) } else { none }
+  claim meaning.span_of_part(document, part) == if succeeds { some(result) } else { none }
+
+  resolve_range(document, part.range, resolve_scopes(document, part.scopes))
+}
+
+// Finds each scope inside the one after it, and the last in the whole text.
+fn resolve_scopes(document: Document, scopes: [Range]) -> Span {
+  claim if succeeds { result.fits(document.text) }
+  claim meaning.scope_of(document, scopes) == if succeeds { some(result) } else { none }
+
+  var scope = Span { start: 0, end: document.text.size }
+  for index, range in reverse scopes {
+    invariant meaning.scope_of(document, scopes[index..]) == scope
+
+    scope = resolve_range(document, range, scope)
+  }
+
+  scope
+}
+
+fn resolve_range(document: Document, range: Range, scope: Span) -> Span {
+  require scope.fits(document.text)
+
+  claim if succeeds { result.fits(document.text) and scope.holds(result) }
+  claim meaning.span_of(document, range, scope) == if succeeds { some(result) } else { none }
 
   // A range that runs through what it searched for reaches past its start.
   claim if succeeds
@@ -100,14 +125,14 @@ fn resolve_range(document: Document, range: Range) -> Span {
       and bound.is_included
       and not bound.or_end
       and ends_in_search(bound.steps) {
-    result.end > locate(document, range.start.steps, Span.at(0)).end
+    result.end > locate(document, range.start.steps, Span.at(scope.start), Limits.of(scope)).end
   }
 
-  start = locate(document, range.start.steps, Span.at(0))
+  start = locate(document, range.start.steps, Span.at(scope.start), Limits.of(scope))
   bound = range.end else return start
-  end = locate(document, bound.steps, start) catch problem {
+  end = locate(document, bound.steps, start, Limits.after(start, scope)) catch problem {
     if not (bound.or_end and problem.reason is :not_found(_) | :too_few_matches(_)) { fail problem }
-    Span.at(document.text.size)
+    Span.at(scope.end)
   }
 
   between(start, range.start.is_included, end, bound.is_included) else {
@@ -144,24 +169,27 @@ fn between(start: Span, includes_start: Bool, end: Span, includes_end: Bool) -> 
   Span { start: low, end: high }
 }
 
-// Takes each step in turn, beginning at `origin`. Every search keeps to the text after it.
-fn locate(document: Document, steps: [Step], origin: Span) -> Span {
-  require origin.fits(document.text)
+// Takes each step in turn, beginning at `origin`.
+fn locate(document: Document, steps: [Step], origin: Span, limits: Limits) -> Span {
+  require limits.allow(document.text, origin)
 
-  claim if succeeds { result.fits(document.text) }
-  claim if succeeds and ends_in_search(steps) { result.end > origin.end }
-  claim meaning.place_of(document, steps, origin) == if succeeds { some(result) } else { none }
+  claim if succeeds { limits.allow(document.text, result) }
+  claim if succeeds and ends_in_search(steps) { result.end > limits.floor }
+  claim meaning.place_of(document, steps, origin, limits)
+    == if succeeds { some(result) } else { none }
   claim fails Miss { reason: :not_found(_) | :too_few_matches(_), .. }
-    == meaning.is_out_of_matches(document, steps, origin)
+    == meaning.is_out_of_matches(document, steps, origin, limits)
 
-  claim before searches.pick(_, _, region) { region.start >= origin.end }
+  claim before searches.pick(_, _, region) {
+    region.start >= limits.floor and limits.scope.holds(region)
+  }
 
   var place = origin
   for index, step in steps {
-    invariant meaning.place_of(document, steps[..index], origin) == place
+    invariant meaning.place_of(document, steps[..index], origin, limits) == place
 
-    place = moves.make(document, step.move, place, origin.end) catch reason {
-      proof meaning.first_miss_decides(document, steps, index + 1, origin)
+    place = moves.make(document, step.move, place, limits) catch reason {
+      proof meaning.first_miss_decides(document, steps, index + 1, origin, limits)
       fail miss(step.written, reason)
     }
   }

@@ -1,19 +1,20 @@
 // Carries out a search step, and says why it missed.
 
 import ./document { Document }
+import ./limits { Limits }
 import ./meaning
 import ./misses { Hint, Reason }
 import ./patterns { Ambiguous, Pattern, TooFew }
 import ./spans { Span }
 import ./syntax { Direction, Search }
 
-// Searches from a place. Nothing before `floor` is looked at, whichever way the search goes.
-pub fn run(document: Document, search: Search, place: Span, floor: Size) -> Span {
-  require place.fits(document.text), document.text.is_boundary(floor)
+// Searches from a place. Nothing beyond the limits is looked at, whichever way the search goes.
+pub fn run(document: Document, search: Search, place: Span, limits: Limits) -> Span {
+  require limits.allow(document.text, place)
 
-  claim if succeeds { result.fits(document.text) and result.end > floor }
+  claim if succeeds { result.fits(document.text) and result.end > limits.floor }
 
-  spec searched = region_of(document.text, search.direction, place, floor)
+  spec searched = region_of(document.text, search.direction, place, limits)
   spec total = patterns.total(document.text, search.pattern, searched)
   claim succeeds == match search.pick {
     :only => total == 1
@@ -21,13 +22,13 @@ pub fn run(document: Document, search: Search, place: Span, floor: Size) -> Span
   }
 
   // It leads to the match that was asked for, counted from the end that was asked for.
-  claim meaning.found(document, search, place, floor) == if succeeds { some(result) } else { none }
+  claim meaning.found(document, search, place, limits) == if succeeds { some(result) } else { none }
 
   // `or end` goes by these two reasons.
   claim (fails Reason.not_found(_) or fails Reason.too_few_matches(_))
-    == meaning.runs_out(document.text, search, place, floor)
+    == meaning.runs_out(document.text, search, place, limits)
 
-  region = region_of(document.text, search.direction, place, floor)
+  region = region_of(document.text, search.direction, place, limits)
   found = pick(document.text, search, region) catch e {
     fail match e {
       TooFew(TooFew { found: 0 }) => Reason.not_found(hint(document, search.pattern, region))
@@ -42,14 +43,14 @@ pub fn run(document: Document, search: Search, place: Span, floor: Size) -> Span
   if search.names_lines { document.lines_around(found) } else { found }
 }
 
-fn region_of(text: Str, direction: Direction, place: Span, floor: Size) -> Span {
-  require place.fits(text), text.is_boundary(floor)
+fn region_of(text: Str, direction: Direction, place: Span, limits: Limits) -> Span {
+  require limits.allow(text, place)
 
-  claim result.fits(text) and result.start >= floor
+  claim result.fits(text) and result.start >= limits.floor and limits.scope.holds(result)
 
   match direction {
-    :next | :last => Span { start: max(place.end, floor), end: text.size }
-    :previous => Span { start: floor, end: max(place.start, floor) }
+    :next | :last => Span { start: max(place.end, limits.floor), end: limits.scope.end }
+    :previous => Span { start: limits.floor, end: max(place.start, limits.floor) }
   }
 }
 

@@ -10,6 +10,9 @@ pub fn Span.is_empty(self) -> Bool { @start == @end }
 // Whether the byte at an offset is in the span.
 pub fn Span.has(self, offset: Int) -> Bool { @start <= offset < @end }
 
+// Whether the other span is wholly inside this one. An empty one may be at either edge.
+pub fn Span.holds(self, other: Span) -> Bool { @start <= other.start and other.end <= @end }
+
 // Whether the spans have a byte in common.
 pub fn Span.overlaps(self, other: Span) -> Bool { max(@start, other.start) < min(@end, other.end) }
 

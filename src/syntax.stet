@@ -33,14 +33,15 @@ pub type Direction = next | last | previous
 
 pub data Step { move: Move, written: Excerpt }
 
-// One end of a range. Its place is where its steps lead. With `or_end`, it's the end of the text
-// if one of its searches runs out of matches.
+// One end of a range. Its place is where its steps lead. With `or_end`, it's the end of the
+// scope if one of its searches runs out of matches.
 pub data Bound { steps: List<Step>, is_included: Bool, or_end: Bool = false }
 
 // A range with no end is just the place where it starts.
 pub data Range { start: Bound, end: Bound?, written: Excerpt }
 
 // A selector is a list of parts, each of which changes what those before it selected.
-pub data Part { operation: Operation, range: Range }
+// Its range is found inside its first scope, which is found inside the next, and so on.
+pub data Part { operation: Operation, range: Range, scopes: List<Range>, written: Excerpt }
 
 pub type Operation = join | subtract

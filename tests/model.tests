@@ -300,6 +300,7 @@ fn is_true_of(text: Str, reason: Reason) -> Bool {
     :mixed_indentation(heading, line) => 1 <= heading < line <= all.size
       and not indentation(text, all[heading - 1]).starts_with(indentation(text, all[line - 1]))
       and not indentation(text, all[line - 1]).starts_with(indentation(text, all[heading - 1]))
+    :outside_scope(first, last) => 1 <= first <= last <= all.size
     :reversed(start_line, end_line) => 1 <= end_line <= start_line <= all.size
     :nothing_subtracted(line) => min(1, all.size) <= line <= all.size
     :nothing_left => true

@@ -25,10 +25,13 @@ spec fn reached_by(document: Document, route: Route, origin: Span) -> Span? {
 
   claim if result is some(place) { place.fits(document.text) }
 
-  first = try meaning.destination(document, route.first, origin, origin.end)
+  limits = Limits.after(origin, whole_text(document))
+  first = try meaning.destination(document, route.first, origin, limits)
   second = route.second else return first
-  meaning.destination(document, :search(second), first, origin.end)
+  meaning.destination(document, :search(second), first, limits)
 }
+
+spec fn whole_text(document: Document) -> Span { Span { start: 0, end: document.text.size } }
 
 spec fn Address.route(self) -> Route {
   search = @edge.mark.search(@pick)
@@ -158,7 +161,7 @@ proof fn outline_is_sure(document: Document, outline: Outline, span: Span) {
 proof fn outlines_resolve(document: Document, span: Span) {
   claim every outline: Outline, parts: List<syntax.Part> {
     if names(document, outline, span) and parser.is_just(outline, parts) {
-      meaning.resolves(document, parts) and meaning.span_of(document, parts[0].range) == span
+      meaning.resolves(document, parts) and meaning.span_of_part(document, parts[0]) == span
     }
   } by {
     if names(document, outline, span) and parser.is_just(outline, parts) {
@@ -170,7 +173,7 @@ proof fn outlines_resolve(document: Document, span: Span) {
 proof fn outline_resolves(document: Document, outline: Outline, range: syntax.Range, span: Span) {
   require names(document, outline, span), outline.describes(range)
 
-  claim meaning.span_of(document, range) == span
+  claim meaning.span_of(document, range, whole_text(document)) == span
 
   steps_follow_route(document, outline.start, range.start.steps, Span.at(0))
 
@@ -185,8 +188,9 @@ proof fn outline_resolves(document: Document, outline: Outline, range: syntax.Ra
 proof fn steps_follow_route(document: Document, route: Route, steps: [syntax.Step], origin: Span) {
   require origin.fits(document.text), route.describes(steps)
 
-  claim meaning.place_of(document, steps, origin) == reached_by(document, route, origin)
+  spec limits = Limits.after(origin, whole_text(document))
+  claim meaning.place_of(document, steps, origin, limits) == reached_by(document, route, origin)
 
-  prove meaning.place_of(document, steps[..1], origin)
-    == meaning.destination(document, route.first, origin, origin.end)
+  prove meaning.place_of(document, steps[..1], origin, limits)
+    == meaning.destination(document, route.first, origin, limits)
 }

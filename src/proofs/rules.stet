@@ -2,19 +2,24 @@
 
 part of rules
 
-proof fn hold_of_range(document: Document, range: Range) {
-  require span_of(document, range) is not none
+proof fn hold_of_part(document: Document, part: Part) {
+  require meaning.span_of_part(document, part) is not none
 
-  claim seeks_end_after_start(document, range)
-  claim only_matches_once(document, range)
-  claim clips_nothing(document, range)
+  claim are_kept_by_part(document, part)
+}
 
-  hold_of_steps(document, range.start.steps, Span.at(0), false)
-  if start_of(document, range) is some(start) and range.end is some(bound) {
-    hold_of_steps(document, bound.steps, start, bound.or_end)
+proof fn hold_of_range(document: Document, range: Range, scope: Span) {
+  require scope.fits(document.text), span_of(document, range, scope) is not none
+
+  claim are_kept(document, range, scope)
+
+  hold_of_steps(document, range.start.steps, Span.at(scope.start), Limits.of(scope), false)
+  if start_of(document, range, scope) is some(start) and range.end is some(bound) {
+    limits = Limits.after(start, scope)
+    hold_of_steps(document, bound.steps, start, limits, bound.or_end)
     prove every index, step in bound.steps {
       if step.move is :search(search)
-          and place_of(document, bound.steps[..index + 1], start) is some(reached) {
+          and place_of(document, bound.steps[..index + 1], start, limits) is some(reached) {
         any at in max(start.end, reached.start)..reached.end {
           patterns.matches_at(
             document.text,
@@ -25,59 +30,67 @@ proof fn hold_of_range(document: Document, range: Range) {
         }
       }
     } by {
-      if place_of(document, bound.steps[..index], start) is some(place)
+      if place_of(document, bound.steps[..index], start, limits) is some(place)
           and step.move is :search(wanted) {
-        holds_its_match(document, wanted, place, start.end)
+        holds_its_match(document, wanted, place, limits)
       }
     }
   }
 }
 
-proof fn holds_its_match(document: Document, search: Search, place: Span, floor: Size) {
-  require place.fits(document.text), document.text.is_boundary(floor)
+proof fn holds_its_match(document: Document, search: Search, place: Span, limits: Limits) {
+  require limits.allow(document.text, place)
 
-  claim if meaning.found(document, search, place, floor) is some(reached) {
-    any at in max(floor, reached.start)..reached.end {
+  claim if meaning.found(document, search, place, limits) is some(reached) {
+    any at in max(limits.floor, reached.start)..reached.end {
       patterns.matches_at(document.text, search.pattern, Span { start: 0, end: reached.end }, at)
     }
   }
 }
 
-proof fn hold_of_steps(document: Document, steps: [Step], origin: Span, or_end: Bool) {
-  require origin.fits(document.text)
-  require place_of(document, steps, origin) is not none
-    or (or_end and meaning.is_out_of_matches(document, steps, origin))
+proof fn hold_of_steps(
+  document: Document,
+  steps: [Step],
+  origin: Span,
+  limits: Limits,
+  or_end: Bool,
+) {
+  require limits.allow(document.text, origin)
+  require place_of(document, steps, origin, limits) is not none
+    or (or_end and meaning.is_out_of_matches(document, steps, origin, limits))
 
-  claim are_unique(document, steps, origin, or_end)
-  claim if place_of(document, steps, origin) is not none { are_exact(document, steps, origin) }
+  claim are_unique(document, steps, origin, limits, or_end)
+  claim if place_of(document, steps, origin, limits) is not none {
+    are_exact(document, steps, origin, limits)
+  }
 
   prove every index, step in steps {
-    if place_of(document, steps[..index], origin) is some(place) {
-      place_of(document, steps[..index + 1], origin)
-          == meaning.destination(document, step.move, place, origin.end)
-        and if place_of(document, steps[..index + 1], origin) is some(reached) {
-          is_exact(document, step.move, place, origin.end, reached)
+    if place_of(document, steps[..index], origin, limits) is some(place) {
+      place_of(document, steps[..index + 1], origin, limits)
+          == meaning.destination(document, step.move, place, limits)
+        and if place_of(document, steps[..index + 1], origin, limits) is some(reached) {
+          is_exact(document, step.move, place, limits, reached)
         } else {
           or_end
             and step.move is :search(search)
-            and meaning.runs_out(document.text, search, place, origin.end)
+            and meaning.runs_out(document.text, search, place, limits)
         }
     }
   } by {
-    if place_of(document, steps[..index], origin) is some(before) {
-      step_is_exact(document, step.move, before, origin.end)
-      if place_of(document, steps[..index + 1], origin) is none {
-        meaning.first_miss_decides(document, steps, index + 1, origin)
+    if place_of(document, steps[..index], origin, limits) is some(before) {
+      step_is_exact(document, step.move, before, limits)
+      if place_of(document, steps[..index + 1], origin, limits) is none {
+        meaning.first_miss_decides(document, steps, index + 1, origin, limits)
       }
     }
   }
 }
 
-proof fn step_is_exact(document: Document, move: Move, place: Span, floor: Size) {
-  require place.fits(document.text), document.text.is_boundary(floor)
+proof fn step_is_exact(document: Document, move: Move, place: Span, limits: Limits) {
+  require limits.allow(document.text, place)
 
-  claim if meaning.destination(document, move, place, floor) is some(reached) {
-    is_exact(document, move, place, floor, reached)
+  claim if meaning.destination(document, move, place, limits) is some(reached) {
+    is_exact(document, move, place, limits, reached)
   }
 
   text = document.text
