@@ -41,8 +41,9 @@ data End { is_included: Bool, first: First?, steps: Steps, or_end: Bool }
 
 type Range = single(Place) | onward(Start) | up_to(End) | pair(Start, End)
 
-// The part of a selector that's to blame, and whether it's a search that had too few matches.
-data Missed { part: Text, ran_out: Bool = false }
+// The part of a selector that's to blame, whether it's a search that had too few matches, and any
+// scope that it led out of.
+data Missed { part: Text, ran_out: Bool = false, left: Span? = none }
 
 fn text_of(pieces: [Piece]) -> Text {
   pieces
@@ -142,6 +143,8 @@ fn chars(text: Str) -> List<Span> {
   spans_of(text.char_list().map(char => Int(char.utf8_size())))
 }
 
+fn line_at(text: Str, offset: Int) -> Int { lines(text).count(line => line.start <= offset) }
+
 fn is_blank(text: Str, line: Span) -> Bool { text[line.start..line.end].is_blank() }
 
 fn lines_touched(text: Str, span: Span) -> Span? {
@@ -212,7 +215,13 @@ fn search(pick: Pick, found: [Span], part: Str) -> Span {
   choose(pick, found) else fail Missed { part, ran_out: pick is not :only or found.is_empty() }
 }
 
-fn follow(text: Str, next: Next, place: Span, floor: Int) -> Span {
+fn inside(scope: Span, reached: Span?, part: Str) -> Span {
+  span = reached else fail Missed { part }
+  if span.start < scope.start or span.end > scope.end { fail Missed { part, left: scope } }
+  span
+}
+
+fn follow(text: Str, scope: Span, next: Next, place: Span, floor: Int) -> Span {
   all = lines(text)
   part = write_next(next)
   reached: Span? = match next {
@@ -224,54 +233,58 @@ fn follow(text: Str, next: Next, place: Span, floor: Int) -> Span {
     :right(n) => chars(text).filter(char => char.start >= place.end).get(n - 1)
     :left(n) => choose(:nth_last(n), chars(text).filter(char => char.end <= place.start))
     :search(pick, target) =>
-      search(pick, matches(text, target, max(place.end, floor), text.size), part)
+      search(pick, matches(text, target, max(place.end, floor), scope.end), part)
     :previous(n, target) => search(:nth_last(n), matches(text, target, floor, place.start), part)
     :only_previous(target) => search(:only, matches(text, target, floor, place.start), part)
     :block => block(text, place)
     :body => body(text, place)
   }
 
-  reached else fail Missed { part }
+  inside(scope, reached, part)
 }
 
-fn begin(text: Str, first: First, floor: Int) -> Span {
+fn begin(text: Str, scope: Span, first: First, floor: Int) -> Span {
   part = write_first(first)
-  reached: Span? = match first {
-    :start => Span.at(0)
-    :end => Span.at(text.size)
-    :line(n) => lines(text).get(n - 1)
-    :last_line => lines(text).last()
-    :search(pick, target) => search(pick, matches(text, target, floor, text.size), part)
+  if first is :line(_) | :last_line and scope.start == scope.end and not text.is_empty() {
+    fail Missed { part, left: scope }
   }
 
-  reached else fail Missed { part }
+  reached: Span? = match first {
+    :start => Span.at(scope.start)
+    :end => Span.at(scope.end)
+    :line(n) => lines(text).filter(line => line.end > scope.start).get(n - 1)
+    :last_line => lines(text).last_where(line => line.start < scope.end)
+    :search(pick, target) => search(pick, matches(text, target, floor, scope.end), part)
+  }
+
+  inside(scope, reached, part)
 }
 
-fn locate(text: Str, first: First?, steps: [Next], origin: Span) -> Span {
-  var place = if first is some(anchor) { begin(text, anchor, origin.end) } else { origin }
-  for next in steps { place = follow(text, next, place, origin.end) }
+fn locate(text: Str, scope: Span, first: First?, steps: [Next], origin: Span) -> Span {
+  var place = if first is some(anchor) { begin(text, scope, anchor, origin.end) } else { origin }
+  for next in steps { place = follow(text, scope, next, place, origin.end) }
   place
 }
 
 const from_the_top = Start { is_included: true, place: Place { first: :start, steps: [] } }
 const to_the_bottom = End { is_included: true, first: :end, steps: [], or_end: false }
 
-fn model(text: Str, range: Range) -> Span {
+fn model(text: Str, scope: Span, range: Range) -> Span {
   span: Span? = match range {
-    :single(place) => locate(text, place.first, place.steps, Span.at(0))
-    :onward(start) => pair(text, start, to_the_bottom)
-    :up_to(end) => pair(text, from_the_top, end)
-    :pair(start, end) => pair(text, start, end)
+    :single(place) => locate(text, scope, place.first, place.steps, Span.at(scope.start))
+    :onward(start) => pair(text, scope, start, to_the_bottom)
+    :up_to(end) => pair(text, scope, from_the_top, end)
+    :pair(start, end) => pair(text, scope, start, end)
   }
 
   span else fail Missed { part: write_range(range) }
 }
 
-fn pair(text: Str, opening: Start, closing: End) -> Span? {
-  start = locate(text, opening.place.first, opening.place.steps, Span.at(0))
-  end = locate(text, closing.first, closing.steps, start) catch missed {
+fn pair(text: Str, scope: Span, opening: Start, closing: End) -> Span? {
+  start = locate(text, scope, opening.place.first, opening.place.steps, Span.at(scope.start))
+  end = locate(text, scope, closing.first, closing.steps, start) catch missed {
     if not (closing.or_end and missed.ran_out) { fail missed }
-    Span.at(text.size)
+    Span.at(scope.end)
   }
 
   low = if opening.is_included { start.start } else { start.end }
@@ -308,13 +321,17 @@ fn is_true_of(text: Str, reason: Reason) -> Bool {
   }
 }
 
-type Outcome = spans(List<Span>) | missed(part: Text)
+type Outcome =
+  | spans(List<Span>)
+  | missed(part: Text)
+  | left_scope(part: Text, first: Int, last: Int)
 
 // A syntax error fails the test, and so does a miss that says something false.
 fn resolved(notation: Str, text: Str) -> Outcome {
   selector = addresses.parse(notation)
   found = selector.resolve(text) catch miss {
     expect ("{miss}", is_true_of(text, miss.reason)) == ("{miss}", true)
+    if miss.reason is :outside_scope(first, last) { return :left_scope(miss.part, first, last) }
     return :missed(miss.part)
   }
 
@@ -326,7 +343,7 @@ fn resolved(notation: Str, text: Str) -> Outcome {
 fn expect_quote_of(notation: Str, text: Str, found: [Span]) {
   pieces = found.map(span => copy text[span.start..span.end])
   if pieces.join("").is_empty() {
-    line = lines(text).count(line => line.start <= found[0].start)
+    line = line_at(text, found[0].start)
     expect addresses.quote(notation, text) fails Miss {
       part: notation,
       offset: 0,
@@ -337,13 +354,31 @@ fn expect_quote_of(notation: Str, text: Str, found: [Span]) {
   }
 }
 
-fn modeled(text: Str, range: Range) -> Outcome {
-  :spans([model(text, range) catch missed { return :missed(missed.part) }])
+fn outcome_of(text: Str, missed: Missed) -> Outcome {
+  scope = missed.left else return :missed(missed.part)
+  :left_scope(
+    missed.part,
+    line_at(text, scope.start),
+    line_at(text, max(scope.start, scope.end - 1)),
+  )
 }
 
-fn expect_agreement(text: Str, range: Range) {
-  notation = write_range(range)
-  expect (notation, resolved(notation, text)) == (notation, modeled(text, range))
+fn write_scoped(range: Range, scopes: [Range]) -> Text {
+  write_range(range) + scopes.map(scope => " in {write_range(scope)}").join("")
+}
+
+fn model_scoped(text: Str, range: Range, scopes: [Range]) -> Span {
+  [inner, ..] = scopes else return model(text, Span { start: 0, end: text.size }, range)
+  model(text, model_scoped(text, inner, scopes[1..]), range)
+}
+
+fn modeled(text: Str, range: Range, scopes: [Range] = []) -> Outcome {
+  :spans([model_scoped(text, range, scopes) catch missed { return outcome_of(text, missed) }])
+}
+
+fn expect_agreement(text: Str, range: Range, scopes: [Range] = []) {
+  notation = write_scoped(range, scopes)
+  expect (notation, resolved(notation, text)) == (notation, modeled(text, range, scopes))
 }
 
 test "ranges agree with the model" (pieces: [Piece], ranges: [Range]) {
@@ -371,27 +406,29 @@ test "every step at the end of a range agrees with the model" (steps: [Next]) {
 
 // A long place of random steps nearly always misses at an early one. So each step is tried, and
 // only kept for the next to follow if it resolves.
-fn expect_agreement_as_it_grows(text: Str, opening: Start, closing: End) {
+fn expect_agreement_as_it_grows(text: Str, opening: Start, closing: End, scopes: [Range] = []) {
   var start = Start { ..opening, place: Place { first: opening.place.first, steps: [] } }
-  expect_agreement(text, :single(start.place))
-  if modeled(text, :single(start.place)) is :missed(_) { start.place.first = :start }
+  expect_agreement(text, :single(start.place), scopes)
+  if modeled(text, :single(start.place), scopes) is not :spans(_) { start.place.first = :start }
   for next in opening.place.steps {
     start.place.steps.push(next)
-    expect_agreement(text, :single(start.place))
-    expect_agreement(text, :onward(start))
-    if modeled(text, :single(start.place)) is :missed(_) { _ = start.place.steps.pop() }
+    expect_agreement(text, :single(start.place), scopes)
+    expect_agreement(text, :onward(start), scopes)
+    if modeled(text, :single(start.place), scopes) is not :spans(_) { _ = start.place.steps.pop() }
   }
 
   if closing.first is not none {
-    expect_agreement(text, :pair(start, End { ..closing, steps: [] }))
+    expect_agreement(text, :pair(start, End { ..closing, steps: [] }), scopes)
   }
 
   var kept = List<Next>()
   for next in closing.steps {
     end = End { ..closing, steps: kept + [next] }
-    expect_agreement(text, :pair(start, end))
-    expect_agreement(text, :up_to(end))
-    if modeled(text, :pair(start, End { ..end, or_end: false })) is :spans(_) { kept.push(next) }
+    expect_agreement(text, :pair(start, end), scopes)
+    expect_agreement(text, :up_to(end), scopes)
+    if modeled(text, :pair(start, End { ..end, or_end: false }), scopes) is :spans(_) {
+      kept.push(next)
+    }
   }
 }
 
@@ -439,6 +476,89 @@ test "every two steps from a range's start agree with the model" {
     for two in some_steps {
       end = End { is_included, first: none, steps: [one, two], or_end }
       expect_agreement(sample, :pair(start, end))
+    }
+  }
+}
+
+// Most random ranges miss, so these are simple ones that may begin or end anywhere in a line.
+type Cut = Int where 0 <= it <= 3
+
+data Scope {
+  first: Small,
+  extra_lines: Int where 0 <= it <= 5,
+  cut_from_start: Cut,
+  cut_from_end: Cut,
+}
+
+fn Scope.range(self) -> Range {
+  var opening: Steps = [], closing: Steps = []
+  if @cut_from_start > 0 { opening.push(:column(@cut_from_start + 1)) }
+  for _ in 0..@extra_lines { closing.push(:down(1)) }
+  closing.push(if @cut_from_end > 0 { :column(@cut_from_end) } else { :down(0) })
+  :pair(
+    Start { is_included: true, place: Place { first: :line(@first), steps: opening } },
+    End { is_included: true, first: none, steps: closing, or_end: false },
+  )
+}
+
+test "places of many steps agree with the model in a scope" (scope: Scope, pairs: Pairs) {
+  for (start, end) in pairs {
+    expect_agreement_as_it_grows(sample, start, end, [scope.range()])
+  }
+}
+
+test "any range agrees with the model inside any others" (pieces: Pieces, ranges: [Range]) {
+  text = each(text_of(pieces), sample)
+  var scopes = List<Range>()
+  for range in ranges {
+    expect_agreement(text, range, scopes)
+    if modeled(text, range, scopes) is :spans([span]) and span.end - span.start > 2 {
+      scopes.insert(0, range)
+    }
+  }
+}
+
+const some_firsts: List<First> = [
+  :start,
+  :end,
+  :line(1),
+  :line(2),
+  :last_line,
+  :search(:nth(1), :lines(:a)),
+  :search(:nth_last(1), :text(:across)),
+  :search(:only, :blank),
+]
+
+// The range between two offsets of an ASCII text, both of which are before its end.
+fn between_offsets(low: Int, high: Int) -> Range {
+  :pair(
+    Start {
+      is_included: false,
+      place: Place { first: :start, steps: List.filled(low, :right(1)) },
+    },
+    End {
+      is_included: false,
+      first: :start,
+      steps: List.filled(high + 1, :right(1)),
+      or_end: false,
+    },
+  )
+}
+
+test "every step agrees with the model in every scope of a short text" {
+  first = each(some_firsts)
+  for high in 0..8 {
+    for low in 0..=high {
+      for next in some_steps {
+        end = End { is_included: true, first: none, steps: [next], or_end: true }
+        place = Place { first, steps: [] }
+        for range in [
+          Range.single(Place { first, steps: [next] }),
+          :pair(Start { is_included: false, place }, end),
+        ] {
+          expect_agreement("a\n aa\n\na", range, [between_offsets(low, high)])
+        }
+      }
     }
   }
 }
