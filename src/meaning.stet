@@ -15,20 +15,20 @@ const spaces_and_tabs = ascii_set(" \t")
 pub spec fn resolves(document: Document, parts: [Part]) -> Bool {
   last = parts.last() else return true
   earlier = parts[..parts.size - 1]
-  span = span_of_part(document, last) else return false
+  spans = spans_of(document, last) else return false
   resolves(document, earlier)
     and if last.operation is :subtract {
-      (any at in span.start..span.end { selects(document, earlier, at) })
+      (any at in 0..document.text.size { covers(spans, at) and selects(document, earlier, at) })
         and any at in 0..=document.text.size {
           selects(document, parts, at) or selects_empty(document, parts, at)
         }
     }
 }
 
-// Whether the byte at an offset is selected. The last range that has it decides.
+// Whether the byte at an offset is selected. The last part that has it decides.
 pub spec fn selects(document: Document, parts: [Part], at: Int) -> Bool {
   last = parts.last() else return false
-  if span_of_part(document, last) is some(span) and span.start <= at < span.end {
+  if spans_of(document, last) is some(spans) and covers(spans, at) {
     return last.operation is :join
   }
 
@@ -36,16 +36,16 @@ pub spec fn selects(document: Document, parts: [Part], at: Int) -> Bool {
 }
 
 // Whether an empty span is selected at an offset. One stays until it touches a byte that's
-// selected, or is inside a range that's subtracted.
+// selected, or is inside what a part subtracts.
 pub spec fn selects_empty(document: Document, parts: [Part], at: Int) -> Bool {
   last = parts.last() else return false
-  span = span_of_part(document, last) else return false
+  spans = spans_of(document, last) else return false
   was_selected = selects_empty(document, parts[..parts.size - 1], at)
   match last.operation {
-    :join => (was_selected or span.start == at == span.end)
+    :join => (was_selected or has_empty(spans, at))
       and not selects(document, parts, at - 1)
       and not selects(document, parts, at)
-    :subtract => was_selected and not span.start < at < span.end
+    :subtract => was_selected and not (covers(spans, at - 1) and covers(spans, at))
   }
 }
 
@@ -55,9 +55,9 @@ pub spec fn is_selection(document: Document, parts: [Part], spans: [Span]) -> Bo
     and every at: Int { has_empty(spans, at) == selects_empty(document, parts, at) }
 }
 
-// The span that a part's range names in its scope, or none if any of them misses.
-pub spec fn span_of_part(document: Document, part: Part) -> Span? {
-  span_of(document, part.range, try scope_of(document, part.scopes))
+// What a part's range names in its scope, or none if any of them misses.
+pub spec fn spans_of(document: Document, part: Part) -> [Span]? {
+  [try span_of(document, part.range, try scope_of(document, part.scopes))]
 }
 
 // The first of some scopes, each of which is found inside the next. With none, it's the whole text.

@@ -6,7 +6,7 @@ import ./meaning
 import ./misses { Miss, miss }
 import ./moves
 import ./searches
-import ./span_lists { are_apart, covers }
+import ./span_lists { are_apart, covers, is_join_of }
 import ./spans { Span }
 import ./syntax { Part, Range, Step }
 
@@ -21,7 +21,7 @@ pub fn resolve(document: Document, parts: [Part]) -> List<Span> {
   claim if succeeds { meaning.is_selection(document, parts, result) }
 
   claim if succeeds and parts is [part] {
-    meaning.span_of_part(document, part) is some(span) and result == [span]
+    if meaning.spans_of(document, part) is some([span]) { result == [span] }
   }
 
   var selected = List<Span>()
@@ -57,45 +57,48 @@ fn apply(
   claim succeeds == meaning.resolves(document, so_far)
   claim if succeeds { meaning.is_selection(document, so_far, result) }
   claim if succeeds { result.size > 0 }
-  claim if succeeds and selected.is_empty() {
-    meaning.span_of_part(document, part) is some(span) and result == [span]
+  claim if succeeds and selected.is_empty() and meaning.spans_of(document, part) is some([span]) {
+    result == [span]
   }
 
   claim if succeeds {
     every at: Int {
       covers(result, at) == match part.operation {
-        :join => covers(selected, at) or resolve_part(document, part).has(at)
-        :subtract => covers(selected, at) and not resolve_part(document, part).has(at)
+        :join => covers(selected, at) or covers(resolve_part(document, part), at)
+        :subtract => covers(selected, at) and not covers(resolve_part(document, part), at)
       }
     }
   }
 
-  span = resolve_part(document, part)
-  if part.operation is :join { return span_lists.join(selected, span) }
+  found = resolve_part(document, part)
 
   // Its author meant to hide something, which is probably still showing.
-  if not selected.any(kept => kept.overlaps(span)) {
-    fail miss(part.written, :nothing_subtracted(document.first_line_of(span)))
+  if part.operation is :subtract and not found.any(span => span_lists.overlap(selected, span)) {
+    fail miss(part.written, :nothing_subtracted(document.first_line_of(found[0])))
   }
 
-  rest = span_lists.subtract(selected, span)
-  if rest.is_empty() { fail miss(part.written, :nothing_left) }
-  prove every kept in selected {
-    if kept.overlaps(span) {
-      meaning.selects(document, earlier, max(kept.start, span.start))
-    }
-  }
-
-  prove meaning.selects(document, so_far, rest[0].start)
-    or meaning.selects_empty(document, so_far, rest[0].start)
-  rest
+  combined = span_lists.combine(selected, part.operation, found)
+  if combined.is_empty() { fail miss(part.written, :nothing_left) }
+  prove meaning.selects(document, so_far, combined[0].start)
+    or meaning.selects_empty(document, so_far, combined[0].start)
+  combined
 }
 
-fn resolve_part(document: Document, part: Part) -> Span {
-  claim if succeeds { result.fits(document.text) }
-  claim meaning.span_of_part(document, part) == if succeeds { some(result) } else { none }
+// The join of the spans that a part names.
+fn resolve_part(document: Document, part: Part) -> List<Span> {
+  claim if succeeds {
+    result.size > 0 and are_apart(result) and every span in result { span.fits(document.text) }
+  }
 
-  resolve_range(document, part.range, resolve_scopes(document, part.scopes))
+  claim if meaning.spans_of(document, part) is some(spans) {
+    succeeds and is_join_of(result, spans)
+  } else {
+    fails
+  }
+
+  claim if meaning.spans_of(document, part) is some([span]) { succeeds and result == [span] }
+
+  [resolve_range(document, part.range, resolve_scopes(document, part.scopes))]
 }
 
 // Finds each scope inside the one after it, and the last in the whole text.

@@ -161,7 +161,7 @@ proof fn outline_is_sure(document: Document, outline: Outline, span: Span) {
 proof fn outlines_resolve(document: Document, span: Span) {
   claim every outline: Outline, parts: List<syntax.Part> {
     if names(document, outline, span) and parser.is_just(outline, parts) {
-      meaning.resolves(document, parts) and meaning.span_of_part(document, parts[0]) == span
+      meaning.resolves(document, parts) and meaning.spans_of(document, parts[0]) == some([span])
     }
   } by {
     if names(document, outline, span) and parser.is_just(outline, parts) {

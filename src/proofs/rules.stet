@@ -3,7 +3,7 @@
 part of rules
 
 proof fn hold_of_part(document: Document, part: Part) {
-  require meaning.span_of_part(document, part) is not none
+  require meaning.spans_of(document, part) is not none
 
   claim are_kept_by_part(document, part)
 }
