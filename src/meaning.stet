@@ -7,7 +7,7 @@ import ./limits { Limits }
 import ./patterns { Pattern, matches_at }
 import ./span_lists { covers, has_empty }
 import ./spans { Span }
-import ./syntax { Bound, Direction, Move, Part, Range, Search, Step }
+import ./syntax { Bound, Count, Direction, Move, Part, Range, Search, Step }
 
 const spaces_and_tabs = ascii_set(" \t")
 
@@ -57,7 +57,28 @@ pub spec fn is_selection(document: Document, parts: [Part], spans: [Span]) -> Bo
 
 // What a part's range names in its scope, or none if any of them misses.
 pub spec fn spans_of(document: Document, part: Part) -> [Span]? {
-  [try span_of(document, part.range, try scope_of(document, part.scopes))]
+  scope = try scope_of(document, part.scopes)
+  search = part.range.repeated_search() else return [try span_of(document, part.range, scope)]
+  total = patterns.total(document.text, search.pattern, scope)
+  if total == 0 { none } else { numbered_spans(document, part.range, scope, total) }
+}
+
+// What a range names for the 1st match of the search that begins it, the 2nd, and so on to `count`.
+pub spec fn numbered_spans(document: Document, range: Range, scope: Span, count: Int) -> [Span]? {
+  require scope.fits(document.text), 0 <= count <= document.text.size
+  decreases count
+
+  if count == 0 { return [] }
+  earlier = try numbered_spans(document, range, scope, count - 1)
+  earlier + [try span_of(document, numbered(range, count), scope)]
+}
+
+// The same range, with a number in place of its `every`.
+pub spec fn numbered(range: Range, number: Count) -> Range {
+  search = range.repeated_search() else return range
+  move = Move.search(Search { ..search, pick: :nth(number), direction: :next })
+  steps = range.start.steps.with_item_at(0, Step { ..range.start.steps[0], move })
+  Range { ..range, start: Bound { ..range.start, steps }, is_every: false }
 }
 
 // The first of some scopes, each of which is found inside the next. With none, it's the whole text.
@@ -74,7 +95,15 @@ pub spec fn span_of(document: Document, range: Range, scope: Span) -> Span? {
 
   claim if result is some(span) { span.fits(document.text) and scope.holds(span) }
 
-  start = try start_of(document, range, scope)
+  span_from(document, range, try start_of(document, range, scope), scope)
+}
+
+// The same, for a range whose start is known.
+pub spec fn span_from(document: Document, range: Range, start: Span, scope: Span) -> Span? {
+  require scope.fits(document.text), start.fits(document.text), scope.holds(start)
+
+  claim if result is some(span) { span.fits(document.text) and scope.holds(span) }
+
   bound = range.end else return start
   end = try end_of(document, bound, start, scope)
   low = if range.start.is_included { start.start } else { start.end }

@@ -3,7 +3,8 @@
 import ./syntax { Excerpt }
 
 // `part` is the piece of the selector that missed, and `offset` is its byte offset in the selector.
-pub data Miss { part: Text, offset: Size, reason: Reason }
+// If a range missed from one of the matches of `every`, `match_line` is where that match begins.
+pub data Miss { part: Text, offset: Size, reason: Reason, match_line: Int? = none }
 
 // Lines and columns are counted from 1. The end of a text is on its last line, or on line 0 if the
 // text is empty.
@@ -32,7 +33,10 @@ pub fn miss(written: Excerpt, take reason: Reason) -> Miss {
 }
 
 Miss is Shown {
-  fn text(self) -> Text { "{@part}: {explain(@reason)}" }
+  fn text(self) -> Text {
+    origin = if @match_line is some(line) { "from the match on line {line}, " } else { "" }
+    "{@part}: {origin}{explain(@reason)}"
+  }
 }
 
 fn explain(reason: Reason) -> Text {

@@ -29,7 +29,7 @@ pub fn make(document: Document, move: Move, place: Span, limits: Limits) -> Span
   reached
 }
 
-fn outside(document: Document, scope: Span) -> Reason {
+pub fn outside(document: Document, scope: Span) -> Reason {
   require scope.fits(document.text)
 
   :outside_scope(document.first_line_of(scope), document.last_line_of(scope))

@@ -87,7 +87,12 @@ fn parse_part(edit input: Scanner, operation: Operation) -> Part {
   while eat_word(edit input, "in") {
     decreases input.remaining()
 
-    scopes.push(parse_range(edit input))
+    scope = parse_range(edit input)
+    if scope.is_every and scope.start.steps.first() is some(step) {
+      fail input.error_at(step.written.offset, "a scope is one span, so it can't have `every`")
+    }
+
+    scopes.push(scope)
   }
 
   Part { operation, range, scopes, written: excerpt_since(input, range.written.offset) }
@@ -125,6 +130,7 @@ fn parse_range(edit input: Scanner) -> Range {
     }
   }
 
+  is_every = is_at_word(input, "every")
   start = Bound { steps: parse_place(edit input, :start), is_included: not has_after }
   var end = parse_end(edit input)
   written = excerpt_since(input, offset)
@@ -132,7 +138,7 @@ fn parse_range(edit input: Scanner) -> Range {
     end = Bound { steps: [Step { move: :end, written }], is_included: true }
   }
 
-  Range { start, end, written }
+  Range { start, end, is_every, written }
 }
 
 fn parse_end(edit input: Scanner) -> Bound? {
@@ -213,6 +219,10 @@ fn parse_first_move(edit input: Scanner, role: Role) -> Move {
   }
 
   offset = input.offset()
+  if role is :start and eat_word(edit input, "every") {
+    return :search(parse_every(edit input, offset))
+  }
+
   if parse_anchor(edit input) is some(move) { return move }
   if parse_search(edit input) is some(search) {
     if search.direction is :previous {
@@ -230,6 +240,18 @@ fn parse_first_move(edit input: Scanner, role: Role) -> Move {
   }
 
   move
+}
+
+// Parses the search after the `every` at an offset.
+fn parse_every(edit input: Scanner, offset: Size) -> Search {
+  claim input.remaining() <= old input.remaining()
+  claim continues(input, old input)
+
+  if eat_word(edit input, "last") {
+    fail input.error_at(offset, "use `every` or `last`, not both")
+  }
+
+  parse_target(edit input, :nth(1), :next) else fail input.error(expected_pattern)
 }
 
 // Parses a move that only the first step of a place can make.
@@ -323,6 +345,21 @@ fn parse_search(edit input: Scanner) -> Search? {
   offset = token_offset(edit input)
   pick = parse_pick(edit input)
   direction = parse_direction(edit input)
+  search = parse_target(edit input, pick, direction)
+  if search is none and input.offset() > offset { fail input.error(expected_pattern) }
+  search
+}
+
+// Parses what a search looks for, or returns none if that doesn't come next.
+fn parse_target(edit input: Scanner, pick: Pick, direction: Direction) -> Search? {
+  claim input.remaining() <= old input.remaining()
+  claim continues(input, old input)
+
+  offset = token_offset(edit input)
+  if eat_word(edit input, "every") {
+    fail input.error_at(offset, "`every` can only begin a range's start, as in every 'x' to +1")
+  }
+
   if eat_words(edit input, "blank", "line") {
     return Search { pattern: :blank_line, pick, direction, names_lines: true }
   }
@@ -332,7 +369,6 @@ fn parse_search(edit input: Scanner) -> Search? {
     return Search { pattern: :literal(literal), pick, direction, names_lines }
   }
 
-  if input.offset() > offset { fail input.error(expected_pattern) }
   none
 }
 
@@ -428,6 +464,13 @@ fn parse_position(edit input: Scanner, things: Str, sample_range: Str) -> Count 
 fn parse_count(edit input: Scanner, things: Str) -> Count {
   offset = token_offset(edit input)
   Count.of(parse_number(edit input)) else fail input.error_at(offset, "{things} are counted from 1")
+}
+
+fn is_at_word(input: Scanner, word: Str) -> Bool {
+  claim if is_plain(input) { result == has_word(input, word) }
+
+  var ahead = copy input
+  eat_word(edit ahead, word)
 }
 
 fn is_at_digit(edit input: Scanner) -> Bool {

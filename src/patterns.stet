@@ -137,7 +137,7 @@ pub fn count_matches(text: Str, pattern: Pattern, region: Span) -> Size {
 }
 
 // The region's first match that starts at or after `low`.
-fn first_from(text: Str, pattern: Pattern, region: Span, low: Size) -> Span? {
+pub fn first_from(text: Str, pattern: Pattern, region: Span, low: Size) -> Span? {
   require region.fits(text), region.start <= low <= region.end
 
   claim if result is some(span) { is_match(text, pattern, region, span) and low <= span.start }

@@ -5,10 +5,11 @@ import ./limits { Limits }
 import ./meaning
 import ./misses { Miss, miss }
 import ./moves
+import ./patterns
 import ./searches
 import ./span_lists { are_apart, covers, is_join_of }
 import ./spans { Span }
-import ./syntax { Part, Range, Step }
+import ./syntax { Part, Range, Search, Step }
 
 pub fn resolve(document: Document, parts: [Part]) -> List<Span> {
   claim if succeeds {
@@ -98,7 +99,47 @@ fn resolve_part(document: Document, part: Part) -> List<Span> {
 
   claim if meaning.spans_of(document, part) is some([span]) { succeeds and result == [span] }
 
-  [resolve_range(document, part.range, resolve_scopes(document, part.scopes))]
+  scope = resolve_scopes(document, part.scopes)
+  search = part.range.repeated_search() else return [resolve_range(document, part.range, scope)]
+  resolve_every(document, part.range, search, scope)
+}
+
+// Joins what a range gives from each match of the search that begins it.
+fn resolve_every(document: Document, range: Range, search: Search, scope: Span) -> List<Span> {
+  require scope.fits(document.text)
+  proved require range.repeated_search() == search
+
+  var joined = List<Span>(), low = scope.start
+  while patterns.first_from(document.text, search.pattern, scope, low) is some(found) {
+    decreases scope.end - low
+
+    first = searches.place_of_match(document, search, found)
+    span = resolve_from(document, range, first, scope) catch problem {
+      fail Miss { ..problem, match_line: document.line_number_at(found.start) }
+    }
+
+    // Only a block that holds later matches puts its span out of order, so few are ever moved.
+    span_lists.join(edit joined, span)
+    low = found.start + 1
+  }
+
+  if joined.is_empty() {
+    fail miss(
+      range.start.steps[0].written,
+      :not_found(searches.hint(document, search.pattern, scope)),
+    )
+  }
+
+  joined
+}
+
+// Works out the rest of a range, when its first step has led to `first`.
+fn resolve_from(document: Document, range: Range, first: Span, scope: Span) -> Span {
+  require scope.fits(document.text), first.fits(document.text), range.start.steps.size > 0
+
+  steps = range.start.steps
+  if not scope.holds(first) { fail miss(steps[0].written, moves.outside(document, scope)) }
+  extend_to_end(document, range, locate(document, steps[1..], first, Limits.of(scope)), scope)
 }
 
 // Finds each scope inside the one after it, and the last in the whole text.
@@ -132,6 +173,17 @@ fn resolve_range(document: Document, range: Range, scope: Span) -> Span {
   }
 
   start = locate(document, range.start.steps, Span.at(scope.start), Limits.of(scope))
+  extend_to_end(document, range, start, scope)
+}
+
+// The span of a range whose start has been found.
+fn extend_to_end(document: Document, range: Range, start: Span, scope: Span) -> Span {
+  require Limits.of(scope).allow(document.text, start)
+
+  claim if succeeds { result.fits(document.text) and scope.holds(result) }
+  claim meaning.span_from(document, range, start, scope)
+    == if succeeds { some(result) } else { none }
+
   bound = range.end else return start
   end = locate(document, bound.steps, start, Limits.after(start, scope)) catch problem {
     if not (bound.or_end and problem.reason is :not_found(_) | :too_few_matches(_)) { fail problem }

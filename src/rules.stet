@@ -11,12 +11,21 @@ import ./patterns
 import ./spans { Span }
 import ./syntax { Move, Part, Range, Search, Step }
 
-// Whether a part's range and each of its scopes keep the rules, in the scope around them.
+// Whether a part's range and each of its scopes keep the rules, in the scope around them. With
+// `every`, the range has to keep them for each match.
 pub spec fn are_kept_by_part(document: Document, part: Part) -> Bool {
   scope = scope_of(document, part.scopes) else return false
-  are_kept(document, part.range, scope) and every index, range in part.scopes {
-    scope_of(document, part.scopes[index + 1..]) is some(outer) and are_kept(document, range, outer)
+  if not are_kept_by_scopes(document, part.scopes) { return false }
+  search = part.range.repeated_search() else return are_kept(document, part.range, scope)
+  every number in 1..=patterns.total(document.text, search.pattern, scope) {
+    are_kept(document, meaning.numbered(part.range, number), scope)
   }
+}
+
+pub spec fn are_kept_by_scopes(document: Document, scopes: [Range]) -> Bool {
+  first = scopes.first() else return true
+  outer = scope_of(document, scopes[1..]) else return false
+  are_kept(document, first, outer) and are_kept_by_scopes(document, scopes[1..])
 }
 
 pub spec fn are_kept(document: Document, range: Range, scope: Span) -> Bool {

@@ -40,6 +40,13 @@ pub fn run(document: Document, search: Search, place: Span, limits: Limits) -> S
     }
   }
 
+  place_of_match(document, search, found)
+}
+
+// Where a search leads, once its match is found.
+pub fn place_of_match(document: Document, search: Search, found: Span) -> Span {
+  require found.fits(document.text), not found.is_empty()
+
   if search.names_lines { document.lines_around(found) } else { found }
 }
 
@@ -75,7 +82,7 @@ pub fn pick(text: Str, search: Search, region: Span) -> Span {
 }
 
 // Looks for what the author may have meant, when the region has no match.
-fn hint(document: Document, pattern: Pattern, region: Span) -> Hint {
+pub fn hint(document: Document, pattern: Pattern, region: Span) -> Hint {
   require region.fits(document.text)
 
   text = document.text

@@ -21,6 +21,7 @@ pub spec fn Route.can_be_spelled(self) -> Bool {
 // Whether a parsed range says what the outline does.
 pub spec fn Outline.describes(self, range: Range) -> Bool {
   @start.describes(range.start.steps)
+    and not range.is_every
     and range.start.is_included == @includes_start
     and if @end is some(end) {
       range.end is some(bound)

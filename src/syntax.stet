@@ -38,7 +38,16 @@ pub data Step { move: Move, written: Excerpt }
 pub data Bound { steps: List<Step>, is_included: Bool, or_end: Bool = false }
 
 // A range with no end is just the place where it starts.
-pub data Range { start: Bound, end: Bound?, written: Excerpt }
+pub data Range { start: Bound, end: Bound?, is_every: Bool = false, written: Excerpt }
+
+// The search that begins the range, if the rest is to be worked out from each of its matches.
+pub fn Range.repeated_search(self) -> read Search? {
+  if @is_every and @start.steps.size > 0 and @start.steps[0].move is :search(search) {
+    search
+  } else {
+    none
+  }
+}
 
 // A selector is a list of parts, each of which changes what those before it selected.
 // Its range is found inside its first scope, which is found inside the next, and so on.

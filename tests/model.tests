@@ -348,6 +348,7 @@ fn expect_quote_of(notation: Str, text: Str, found: [Span]) {
       part: notation,
       offset: 0,
       reason: :no_text(line),
+      match_line: none,
     }
   } else {
     expect addresses.quote(notation, text) == pieces

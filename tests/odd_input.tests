@@ -4,7 +4,7 @@ const words: List<Text> = [
   "1", "2", "0", "72057594037927936", "2nd", "$", ",", ":", "+", "-", "'", "\"", "\\", "é", "'a'",
   "'é'", "start", "end", "line", "last", "first", "only", "previous", "text", "blank line", "then",
   "column", "chars", "block", "body", "from", "after", "to", "until", "or end", "and", "except",
-  "in",
+  "in", "every",
 ]
 
 fn expect_sound_answer(notation: Str, text: Str) {

@@ -11,7 +11,12 @@ test "a quote with no text in it is a miss of the whole selector" {
     ("start", "", 0),
   )
 
-  expect quote(notation, text) fails Miss { part: notation, offset: 0, reason: :no_text(line) }
+  expect quote(notation, text) fails Miss {
+    part: notation,
+    offset: 0,
+    reason: :no_text(line),
+    match_line: none,
+  }
 }
 
 fn quote_complaint(notation: Str, text: Str) -> Text {

@@ -32,6 +32,7 @@ test "a line past the end is a miss, and isn't clipped" {
     part: "5",
     offset: 2,
     reason: :no_such_line(line: 5, line_count: 4),
+    match_line: none,
   }
 
   expect complaint("2", "one\n") == "2: there's no line 2, as the text has 1 line"

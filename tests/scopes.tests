@@ -55,6 +55,7 @@ test "a step that leaves the scope is a miss, and isn't cut to fit" {
     part: "block",
     offset: 10,
     reason: :outside_scope(5, 8),
+    match_line: none,
   }
 
   (notation, part, first, last) = each(
@@ -68,7 +69,13 @@ test "a step that leaves the scope is a miss, and isn't cut to fit" {
   )
 
   offset = notation.find_bytes(part) else panic("each part is in its selector")
-  expect resolve(notation, classes) fails Miss { part, offset, reason: :outside_scope(first, last) }
+  expect resolve(notation, classes) fails Miss {
+    part,
+    offset,
+    reason: :outside_scope(first, last),
+    match_line: none,
+  }
+
   expect quote("text 'top' in text 'stop()'", classes) == ["top"]
 }
 
