@@ -282,14 +282,18 @@ fn model(text: Str, scope: Span, range: Range) -> Span {
 
 fn pair(text: Str, scope: Span, opening: Start, closing: End) -> Span? {
   start = locate(text, scope, opening.place.first, opening.place.steps, Span.at(scope.start))
+  pair_from(text, scope, start, opening.is_included, closing)
+}
+
+fn pair_from(text: Str, scope: Span, start: Span, includes_start: Bool, closing: End) -> Span? {
   end = locate(text, scope, closing.first, closing.steps, start) catch missed {
     if not (closing.or_end and missed.ran_out) { fail missed }
     Span.at(scope.end)
   }
 
-  low = if opening.is_included { start.start } else { start.end }
+  low = if includes_start { start.start } else { start.end }
   high = if closing.is_included { end.end } else { end.start }
-  if opening.is_included and start.start < start.end and high <= start.start { return none }
+  if includes_start and start.start < start.end and high <= start.start { return none }
   if closing.is_included and end.start < end.end and end.end <= low { return none }
   if low <= high { Span { start: low, end: high } } else { none }
 }
@@ -716,4 +720,112 @@ test "longer runs of them agree with the model" (cuts: Cuts) {
 
 test "joins and subtractions of any ranges agree with the model" (parts: Parts) {
   expect_agreement_on_parts(sample, parts)
+}
+
+// A range that begins with `every`. If it has an end, the Bool says whether its start is included.
+data Repeated { target: Target, steps: Steps, rest: (Bool, End)? }
+
+// `pick` is `every`, or the number to write in its place.
+fn Repeated.write(self, pick: Str) -> Text {
+  place = (["{pick} {write_target(@target)}"] + @steps.map(write_next)).join(" ")
+  (is_included, end) = @rest else return place
+  "{if is_included { "from" } else { "after" }} {place} {write_end(end)}"
+}
+
+fn Repeated.model_from(self, text: Str, scope: Span, first: Span) -> Span {
+  var place = inside(scope, first, "every {write_target(@target)}")
+  for next in @steps { place = follow(text, scope, next, place, scope.start) }
+  (is_included, end) = @rest else return place
+  pair_from(text, scope, place, is_included, end) else fail Missed { part: @write("every") }
+}
+
+fn Repeated.modeled(self, text: Str, scope: Span) -> Outcome {
+  found = matches(text, @target, scope.start, scope.end)
+  if found.is_empty() { return :missed("every {write_target(@target)}") }
+  var selection = Selection { flags: List.filled(text.size, false) }
+  for first in found {
+    selection.join(@model_from(text, scope, first) catch missed { return outcome_of(text, missed) })
+  }
+
+  :spans(selection.spans())
+}
+
+// It gives the join of the numbered ranges, or misses for the reason that the first of them does.
+fn expect_same_as_numbers(text: Str, repeated: Repeated, scope: Span, suffix: Str) {
+  found = matches(text, repeated.target, scope.start, scope.end)
+  notation = repeated.write("every") + suffix
+  numbered = List.filled_by(max(found.size, 1), index => repeated.write("{index + 1}th") + suffix)
+  for index, one in numbered {
+    selector = addresses.parse(one)
+    _ = selector.resolve(text) catch miss {
+      (reason, match_line) = (miss.reason, found.get(index).map(span => line_at(text, span.start)))
+      expect addresses.resolve(notation, text) fails Miss { reason, match_line, .. }
+      return
+    }
+  }
+
+  expect addresses.resolve(notation, text) == addresses.resolve(numbered.join(" and "), text)
+}
+
+// Tries the range by itself, and then joined to and subtracted from what `other` names.
+fn expect_agreement_on_every(text: Str, repeated: Repeated, scopes: [Range], other: Range) {
+  var scope = Span { start: 0, end: text.size }
+  if scopes is [inner, ..] {
+    scope = model_scoped(text, inner, scopes[1..]) catch _ { return }
+  }
+
+  suffix = scopes.map(each => " in {write_range(each)}").join("")
+  notation = repeated.write("every") + suffix
+  expected = repeated.modeled(text, scope)
+  expect (notation, resolved(notation, text)) == (notation, expected)
+  expect_same_as_numbers(text, repeated, scope, suffix)
+
+  :spans(results) = expected else return
+  :spans([span]) = modeled(text, other) else return
+  var joined = Selection { flags: List.filled(text.size, false) }
+  joined.join(span)
+  var rest = copy joined
+  for each in results { joined.join(each) }
+  expect resolved("{write_range(other)} and {notation}", text) == :spans(joined.spans())
+
+  for each in results { _ = rest.subtract(each) }
+  is_miss = rest.flags.count(flag => flag) == span.end - span.start or rest.spans().is_empty()
+  expect resolved("{write_range(other)} except {notation}", text)
+    == if is_miss { :missed(notation) } else { :spans(rest.spans()) }
+}
+
+test "`every` agrees with the model, and with a range for each number" (
+  pieces: Pieces,
+  repeated: Repeated,
+  scope: Scope?,
+  other: Scope,
+) {
+  text = each(text_of(pieces), sample)
+  scopes: List<Range> = if scope is some(lines) { [lines.range()] } else { [] }
+  for count in 0..=repeated.steps.size {
+    shorter = Repeated { ..repeated, steps: copy repeated.steps[..count] }
+    expect_agreement_on_every(text, shorter, scopes, other.range())
+    expect_agreement_on_every(text, Repeated { ..shorter, rest: none }, scopes, other.range())
+  }
+}
+
+test "`every` agrees with them for any one step at each end" {
+  target = each(Target.lines(:a), :text(:aa), :text(:accent), :lines(:across), :blank)
+  middle = Scope { first: 2, extra_lines: 4, cut_from_start: each(0, 3), cut_from_end: 0 }.range()
+  scopes: List<Range> = each([], [middle])
+  for index in 0..=some_steps.size {
+    steps: Steps = if some_steps.get(index) is some(step) { [step] } else { [] }
+    expect_agreement_on_every(sample, Repeated { target, steps, rest: none }, scopes, middle)
+    for next in some_steps {
+      for is_included in [true, false] {
+        end = End { is_included, first: none, steps: [next], or_end: true }
+        expect_agreement_on_every(
+          sample,
+          Repeated { target, steps, rest: (is_included, end) },
+          scopes,
+          middle,
+        )
+      }
+    }
+  }
 }

@@ -49,3 +49,12 @@ test "a span deep in a text that only repeats itself is proposed for" {
   text = "ab\n".repeat(200_000)
   expect propose(Span { start: 300_000, end: 450_000 }, text) == "100001st 'ab' to 49999th 'ab'"
 }
+
+test "600,000 separate lines of 20 MB are joined and subtracted by one `every`" {
+  (count, logged, kept) = (600_000, "  log(1234567890)\n", "  work(12345678)\n")
+  text = (logged + kept).repeat(count)
+  expect quote("every 'log('", text) == List.filled(count, copy logged)
+  expect quote("from 1 except every 'log('", text) == List.filled(count, copy kept)
+  expect quote("every 'work(' and every 'log('", text) == [text]
+  expect quote("every '(' in from 1 except every 'work('", text) == List.filled(count, copy logged)
+}
