@@ -36,6 +36,25 @@ pub fn body(document: Document, place: Span) -> Span {
   block.body
 }
 
+// The lines that may head a block around a line, the nearest first. Each is indented less than all
+// the lines from there down to that one.
+pub fn headings_above(document: Document, number: Int) -> List<Span> {
+  require 1 <= number <= document.line_count()
+
+  claim every line in result { document.line(document.line_number_at(line.start)) == line }
+
+  var headings = List<Span>(), depth = indentation(document, number)?.size else 0
+  for above in reverse 1..number {
+    if depth == 0 { break }
+    if indentation(document, above) is some(outer) and outer.size < depth {
+      headings.push(document.line(above) else panic("the line was counted"))
+      depth = outer.size
+    }
+  }
+
+  headings
+}
+
 fn find(document: Document, place: Span) -> Block {
   require place.fits(document.text)
 

@@ -31,7 +31,10 @@ pub spec fn Mark.search(self, pick: Pick) -> Search {
 
 // A short literal is less likely to be touched by an edit, and a long one likelier to be unique.
 // These are the sizes in bytes that are tried.
-const widths = [40, 200]
+const widths: List<Width> = [40, 200]
+
+// A width has room for any character.
+pub type Width = Size where it >= 4
 
 const padding = ascii_set(" \t\r\n")
 
@@ -89,8 +92,8 @@ pub fn at_end(document: Document, room: Span) -> List<Mark> {
 }
 
 // Marks that name a line. They leave out its indentation and its ending, which often change.
-pub fn of_line(document: Document, line: Span) -> List<Mark> {
-  require line.fits(document.text), not line.is_empty()
+pub fn of_line(document: Document, line: Span, sizes: [Width] = widths) -> List<Mark> {
+  require line.fits(document.text), not line.is_empty(), not sizes.is_empty()
   proved require document.line(document.line_number_at(line.start)) == line
 
   claim not result.is_empty()
@@ -104,11 +107,19 @@ pub fn of_line(document: Document, line: Span) -> List<Mark> {
 
   words = document.text[line.start..line.end].trim_start_chars(padding)
   start = line.end - words.size
-  widths.map(width => {
+  sizes.map(width => {
     size = head(words.trim_end_chars(padding), width).size
     mark = of_text(document.text, Span { start, end: start + size })
     Mark { ..mark, names_lines: true, place: line }
   })
+}
+
+// The same, and then one that has all of the line's words, however long they are.
+pub fn of_heading(document: Document, line: Span) -> List<Mark> {
+  require line.fits(document.text), not line.is_empty()
+  proved require document.line(document.line_number_at(line.start)) == line
+
+  of_line(document, line, widths + [max(line.end - line.start, 4)])
 }
 
 fn of_text(text: Str, span: Span) -> Mark {

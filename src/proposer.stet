@@ -90,6 +90,10 @@ fn candidates(document: Document, span: Span) -> List<Text> {
   // A block, a body or a paragraph is named as one, so that it's still whole after it's edited.
   opening = if start.edge.is_included { place } else { "after {place}" }
   var found: List<Text> = [as_block(document, start, span)]
+  if start.pick is not :only and as_scoped_block(document, span) is some(scoped) {
+    found.insert(0, scoped)
+  }
+
   if heading_above(document, span) is some(heading) {
     found.push(as_block(document, heading, span))
   }
@@ -122,6 +126,56 @@ fn as_block(document: Document, heading: Address, span: Span) -> Text {
   }
 
   if heading.edge.is_included { "{place} block" } else { "{place} body" }
+}
+
+// The span as a block whose heading is repeated, inside the nearest block whose heading isn't. If
+// its matches were counted instead, the next would be quoted once this block is removed.
+fn as_scoped_block(document: Document, span: Span) -> Text? {
+  require span.fits(document.text)
+
+  number = document.line_number_at(span.start)
+  line = try document.line(number)
+  whole_text = Span { start: 0, end: document.text.size }
+  if not is_block(document, line, span) or unique_mark(document, line, whole_text) is not none {
+    return none
+  }
+
+  for above in blocks.headings_above(document, number) {
+    outer = unique_mark(document, above, whole_text) else continue
+    block = blocks.whole(document, above) catch _ { continue }
+    if not block.holds(span) { continue }
+
+    // The body leaves out a heading such as `dry_run:`, which `run:` would match too.
+    for (step, scope) in [("block", block), ("body", Span { start: above.end, end: block.end })] {
+      mark = unique_mark(document, line, scope) else continue
+      heading = Address { pick: :only, edge: Edge { mark, is_included: true } }
+      return "{as_block(document, heading, span)} in only {outer.notation()} {step}"
+    }
+
+    // A block that's further out has all of these matches too.
+    return none
+  }
+
+  none
+}
+
+// Whether a span is the block under a line, with or without its closing bracket.
+fn is_block(document: Document, line: Span, span: Span) -> Bool {
+  require line.fits(document.text), not line.is_empty(), span.fits(document.text)
+
+  if line.start != span.start { return false }
+  block = blocks.whole(document, line) catch _ { return false }
+  block == span or closing_bracket(document, line, span) is not none
+}
+
+// The shortest mark for a heading that has just one match in the region.
+fn unique_mark(document: Document, line: Span, region: Span) -> Mark? {
+  require line.fits(document.text), not line.is_empty(), region.fits(document.text)
+  proved require document.line(document.line_number_at(line.start)) == line
+
+  claim if result is some(mark) { mark.place == line }
+
+  marks.of_heading(document, line).first_where(mark => is_unique(document, mark, region))
 }
 
 // The line above a span, if the span begins with that line's whole body.

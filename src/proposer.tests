@@ -7,13 +7,15 @@ fn expect_searches(text: Str, span: Span) {
   }
 
   [part] = parser.parse(notation) else panic("a proposal has one range")
-  expect part.range.start.steps[0].move is :search(_)
-  steps = part.range.start.steps + (part.range.end?.steps else [])
-  expect steps.all(step => step.move is :search(_) | :block | :body)
+  for range in [part.range] + part.scopes {
+    expect range.start.steps[0].move is :search(_)
+    steps = range.start.steps + (range.end?.steps else [])
+    expect steps.all(step => step.move is :search(_) | :block | :body)
+  }
 }
 
 test "every span of an awkward text is named by searches" {
-  text = each("", "a\n b\n}\n\na\n b\n}", "\n \n\r\n", "aaaa")
+  text = each("", "a\n b\n}\n\na\n b\n}", "\n \n\r\n", "aaaa", "a\n b\n  c\nd\n b\n")
   for end in 0..=text.size {
     for start in 0..=end { expect_searches(text, Span { start, end }) }
   }
