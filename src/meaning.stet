@@ -68,6 +68,8 @@ pub spec fn numbered_spans(document: Document, range: Range, scope: Span, count:
   require scope.fits(document.text), 0 <= count <= document.text.size
   decreases count
 
+  claim if result is some(spans) { spans.size == count }
+
   if count == 0 { return [] }
   earlier = try numbered_spans(document, range, scope, count - 1)
   earlier + [try span_of(document, numbered(range, count), scope)]
@@ -416,5 +418,82 @@ pub proof fn each_part_has_to_resolve(document: Document, parts: [Part], count: 
 
   if count < parts.size {
     each_part_has_to_resolve(document, parts[..parts.size - 1], count)
+  }
+}
+
+pub proof fn each_number_has_to_resolve(
+  document: Document,
+  range: Range,
+  scope: Span,
+  count: Int,
+  number: Int,
+) {
+  require scope.fits(document.text), 1 <= number <= count <= document.text.size
+  decreases count
+
+  claim if numbered_spans(document, range, scope, count) is some(spans) {
+    span_of(document, numbered(range, number), scope) == spans[number - 1]
+  }
+
+  if number < count {
+    each_number_has_to_resolve(document, range, scope, count - 1, number)
+  }
+}
+
+// A range with a number in place of its `every` takes its other steps from that number's match.
+pub proof fn numbered_starts_at_match(
+  document: Document,
+  range: Range,
+  search: Search,
+  scope: Span,
+  found: Span,
+  number: Int,
+) {
+  require scope.fits(document.text), range.repeated_search() == search
+  require patterns.is_match(document.text, search.pattern, scope, found)
+  require number
+    == patterns.count(document.text, search.pattern, scope, scope.start, found.start) + 1
+
+  spec first = if search.names_lines { document.lines_around(found) } else { found }
+  claim 1 <= number <= patterns.total(document.text, search.pattern, scope)
+  claim span_of(document, numbered(range, number), scope)
+    == span_after(document, range, first, scope)
+
+  position_of(
+    scope.start,
+    found.start,
+    scope.end,
+    at => matches_at(document.text, search.pattern, scope, at),
+  )
+  steps = numbered(range, number).start.steps
+  limits = Limits { scope, floor: scope.start }
+  prove reached(document, steps[0].move, Span.at(scope.start), limits) == first
+  prove steps[1..] == range.start.steps[1..]
+  first_step_comes_first(document, steps, Span.at(scope.start), limits)
+}
+
+// What a range names if its first step leads to `first`.
+pub spec fn span_after(document: Document, range: Range, first: Span, scope: Span) -> Span? {
+  require scope.fits(document.text), first.fits(document.text), range.start.steps.size > 0
+
+  if not scope.holds(first) { return none }
+  start = try place_of(document, range.start.steps[1..], first, Limits.of(scope))
+  span_from(document, range, start, scope)
+}
+
+proof fn first_step_comes_first(document: Document, steps: [Step], origin: Span, limits: Limits) {
+  require limits.allow(document.text, origin), steps.size > 0
+  decreases steps.size
+
+  claim place_of(document, steps, origin, limits)
+    == if destination(document, steps[0].move, origin, limits) is some(first) {
+      place_of(document, steps[1..], first, limits)
+    } else {
+      none
+    }
+
+  if steps.size > 1 {
+    first_step_comes_first(document, steps[..steps.size - 1], origin, limits)
+    prove steps[..steps.size - 1][1..] == steps[1..][..steps.size - 2]
   }
 }

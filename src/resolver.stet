@@ -78,7 +78,23 @@ fn apply(
     fail miss(part.written, :nothing_subtracted(document.first_line_of(found[0])))
   }
 
+  prove every span in found, kept in selected {
+    if kept.overlaps(span) {
+      covers(found, max(kept.start, span.start))
+        and meaning.selects(document, earlier, max(kept.start, span.start))
+    }
+  }
+
   combined = span_lists.combine(selected, part.operation, found)
+  prove meaning.spans_of(document, part) is some(spans) and is_join_of(found, spans)
+  prove meaning.is_selection(document, so_far, combined)
+  prove covers(found, found[0].start) or span_lists.has_empty(found, found[0].start)
+  prove if part.operation is :join {
+    covers(combined, found[0].start - 1)
+      or covers(combined, found[0].start)
+      or span_lists.has_empty(combined, found[0].start)
+  }
+
   if combined.is_empty() { fail miss(part.written, :nothing_left) }
   prove meaning.selects(document, so_far, combined[0].start)
     or meaning.selects_empty(document, so_far, combined[0].start)
@@ -109,17 +125,40 @@ fn resolve_every(document: Document, range: Range, search: Search, scope: Span) 
   require scope.fits(document.text)
   proved require range.repeated_search() == search
 
+  claim if succeeds {
+    result.size > 0 and are_apart(result) and every span in result { span.fits(document.text) }
+  }
+
+  spec total = patterns.total(document.text, search.pattern, scope)
+  claim if total > 0 and meaning.numbered_spans(document, range, scope, total) is some(spans) {
+    succeeds and is_join_of(result, spans) and if total == 1 { result == spans }
+  } else {
+    fails
+  }
+
   var joined = List<Span>(), low = scope.start
+  spec var results: [Span] = []
   while patterns.first_from(document.text, search.pattern, scope, low) is some(found) {
+    invariant scope.start <= low <= scope.end
+    invariant results.size == patterns.count(document.text, search.pattern, scope, scope.start, low)
+    invariant meaning.numbered_spans(document, range, scope, results.size) == results
+    invariant are_apart(joined) and is_join_of(joined, results)
+    invariant every span in joined { span.fits(document.text) }
+    invariant if results.size <= 1 { joined == results } else { joined.size > 0 }
     decreases scope.end - low
 
+    proof meaning.numbered_starts_at_match(document, range, search, scope, found, results.size + 1)
+    proof meaning.each_number_has_to_resolve(document, range, scope, total, results.size + 1)
     first = searches.place_of_match(document, search, found)
     span = resolve_from(document, range, first, scope) catch problem {
       fail Miss { ..problem, match_line: document.line_number_at(found.start) }
     }
 
     // Only a block that holds later matches puts its span out of order, so few are ever moved.
+    spec before = joined
     span_lists.join(edit joined, span)
+    proof span_lists.one_more_is_joined(before, joined, results, span)
+    spec results = results + [span]
     low = found.start + 1
   }
 
@@ -136,6 +175,10 @@ fn resolve_every(document: Document, range: Range, search: Search, scope: Span) 
 // Works out the rest of a range, when its first step has led to `first`.
 fn resolve_from(document: Document, range: Range, first: Span, scope: Span) -> Span {
   require scope.fits(document.text), first.fits(document.text), range.start.steps.size > 0
+
+  claim if succeeds { result.fits(document.text) }
+  claim meaning.span_after(document, range, first, scope)
+    == if succeeds { some(result) } else { none }
 
   steps = range.start.steps
   if not scope.holds(first) { fail miss(steps[0].written, moves.outside(document, scope)) }

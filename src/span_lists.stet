@@ -1,5 +1,7 @@
 // Joins and subtracts spans, keeping them in the order of the text with gaps between them.
 
+part proofs/span_lists
+
 import ./spans { Span }
 import ./syntax { Operation }
 
@@ -93,20 +95,43 @@ pub fn combine(spans: [Span], operation: Operation, others: [Span]) -> List<Span
 
   var combined = List<Span>(), copied = 0
   combined.reserve(spans.size + others.size)
-  for other in others {
+  for index, other in others {
+    invariant 0 <= copied <= spans.size
+    invariant are_apart(combined)
+      and is_combination(combined, spans[..copied], operation, others[..index])
+    invariant every span in combined { has_known_ends(span, spans, others) }
+    invariant if copied < spans.size {
+      end_before(combined, spans[copied].start) and end_before(others[..index], spans[copied].start)
+    }
+
+    invariant if copied > 0 {
+      index > 0 and spans[copied - 1].start <= others[index - 1].end
+    }
+
+    invariant if operation is :join and spans.is_empty() and index <= 1 {
+      combined == others[..index]
+    }
+
     reached = spans.partition_point(span => span.start <= other.end)
+    proof copying_keeps_combination(combined, spans, copied, reached, operation, others[..index])
     combined.extend(spans[copied..reached])
     copied = reached
+    spec before = combined
     match operation {
       :join => join(edit combined, other)
       :subtract => subtract(edit combined, other)
     }
+
+    proof one_more_is_combined(before, combined, spans[..copied], operation, others, index)
+    proof ends_stay_known(before, combined, spans, others, index)
   }
 
+  proof copying_keeps_combination(combined, spans, copied, spans.size, operation, others)
   combined.extend(spans[copied..])
   combined
 }
 
+// Whether `combined` is what's left by joining or subtracting all of the others at once.
 pub spec fn is_combination(
   combined: [Span],
   spans: [Span],

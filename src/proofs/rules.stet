@@ -6,6 +6,33 @@ proof fn hold_of_part(document: Document, part: Part) {
   require meaning.spans_of(document, part) is not none
 
   claim are_kept_by_part(document, part)
+
+  hold_of_scopes(document, part.scopes)
+  if scope_of(document, part.scopes) is some(scope) {
+    if part.range.repeated_search() is some(search) {
+      total = patterns.total(document.text, search.pattern, scope)
+      prove every number in 1..=total {
+        are_kept(document, meaning.numbered(part.range, number), scope)
+      } by {
+        meaning.each_number_has_to_resolve(document, part.range, scope, total, number)
+        hold_of_range(document, meaning.numbered(part.range, number), scope)
+      }
+    } else {
+      hold_of_range(document, part.range, scope)
+    }
+  }
+}
+
+proof fn hold_of_scopes(document: Document, scopes: [Range]) {
+  require scope_of(document, scopes) is not none
+  decreases scopes.size
+
+  claim are_kept_by_scopes(document, scopes)
+
+  if scopes.size > 0 and scope_of(document, scopes[1..]) is some(outer) {
+    hold_of_scopes(document, scopes[1..])
+    hold_of_range(document, scopes[0], outer)
+  }
 }
 
 proof fn hold_of_range(document: Document, range: Range, scope: Span) {
