@@ -61,6 +61,17 @@ pub fn Selector.resolve(self, text: Str) -> List<Span> fails Miss {
     rules.hold_when_resolved(document, @parts)
   }
 
+  // `R in S` gives nothing outside S, and `every` skips no match.
+  claim if succeeds and @parts is [part] { rules.is_inside_scope(document, part, result) } by {
+    rules.selection_is_inside_scope(document, @parts, result)
+  }
+
+  claim if succeeds and @parts.last() is some(part) {
+    rules.skips_no_match(document, part, result)
+  } by {
+    rules.selection_skips_no_match(document, @parts, result)
+  }
+
   resolver.resolve(Document(text), @parts)
 }
 

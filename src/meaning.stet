@@ -68,7 +68,9 @@ pub spec fn numbered_spans(document: Document, range: Range, scope: Span, count:
   require scope.fits(document.text), 0 <= count <= document.text.size
   decreases count
 
-  claim if result is some(spans) { spans.size == count }
+  claim if result is some(spans) {
+    spans.size == count and every span in spans { scope.holds(span) }
+  }
 
   if count == 0 { return [] }
   earlier = try numbered_spans(document, range, scope, count - 1)

@@ -8,6 +8,7 @@ import ./limits { Limits }
 import ./meaning { place_of, scope_of, span_of, start_of }
 import ./moves { chars_in }
 import ./patterns
+import ./span_lists { covers, has_empty }
 import ./spans { Span }
 import ./syntax { Move, Part, Range, Search, Step }
 
@@ -165,6 +166,24 @@ pub spec fn matches_seen(text: Str, search: Search, place: Span, limits: Limits)
   require limits.allow(text, place)
 
   patterns.total(text, search.pattern, meaning.searched(text, search.direction, place, limits))
+}
+
+// Whether each of the spans that a part gave is wholly inside its scope.
+pub spec fn is_inside_scope(document: Document, part: Part, spans: [Span]) -> Bool {
+  scope = scope_of(document, part.scopes) else return false
+  every span in spans { scope.start <= span.start and span.end <= scope.end }
+}
+
+// After `and every 'x'`, each match in its scope is selected, and after `except every 'x'` none is.
+pub spec fn skips_no_match(document: Document, part: Part, spans: [Span]) -> Bool {
+  scope = scope_of(document, part.scopes) else return false
+  [Step { move: :search(search), .. }] = part.range.start.steps else return true
+  if not part.range.is_every or part.range.end is not none { return true }
+  every at in scope.start..scope.end {
+    if patterns.matches_at(document.text, search.pattern, scope, at) {
+      covers(spans, at) == (part.operation is :join)
+    }
+  }
 }
 
 pub proof fn hold_when_resolved(document: Document, parts: [Part]) {

@@ -150,3 +150,88 @@ proof fn counts_to(text: Str, low: Int, high: Int, index: Int) {
 
   if low < high { counts_to(text, low, high - 1, index) }
 }
+
+pub proof fn selection_is_inside_scope(document: Document, parts: [Part], spans: [Span]) {
+  require parts.size == 1,
+    meaning.resolves(document, parts),
+    meaning.is_selection(document, parts, spans)
+
+  claim is_inside_scope(document, parts[0], spans)
+
+  if scope_of(document, parts[0].scopes) is some(scope)
+      and meaning.spans_of(document, parts[0]) is some(named) {
+    prove every span in named { scope.holds(span) }
+    prove every at: Int {
+      if covers(spans, at) { covers(named, at) }
+    }
+
+    prove every at: Int {
+      if has_empty(spans, at) { has_empty(named, at) }
+    }
+
+    prove every span in spans {
+      if span.is_empty() {
+        has_empty(spans, span.start)
+      } else {
+        covers(spans, span.start) and covers(spans, span.end - 1)
+      }
+    }
+  }
+}
+
+pub proof fn selection_skips_no_match(document: Document, parts: [Part], spans: [Span]) {
+  require parts.size > 0,
+    meaning.resolves(document, parts),
+    meaning.is_selection(document, parts, spans)
+
+  spec part = parts[parts.size - 1]
+  claim skips_no_match(document, part, spans)
+
+  if scope_of(document, part.scopes) is some(scope)
+      and meaning.spans_of(document, part) is some(named)
+      and part.range.repeated_search() is some(search)
+      and part.range.start.steps.size == 1
+      and part.range.end is none {
+    prove every at in scope.start..scope.end {
+      if patterns.matches_at(document.text, search.pattern, scope, at) { covers(named, at) }
+    } by {
+      match_is_covered(document, part.range, search, scope, named, at)
+    }
+  }
+}
+
+proof fn match_is_covered(
+  document: Document,
+  range: Range,
+  search: Search,
+  scope: Span,
+  named: [Span],
+  at: Int,
+) {
+  spec text = document.text
+
+  require scope.fits(text), range.repeated_search() == search
+  require range.start.steps.size == 1, range.end is none
+  require patterns.matches_at(text, search.pattern, scope, at)
+
+  spec total = patterns.total(text, search.pattern, scope)
+
+  require meaning.numbered_spans(document, range, scope, total) == named
+
+  claim covers(named, at)
+
+  number = patterns.count(text, search.pattern, scope, scope.start, at) + 1
+  meaning.position_of(
+    scope.start,
+    at,
+    scope.end,
+    each => patterns.matches_at(text, search.pattern, scope, each),
+  )
+  found = meaning.chosen(text, Search { ..search, pick: :nth(number), direction: :next }, scope)
+  prove found?.start == at
+  if found is some(span) {
+    meaning.numbered_starts_at_match(document, range, search, scope, span, number)
+    meaning.each_number_has_to_resolve(document, range, scope, total, number)
+    prove named[number - 1].has(at)
+  }
+}
