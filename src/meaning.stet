@@ -496,6 +496,5 @@ proof fn first_step_comes_first(document: Document, steps: [Step], origin: Span,
 
   if steps.size > 1 {
     first_step_comes_first(document, steps[..steps.size - 1], origin, limits)
-    prove steps[..steps.size - 1][1..] == steps[1..][..steps.size - 2]
   }
 }

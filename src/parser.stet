@@ -86,12 +86,6 @@ fn parse_part(edit input: Scanner, operation: Operation) -> Part {
   var scopes = List<Range>()
   while eat_word(edit input, "in") {
     invariant continues(input, old input)
-    invariant every outline: Outline {
-      if is_plain(old input) and old input.offset() == 0 and outline_at((old input).text, outline) {
-        scopes.is_empty() and position(input) == input.text.size
-      }
-    }
-
     decreases input.remaining()
 
     scope = parse_range(edit input)

@@ -86,14 +86,8 @@ fn apply(
   }
 
   combined = span_lists.combine(selected, part.operation, found)
-  prove meaning.spans_of(document, part) is some(spans) and is_join_of(found, spans)
   prove meaning.is_selection(document, so_far, combined)
   prove covers(found, found[0].start) or span_lists.has_empty(found, found[0].start)
-  prove if part.operation is :join {
-    covers(combined, found[0].start - 1)
-      or covers(combined, found[0].start)
-      or span_lists.has_empty(combined, found[0].start)
-  }
 
   if combined.is_empty() { fail miss(part.written, :nothing_left) }
   prove meaning.selects(document, so_far, combined[0].start)
@@ -139,11 +133,9 @@ fn resolve_every(document: Document, range: Range, search: Search, scope: Span) 
   var joined = List<Span>(), low = scope.start
   spec var results: [Span] = []
   while patterns.first_from(document.text, search.pattern, scope, low) is some(found) {
-    invariant scope.start <= low <= scope.end
     invariant results.size == patterns.count(document.text, search.pattern, scope, scope.start, low)
     invariant meaning.numbered_spans(document, range, scope, results.size) == results
     invariant are_apart(joined) and is_join_of(joined, results)
-    invariant every span in joined { span.fits(document.text) }
     invariant if results.size <= 1 { joined == results } else { joined.size > 0 }
     decreases scope.end - low
 
@@ -155,9 +147,7 @@ fn resolve_every(document: Document, range: Range, search: Search, scope: Span) 
     }
 
     // Only a block that holds later matches puts its span out of order, so few are ever moved.
-    spec before = joined
     span_lists.join(edit joined, span)
-    proof span_lists.one_more_is_joined(before, joined, results, span)
     spec results = results + [span]
     low = found.start + 1
   }

@@ -96,10 +96,8 @@ pub fn combine(spans: [Span], operation: Operation, others: [Span]) -> List<Span
   var combined = List<Span>(), copied = 0
   combined.reserve(spans.size + others.size)
   for index, other in others {
-    invariant 0 <= copied <= spans.size
     invariant are_apart(combined)
       and is_combination(combined, spans[..copied], operation, others[..index])
-    invariant every span in combined { has_known_ends(span, spans, others) }
     invariant if copied < spans.size {
       end_before(combined, spans[copied].start) and end_before(others[..index], spans[copied].start)
     }
@@ -116,17 +114,12 @@ pub fn combine(spans: [Span], operation: Operation, others: [Span]) -> List<Span
     proof copying_keeps_combination(combined, spans, copied, reached, operation, others[..index])
     combined.extend(spans[copied..reached])
     copied = reached
-    spec before = combined
     match operation {
       :join => join(edit combined, other)
       :subtract => subtract(edit combined, other)
     }
-
-    proof one_more_is_combined(before, combined, spans[..copied], operation, others, index)
-    proof ends_stay_known(before, combined, spans, others, index)
   }
 
-  proof copying_keeps_combination(combined, spans, copied, spans.size, operation, others)
   combined.extend(spans[copied..])
   combined
 }

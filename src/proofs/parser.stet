@@ -139,8 +139,6 @@ proof fn outline_is_at_start(text: [u8], outline: Outline) {
   start = opening + of_route(outline.start)
   if outline.end is some(end) {
     closing = of_closing(outline.includes_end)
-    split_appearance(text, 0, start + " ", closing)
-    split_appearance(text, 0, start, " ")
     route_is_at(text, start.size + 1 + closing.size, end)
   }
 
@@ -157,10 +155,7 @@ proof fn route_is_at(text: [u8], at: Int, route: Route) {
   claim route_at(text, at, route)
 
   first = of_move(route.first)
-  if route.second is some(second) {
-    split_appearance(text, at, first + " then ", of_search(second))
-    search_is_at(text, at + first.size + 6, second)
-  }
+  if route.second is some(second) { search_is_at(text, at + first.size + 6, second) }
 
   // Either way, a space or the end of the text follows the first move.
   if route.first is :search(search) { search_is_at(text, at, search) }
@@ -181,12 +176,4 @@ proof fn ordinal_is_at(text: [u8], at: Int, number: Count) {
   require appears_at(text, decimal(number) + suffix + " ", at)
 
   claim ordinal_at(text, at, at + decimal(number).size, number)
-
-  prove text[at..at + decimal(number).size] == decimal(number)
-}
-
-proof fn split_appearance(text: [u8], at: Int, first: [u8], second: [u8]) {
-  require appears_at(text, first + second, at)
-
-  claim appears_at(text, first, at) and appears_at(text, second, at + first.size)
 }

@@ -140,8 +140,6 @@ proof fn range_is_sure(document: Document, start: Address, end: Address, span: S
 
   claim is_sure(document, spelling.of_outline(outline), span)
 
-  route_reaches_mark(document, start, Span.at(0))
-
   // The start is found from the top of the text, and the end from the start.
   route_reaches_mark(document, start, Span.at(0))
   route_reaches_mark(document, end, start.edge.mark.place)

@@ -18,6 +18,7 @@ proof fn hold_of_part(document: Document, part: Part) {
         hold_of_range(document, meaning.numbered(part.range, number), scope)
       }
     } else {
+      // Without `every`, there's just the one range.
       hold_of_range(document, part.range, scope)
     }
   }
@@ -165,10 +166,6 @@ pub proof fn selection_is_inside_scope(document: Document, parts: [Part], spans:
       if covers(spans, at) { covers(named, at) }
     }
 
-    prove every at: Int {
-      if has_empty(spans, at) { has_empty(named, at) }
-    }
-
     prove every span in spans {
       if span.is_empty() {
         has_empty(spans, span.start)
@@ -228,10 +225,8 @@ proof fn match_is_covered(
     each => patterns.matches_at(text, search.pattern, scope, each),
   )
   found = meaning.chosen(text, Search { ..search, pick: :nth(number), direction: :next }, scope)
-  prove found?.start == at
   if found is some(span) {
     meaning.numbered_starts_at_match(document, range, search, scope, span, number)
     meaning.each_number_has_to_resolve(document, range, scope, total, number)
-    prove named[number - 1].has(at)
   }
 }
