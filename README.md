@@ -22,6 +22,18 @@ fn main() {
 }
 ```
 
+To name a method of a class, find it `in` that class. It then misses once it's removed, even if other classes have one of the same name:
+
+```text
+only 'def run(' block in only 'class B' block
+```
+
+To leave out all of its logging, subtract `every` such line:
+
+```text
+only 'def run(' block in only 'class B' block except every 'log('
+```
+
 demo/main.stet is a longer example, which `stet run demo/main.stet` runs.
 
 | Call | Returns | Fails with |
@@ -31,12 +43,12 @@ demo/main.stet is a longer example, which `stet run demo/main.stet` runs.
 | `parse(selector)` | A `Selector`, whose `resolve(text)` can be used on many texts | `SyntaxError` |
 | `propose(span, text)` | A selector that resolves to exactly that span | `InvalidSpan` |
 
-Each failure prints as a sentence. A `Miss` also has the `part` of the selector that missed, its `offset` in the selector, and a `reason` to match on, whose cases are in src/misses.stet. Building a `Span` whose start is after its end panics, so put a user's selection in order first.
+Each failure prints as a sentence. A `Miss` also has the `part` of the selector that missed, its `offset` in the selector, and a `reason` to match on, whose cases are in src/misses.stet. If a range missed from a match of `every`, `match_line` is that match's line. Building a `Span` whose start is after its end panics, so put a user's selection in order first.
 
 An empty span is a useful position, so `resolve` returns it, but `quote` misses with the reason `no_text` if every span is empty. That's what `after 'Setup' until blank line` gives when there's a blank line under the heading, as in most Markdown. To quote the paragraph under such a heading, write `after 'Setup' then blank line until blank line`, and add `or end` if it may be the text's last.
 
 ## The notation
-A selector is one or more ranges, and a range is one or two places.
+A selector is one or more ranges, each of which may have a scope, and a range is one or two places.
 
 ### Places
 | Write | To name |
@@ -80,11 +92,26 @@ Straight after a line's or a column's number, write an offset upward as `20 -5`.
 - B can begin with a step, which is taken from A. `10,+5` is lines 10 to 15, and `'fn f' to block then '}'` is a function with its closing brace, if it has a heading of one line and an indented body. Blocks only go by indentation, and braces aren't matched.
 - If B isn't found, that's a miss. To take the rest of the text instead, write `until blank line or end`.
 
+### Scopes
+`R in S` finds the range R inside the range S, its scope. `in` binds more loosely than `to` and `until`, and more tightly than `and` and `except`. `A in B in C` finds B inside C, and then A inside that.
+
+- R's searches, in either direction, see only matches that are wholly inside the scope. Numbers, `last` and `only` count just those.
+- In R, `start`, `end`, `or end` and an omitted start or end mean the scope's edges. Line 1 is the first line that the scope touches, and `last line` is the last. An empty scope has no lines.
+- Lines, columns, offsets and blocks are otherwise the text's own, and so are the line numbers in messages.
+- Nothing is cut to fit. A step that leads to a place that isn't wholly inside the scope misses as `outside_scope`, even with `or end`. So `'top' in text 'stop()'` misses, as its line sticks out, and `text 'top' in text 'stop()'` doesn't.
+
+### Every match
+`every` goes where a number or `only` would, on the search that begins a range's start, as in `every 'log('`, `every text 'x'` and `after every blank line to +1`. It can't go anywhere else, in a scope, or with `last`.
+
+The rest of the range is worked out from each match, and the results are joined as by `and`. It misses if there's no match. If the range misses from any match, the selector misses as it does from the first of those, and the message names that match's line.
+
 ### Joining and subtracting
-`1,3 and 'def f' block except 'log('` is worked out from left to right. Each range is found in the whole text, whatever comes before it. Spans that overlap or touch are merged. So `except 'log('` takes out the text's first such line, and leaves any others. An `except` that takes nothing, or leaves nothing, is a miss.
+`1,3 and 'def f' block except 'log('` is worked out from left to right. Each range is found in its own scope, or else in the whole text, whatever comes before it. Spans that overlap or touch are merged. So `except 'log('` takes out the text's first such line, and leaves any others. `except every 'log('` subtracts the join of them all, so it's enough that one takes something. An `except` that takes nothing, or leaves nothing, is a miss.
 
 ## Proposals
 `propose` prefers `only` searches, which miss if an edit makes them ambiguous, and it names a block, a body or a paragraph of several lines as one, so that the quote grows with it. A block or a body may have its closing bracket. For a line that's repeated, it counts from a unique line above, or else from the top.
+
+If you pick a whole block of several lines, with or without its closing bracket, and its heading is repeated, it's named inside the nearest block around it that has a unique heading, as in `only 'def run():' block in only 'class B:' block`. That misses once your block is removed. A comment that's added at the margin inside the outer block may make it miss too. If there's no such block, or the heading is repeated there too, it's counted like any repeated line. A comment that's already at the margin ends the outer block, so a block below that comment is counted too.
 
 A whole paragraph has no blank line inside, and a blank line or the text's edge on each side. If you pick whole lines that aren't a whole paragraph, block or body, and the last isn't blank, the proposal ends on that last line, so lines that are added below it are never quoted. If it's repeated, it's counted from a unique line close above it inside the span, or else from the span's start.
 
@@ -94,13 +121,15 @@ A proposal is only sure to be right for the text that it was made for. These edi
 - A span that begins or ends with a blank line, or in the middle of a line, may have an edge named by the text next to it, as in `until only 'fn next'` or `until blank line`. Anything that's added between the two is then quoted too.
 - A blank line that's added inside a paragraph ends it there. A function that's picked with the comment above it, or with a heading of several lines, isn't one block, so it may be named as a paragraph.
 - A comment at the margin that's added among a block's indented lines ends it there, or at the next closing bracket if the proposal has one.
-- A closing bracket is named as the first of its kind after its block, as in `to block then '}'`. So blank lines and comments at the margin can be added above it, but one that has that bracket in it ends the quote.
+- A closing bracket is named as the first of its kind after its block, as in `to block then '}'`. So blank lines and comments at the margin can be added above it, but one that has that bracket in it ends the quote. If the proposal has a scope, any comment there is a miss.
 
 ## What's proved
 These hold for every text, and for every selector once it's parsed. The claims are on the public calls in addresses.stet.
 - **The search for the end of a range begins after its start.** That covers `to`, `until` and `or end`, and every search among the end's steps.
 - **An `only` search has exactly one match** in the part that it searches, or the selector misses. With `or end` it may have none, but never two.
 - **Nothing is clipped.** A line, a column, an offset or an occurrence is the very one that was counted to, in the direction that was asked for, and it's a miss if that isn't there. Neither end of a range is moved to make it fit. Only `or end` excuses a miss, and only that of a search with too few matches.
+- **`R in S` never gives anything outside S, and never cuts anything to fit S.** A line that a step leads to is whole, and a block is the same as in the whole text. That holds for each scope in a chain too.
+- **`every` skips no match.** It gives the join of the same range for the 1st match, the 2nd and so on to the last, and misses if there's no match or if any of those misses.
 - **A selector gives just what it names, and misses only if that isn't there.** That includes `last line`, blank lines, where a block ends, and which bytes and empty spans are left by `and` and `except`.
 - There's at least one span. The spans are inside the text and in order, don't overlap or touch, and split no character.
 - **If `quote` succeeds, you get at least one character.** It returns the text of each span, and only refuses a selector that resolves if all of its spans are empty.
@@ -110,16 +139,18 @@ These hold for every text, and for every selector once it's parsed. The claims a
 **Checked on every call:** `propose` tries a few selectors, and parses and resolves each before it returns one, so it can't return one for another span. The last that it tries is proved to pass that check.
 
 **Where the proofs stop:**
-- What a parsed selector names is defined in src/meaning.stet. That it matches the notation above is for a reader to judge. The first three rules are also stated by themselves, in src/rules.stet.
+- What a parsed selector names is defined in src/meaning.stet. That it matches the notation above is for a reader to judge. The first four rules are also stated by themselves, in src/rules.stet. So is that a last `and every 'x'` or `except every 'x'` leaves no match out.
 - Parsing is only proved right for the forms that the last proposal uses: one range of forward searches, as `propose` spells it, or `start` or `end`.
 - They don't cover running out of memory, or how long a call takes.
 
 **Only tested:**
-- That the rest of the notation is parsed as it's described here, with its numbers unchanged, and that anything else is a syntax error.
-- Which part a miss blames, its reason, the lines that it names and its message.
-- That a proposal is made of searches, which one is preferred, and how well it survives edits. That includes leaving out lines that are added below it, and keeping its closing bracket.
+- That the rest of the notation, including `in` and `every`, is parsed as it's described here, with its numbers unchanged, and that anything else is a syntax error.
+- Which part a miss blames, its reason, the lines that it names and its message, and which match of `every` it's reported for.
+- That a proposal is made of searches, which one is preferred, and how well it survives edits. That includes leaving out lines that are added below it, keeping its closing bracket, and using a scope so that it misses once its block is removed.
 
 Generated selectors are also compared with a slow model that shares no code with the package or with src/meaning.stet, from the notation to the spans or the part that missed. The model also checks that the lines a miss names fit its reason.
 
 ## Speed
-Resolving or proposing indexes the text's lines, and each search scans it. On a text of 100 MB, resolving one range took about 0.1 s or less, and a proposal took 0.1 to 0.4 s. A proposal for nearly all of 100 MB took 2 s if that was one repeated line, and 14 s if it was one repeated letter. The time to join ranges grows with the square of their number: 10,000 took 0.05 s, and 100,000 took 8 s.
+Resolving or proposing indexes the text's lines, and each search scans it. On a text of 100 MB, resolving one range took about 0.1 s or less, and a proposal took 0.1 to 0.4 s. A proposal for nearly all of 100 MB took 2 s if that was one repeated line, and 14 s if it was one repeated letter. The time to join ranges grows with the square of their number: 10,000 took 0.03 s, and 100,000 took 2 s.
+
+That doesn't apply to the results of `every`. On 20 MB, joining or subtracting 600,000 separate lines took 0.2 s, and 50 million matches in 100 MB took 6.5 s. But the rest of the range is worked out afresh from each match. So if that takes a long search each time, as `every 'a' until 'b' or end` does in a text with no `b`, the time is the number of matches times the size of the text.

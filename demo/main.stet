@@ -28,6 +28,7 @@ fn show(selector: Str, text: Str) {
 fn main() {
   show("after 'Setup' until blank line", guide)
   show("'def greet' block except 'log('", guide)
+  show("every 'name' in 'def greet' body", guide)
   show("only '# '", guide)
   show("6,+5", guide)
 

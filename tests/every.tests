@@ -29,6 +29,11 @@ test "a subtraction only needs one of the results to take something" {
   expect resolve("7 and 9 except every 'log('", classes) fails Miss { reason: :nothing_left, .. }
 }
 
+test "the README's method is quoted without its logging" {
+  expect quote("only 'def run(' block in only 'class B' block except every 'log('", classes)
+    == ["  def run():\n", "    stop()\n"]
+}
+
 test "it's the join of the results that's subtracted" {
   expect resolve("1 and after 2 until 3 except every 'x'", "ax\nx\nx\n") fails Miss {
     reason: :nothing_left,

@@ -149,6 +149,7 @@ test "so is one with its closing bracket, even if it has no body" {
   text = "impl A \{\n  fn f() \{\n  }\n}\nimpl B \{\n  fn f() \{\n    x\n  }\n}\n"
   expect proposal("2,3", text) == "only 'fn f() \{' to block then '}' in only 'impl A \{' block"
   expect proposal("6,8", text) == "only 'fn f() \{' to block then '}' in only 'impl B \{' block"
+  expect resolve(proposal("6,8", text), with_added(text, 7, "// done\n")) fails Miss { .. }
 }
 
 test "the scope is the nearest block with a unique heading, however far above that is" {
