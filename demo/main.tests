@@ -8,5 +8,5 @@ test "the demo quotes, explains and proposes" {
   expect printed.contains("until blank line\nUnpack the archive.\nRun the installer.\n\n")
   expect printed.contains("in 'def greet' body\n    print(\"Hello,\", name)\n\n")
   expect printed.contains("missed: +5: there's no line 11, as the text has 8 lines")
-  expect printed.contains("> only 'def greet(name):' block\ndef greet(name):\n    log(")
+  expect printed.contains("> only 'def greet(' block\ndef greet(name):\n    log(")
 }

@@ -38,6 +38,9 @@ pub type Width = Size where it >= 4
 
 const padding = ascii_set(" \t\r\n")
 
+// What a function's name may end with. A `>` ends its type parameters.
+const name_endings = ascii_set_where(c => c.is_letter() or c.is_digit() or c is '_' | '>')
+
 pub fn Mark.notation(self) -> Text {
   claim result.bytes == spelling.of_target(@search(:nth(1)))
 
@@ -46,6 +49,20 @@ pub fn Mark.notation(self) -> Text {
     :literal(literal) if @names_lines => literals.write(literal)
     :literal(literal) => "text {literals.write(literal)}"
   }
+}
+
+// A line's mark, cut just after the first `(` that follows a name, if it has one.
+pub fn Mark.without_parameters(self) -> Mark? {
+  if not @names_lines { return none }
+  :literal(literal) = @pattern else return none
+  for at in 1..literal.size {
+    if literal[at] == '(' and name_endings.has(literal[at - 1]) {
+      found = Span { start: @found.start, end: @found.start + at + 1 }
+      return Mark { ..self, pattern: :literal(copy literal[..=at]), found }
+    }
+  }
+
+  none
 }
 
 // Marks whose places start where `room` does, and stay inside it. Only an empty room has none.

@@ -89,13 +89,13 @@ fn candidates(document: Document, span: Span) -> List<Text> {
 
   // A block, a body or a paragraph is named as one, so that it's still whole after it's edited.
   opening = if start.edge.is_included { place } else { "after {place}" }
-  var found: List<Text> = [as_block(document, start, span)]
+  var found: List<Text> = [as_unscoped_block(document, start, span)]
   if start.pick is not :only and as_scoped_block(document, span) is some(scoped) {
     found.insert(0, scoped)
   }
 
   if heading_above(document, span) is some(heading) {
-    found.push(as_block(document, heading, span))
+    found.push(as_unscoped_block(document, heading, span))
   }
 
   // Lines that are only the end of a paragraph would take in whatever is added below them.
@@ -126,6 +126,17 @@ fn as_block(document: Document, heading: Address, span: Span) -> Text {
   }
 
   if heading.edge.is_included { "{place} block" } else { "{place} body" }
+}
+
+// The same, where the heading is searched for in the whole text. One that's counted keeps its
+// parameters.
+fn as_unscoped_block(document: Document, heading: Address, span: Span) -> Text {
+  require span.fits(document.text)
+  require heading.edge.mark.place.fits(document.text), not heading.edge.mark.place.is_empty()
+
+  if heading.pick is not :only { return as_block(document, heading, span) }
+  mark = shortened(document, heading.edge.mark, Span { start: 0, end: document.text.size })
+  as_block(document, Address { ..heading, edge: Edge { ..heading.edge, mark } }, span)
 }
 
 // The span as a block whose heading is repeated, inside the nearest block whose heading isn't. If
@@ -176,6 +187,18 @@ fn unique_mark(document: Document, line: Span, region: Span) -> Mark? {
   claim if result is some(mark) { mark.place == line }
 
   marks.of_heading(document, line).first_where(mark => is_unique(document, mark, region))
+}
+
+// A heading's mark without its parameters, which often change, unless it needs them to be unique
+// in the region.
+fn shortened(document: Document, mark: Mark, region: Span) -> Mark {
+  require region.fits(document.text)
+
+  if mark.without_parameters() is some(short) and is_unique(document, short, region) {
+    return short
+  }
+
+  mark
 }
 
 // The line above a span, if the span begins with that line's whole body.

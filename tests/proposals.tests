@@ -40,14 +40,14 @@ test "a unique line or phrase is named by one search" {
 }
 
 test "a block or a paragraph is named as one" {
-  expect proposal("2,4") == "only 'fn area(side) \{' block"
-  expect proposal("7,10") == "only 'fn perimeter(side) \{' to block then '}'"
+  expect proposal("2,4") == "only 'fn area(' block"
+  expect proposal("7,10") == "only 'fn perimeter(' to block then '}'"
   expect proposal("1,5") == "only '// Shapes' until blank line"
 }
 
 test "so is a body, by its heading" {
-  expect proposal("3,4") == "only 'fn area(side) \{' body"
-  expect proposal("8,10") == "after only 'fn perimeter(side) \{' to block then '}'"
+  expect proposal("3,4") == "only 'fn area(' body"
+  expect proposal("8,10") == "after only 'fn perimeter(' to block then '}'"
 }
 
 test "a repeated line or word is named from something unique nearby" {
@@ -172,7 +172,7 @@ test "no other pick gets a scope" {
   expect proposal("6", classes) == "only 'class B:' then 'def run():'"
   expect proposal("6,8", classes) == "only 'class B:' then 'def run():' to only 'stop()'"
   expect proposal("7,9", classes) == "only 'class B:' then 'def run():' body"
-  expect proposal("10,11", classes) == "only 'def rest():' block"
+  expect proposal("10,11", classes) == "only 'def rest(' block"
   expect proposal("2,3", "a\n b\n  c\n b\n") == "only 'a' then 'b' block"
   expect proposal("2,3", "a\n b\n  c\na\n b\n") == "'b' block"
   expect proposal("3,4", "a\n#\n b\n  c\n#\n b\n") == "only 'a' then 'b' block"

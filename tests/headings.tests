@@ -1,0 +1,89 @@
+// A proposal leaves the parameters out of a heading.
+
+import addresses { Miss, propose, quote, resolve }
+
+const source = """
+  def load(path):
+    read(path)
+    check()
+  class Job(Task):
+    def run(self):
+      go()
+  class Step(Task):
+    def run(self):
+      stop()
+      wait()
+  func (s *Server) Start(port int) \{
+    listen(port)
+  }
+  if (ready) \{
+    begin()
+  }
+  fn first<T>(items: [T]) \{
+    items[0]
+  }
+
+  """
+
+// A proposal for the one span that another selector names.
+fn proposal(notation: Str, text: Str = source) -> Text { propose(resolve(notation, text)[0], text) }
+
+test "a block's heading stops at its parameters, so they may change but its name may not" {
+  notation = proposal("1,3")
+  expect notation == "only 'def load(' block"
+
+  edited = source.replace("def load(path):", "def load(path, strict):")
+  expect quote(notation, edited) == quote("1,3", edited)
+  expect resolve(notation, source.replace("def load(", "def load_all(")) fails Miss {
+    reason: :not_found(_),
+    ..,
+  }
+}
+
+test "so does a body's, even if it begins with a blank line" {
+  expect proposal("2,3") == "only 'def load(' body"
+  expect proposal("2,3", "def load(path):\n\n  check()\n") == "only 'def load(' body"
+}
+
+test "so does the heading of a block or a body with its closing bracket" {
+  expect proposal("11,13") == "only 'func (s *Server) Start(' to block then '}'"
+  expect proposal("12,13") == "after only 'func (s *Server) Start(' to block then '}'"
+  expect proposal("17,19") == "only 'fn first<T>(' to block then '}'"
+}
+
+test "it stops at the first bracket after an ASCII letter, a digit, `_` or `>`" {
+  ending = each("a", "z", "A", "Z", "0", "9", "_", ">")
+  expect proposal("1,2", "(é) f{ending}(g(x)):\n  y\n") == "only '(é) f{ending}(' block"
+}
+
+test "a heading with no such bracket is whole" {
+  expect proposal("14,16") == "only 'if (ready) \{' to block then '}'"
+
+  heading = each("(x):", "f (x):", "é(x):", "f[T](x):", "f!(x):", "f$(x):", "f-(x):", "f[x]:")
+  expect proposal("1,2", "{heading}\n  y\n") == "only '{heading}' block"
+}
+
+test "a long heading only reaches its bracket if it needs that much to be unique" {
+  name = "x".repeat(40)
+  text = "{name}a(path):\n  y\n"
+  expect proposal("1,2", text) == "only '{name}' block"
+  expect proposal("1,2", "{text}{name}b(path):\n") == "only '{name}a(' block"
+}
+
+test "a heading keeps its parameters if it isn't unique without them" {
+  text = "load(path) \{\n  x\n  y\n}\n{each("load(url) \{\n}", "preload(1)", "// See load().")}\n"
+  expect proposal("1,3", text) == "only 'load(path) \{' block"
+  expect proposal("2,3", text) == "only 'load(path) \{' body"
+  expect proposal("1,4", text) == "only 'load(path) \{' to block then '}'"
+  expect proposal("2,4", text) == "after only 'load(path) \{' to block then '}'"
+  expect proposal("1,2", "f(f(x)):\n  y\n") == "only 'f(f(x)):' block"
+}
+
+test "a line, a paragraph, part of a block and a counted heading keep their parameters" {
+  expect proposal("1") == "only 'def load(path):'"
+  expect proposal("1,2", "open(a)\nread(a)\n\nexit()\n") == "only 'open(a)' until blank line"
+  expect proposal("1,2") == "only 'def load(path):' to only 'read(path)'"
+  expect proposal("17:4,19") == "only text 'first<T>(items: [T]) \{' to block then '}'"
+  expect proposal("9,10") == "only 'class Step(Task):' then 'def run(self):' body"
+  expect proposal("3,4", "f(a):\n  x\nf(a):\n  x\n") == "2nd 'f(a):' block"
+}
