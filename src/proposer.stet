@@ -156,15 +156,16 @@ fn as_scoped_block(document: Document, span: Span) -> Text? {
     block = blocks.whole(document, above) catch _ { continue }
     if not block.holds(span) { continue }
 
-    // The body leaves out a heading such as `dry_run:`, which `run:` would match too.
-    for (step, scope) in [("block", block), ("body", Span { start: above.end, end: block.end })] {
-      mark = unique_mark(document, line, scope) else continue
-      heading = Address { pick: :only, edge: Edge { mark, is_included: true } }
-      return "{as_block(document, heading, span)} in only {outer.notation()} {step}"
-    }
+    // If it's repeated here, a block that's further out has all of these matches too.
+    body = Span { start: above.end, end: block.end }
+    inner = try (unique_mark(document, line, block) else unique_mark(document, line, body))
+    mark = shortened(document, inner, body)
+    heading = Address { pick: :only, edge: Edge { mark, is_included: true } }
 
-    // A block that's further out has all of these matches too.
-    return none
+    // The body leaves out a heading such as `dry_run:`, which `run:` would match too.
+    step = if is_unique(document, mark, block) { "block" } else { "body" }
+    scope = "only {shortened(document, outer, whole_text).notation()} {step}"
+    return "{as_block(document, heading, span)} in {scope}"
   }
 
   none

@@ -51,6 +51,15 @@ test "so does the heading of a block or a body with its closing bracket" {
   expect proposal("17,19") == "only 'fn first<T>(' to block then '}'"
 }
 
+test "so do a scope's heading and the one that's inside it" {
+  notation = proposal("8,10")
+  expect notation == "only 'def run(' block in only 'class Step(' block"
+
+  edited =
+    source.replace("Step(Task):\n  def run(self):", "Step(Task, Logged):\n  def run(self, fast):")
+  expect quote(notation, edited) == ["  def run(self, fast):\n    stop()\n    wait()\n"]
+}
+
 test "it stops at the first bracket after an ASCII letter, a digit, `_` or `>`" {
   ending = each("a", "z", "A", "Z", "0", "9", "_", ">")
   expect proposal("1,2", "(é) f{ending}(g(x)):\n  y\n") == "only '(é) f{ending}(' block"
@@ -77,6 +86,25 @@ test "a heading keeps its parameters if it isn't unique without them" {
   expect proposal("1,4", text) == "only 'load(path) \{' to block then '}'"
   expect proposal("2,4", text) == "after only 'load(path) \{' to block then '}'"
   expect proposal("1,2", "f(f(x)):\n  y\n") == "only 'f(f(x)):' block"
+}
+
+test "either heading of a scoped proposal may keep them, and it still misses once it's removed" {
+  (added, expected) = each(
+    (" f(b):\n", "only 'f(a):' block in only 'B(' block"),
+    ("B(y):\n", "only 'f(' block in only 'B(x):' block"),
+    (" f(b):\nB(y):\n", "only 'f(a):' block in only 'B(x):' block"),
+  )
+
+  below = "{added}C(x):\n f(a):\n  2\n"
+  expect proposal("2,3", "B(x):\n f(a):\n  1\n{below}") == expected
+  expect resolve(expected, "B(x):\n{below}") fails Miss { reason: :not_found(_), .. }
+}
+
+test "a scope leaves out its own heading if the shorter literal would match that too" {
+  text = "dry_run(a):\n run(b):\n  x\nother:\n run(b):\n"
+  notation = proposal("2,3", text)
+  expect notation == "only 'run(' block in only 'dry_run(' body"
+  expect quote(notation, text.replace("(a)", "(b)")) == [" run(b):\n  x\n"]
 }
 
 test "a line, a paragraph, part of a block and a counted heading keep their parameters" {

@@ -137,7 +137,7 @@ test "a proposal misses, rather than moves, when its line is copied" {
 
 test "a method whose heading is repeated is proposed inside its class" {
   notation = proposal("6,9", classes)
-  expect notation == "only 'def run():' block in only 'class B:' block"
+  expect notation == "only 'def run(' block in only 'class B:' block"
 
   [method] = quote("6,9", classes) else panic("it's one range")
   expect resolve(notation, classes.replace(method, "")) fails Miss { reason: :not_found(_), .. }
@@ -147,8 +147,8 @@ test "a method whose heading is repeated is proposed inside its class" {
 
 test "so is one with its closing bracket, even if it has no body" {
   text = "impl A \{\n  fn f() \{\n  }\n}\nimpl B \{\n  fn f() \{\n    x\n  }\n}\n"
-  expect proposal("2,3", text) == "only 'fn f() \{' to block then '}' in only 'impl A \{' block"
-  expect proposal("6,8", text) == "only 'fn f() \{' to block then '}' in only 'impl B \{' block"
+  expect proposal("2,3", text) == "only 'fn f(' to block then '}' in only 'impl A \{' block"
+  expect proposal("6,8", text) == "only 'fn f(' to block then '}' in only 'impl B \{' block"
   expect resolve(proposal("6,8", text), with_added(text, 7, "// done\n")) fails Miss { .. }
 }
 
