@@ -2,7 +2,7 @@
 
 ## Open questions about the spec
 - What should a heading get if it isn't unique without its parameters, as with overloads, or a method that's also called? Cutting it at its `(` would break rule 4, so it keeps them. A scope would tell some of those apart, but one is still only used for a heading that's repeated in full.
-- Rule 12 has two exceptions. Are they acceptable? Both are misses. A parameter before the cut, such as the receiver in `func (s *Server) Start(`, is still in the literal. And a parameter that has the text of one of the proposal's literals in it is a second match, which rule 2 refuses. So adding `retry: int` to `load` breaks `only 'try:' block in only 'def load(' block`. A `body` scope would survive that one, but the ticket's case 3 has `block`.
+- Rule 12 has two exceptions. Are they acceptable? Both are misses. A parameter before the cut, such as the receiver in `func (s *Server) Start(`, is still in the literal. And an edit that makes its line a second match for one of the proposal's literals is refused by rule 2. So adding `retry: int` to `load` breaks `only 'try:' block in only 'def load(' block`. A `body` scope would survive that one, but the ticket's case 3 has `block`.
 
 ## Rules that must always hold
 1. The search for the end of a range begins after its start.
@@ -47,7 +47,7 @@
 - To a proposal, a line that begins with `}`, `)` or `]` closes a block if only blank lines and comments at the margin come between them. A comment is a line that begins with one of `/ # - ; %`. A block with no body has to open that bracket in its heading.
 - The proposal for one line names that line, even if it's a whole paragraph or body. Lines that are both a block and the body of the line above are proposed as the block, and a block is preferred to a paragraph.
 - To a proposal, a heading is repeated if its text, without the indentation, is anywhere in another line. So `elif x:` repeats `if x:`.
-- A proposal's scope is the nearest block that has a unique heading and holds all of the pick, however far above it begins. It's that block's `body` if its heading has the picked heading's literal in it, as `dry_run(a)` has `run(`. A comment at the margin ends a block, so nothing below one is enclosed by what's above it.
+- A proposal's scope is the nearest block that has a unique heading and holds all of the pick, however far above it begins. It's that block's `body` if its heading has the picked heading's literal in it, as `dry_run(a)` has `run(`. If the scope's literal stops at a `(`, the picked one is compared without its parameters, even if it keeps them. A comment at the margin ends a block, so nothing below one is enclosed by what's above it.
 - Where a proposal names the heading of a block, a body or a scope with `only`, the literal stops just after its first `(` that comes straight after an ASCII letter, a digit, `_` or `>`, if it's still unique. That's decided for a block's heading and its scope's separately. The `(` needn't begin the parameters, so `pub(crate) fn f(a) {` may become `pub(`.
 - A long heading's literal is its first 40 bytes or fewer, if those are unique. It isn't made longer to reach a `(`.
 - A pick that begins inside its heading's line, even just after the indentation, is part of a block, so its literal keeps the parameters.

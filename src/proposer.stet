@@ -162,10 +162,13 @@ fn as_scoped_block(document: Document, span: Span) -> Text? {
     mark = shortened(document, inner, body)
     heading = Address { pick: :only, edge: Edge { mark, is_included: true } }
 
-    // The body leaves out a heading such as `dry_run:`, which `run:` would match too.
-    step = if is_unique(document, mark, block) { "block" } else { "body" }
-    scope = "only {shortened(document, outer, whole_text).notation()} {step}"
-    return "{as_block(document, heading, span)} in {scope}"
+    // The body leaves out a heading such as `dry_run:`, which `run:` would match too. If its
+    // parameters are free to change, then `run(b)` may come to match `dry_run(a)`.
+    scope = shortened(document, outer, whole_text)
+    rival = if scope == outer { mark } else { mark.without_parameters() else mark }
+    is_matched = patterns.first_from(document.text, rival.pattern, above, above.start) is not none
+    step = if is_matched { "body" } else { "block" }
+    return "{as_block(document, heading, span)} in only {scope.notation()} {step}"
   }
 
   none

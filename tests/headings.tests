@@ -107,6 +107,19 @@ test "a scope leaves out its own heading if the shorter literal would match that
   expect quote(notation, text.replace("(a)", "(b)")) == [" run(b):\n  x\n"]
 }
 
+test "a change of parameters that makes a second match for a literal is a miss" {
+  (text, expected, changed, replacement) = each(
+    ("f():\nf(a):\n f():\n  x\n", "only 'f(' block in only 'f(a):' body", " f()", " f(a)"),
+    ("try:\nf():\n try:\n  x\n", "only 'try:' block in only 'f(' block", "f()", "f(retry: int)"),
+  )
+
+  expect proposal("3,4", text) == expected
+  expect resolve(expected, text.replace(changed, replacement)) fails Miss {
+    reason: :not_unique(2, 3),
+    ..,
+  }
+}
+
 test "a line, a paragraph, part of a block and a counted heading keep their parameters" {
   expect proposal("1") == "only 'def load(path):'"
   expect proposal("1,2", "open(a)\nread(a)\n\nexit()\n") == "only 'open(a)' until blank line"
@@ -114,4 +127,87 @@ test "a line, a paragraph, part of a block and a counted heading keep their para
   expect proposal("17:4,19") == "only text 'first<T>(items: [T]) \{' to block then '}'"
   expect proposal("9,10") == "only 'class Step(Task):' then 'def run(self):' body"
   expect proposal("3,4", "f(a):\n  x\nf(a):\n  x\n") == "2nd 'f(a):' block"
+}
+
+// There are few names and parameters, so that many headings are repeated or overloaded. One name
+// ends with another.
+type Name = run | rerun | load | save | stop
+type Parameter = path | url | typed | called
+type Parameters = List<Parameter> where it.size <= 2
+type Depth = Int where 0 <= it <= 2
+data Function { depth: Depth, name: Name, parameters: Parameters, is_closed: Bool }
+type Functions = List<Function> where it.size <= 7
+
+table write_parameter(parameter: Parameter) -> Str {
+  :path   => "path"
+  :url    => "url"
+  :typed  => "items: List<T>"
+  :called => "at = now()"
+}
+
+fn write_heading(function: Function) -> Text {
+  parameters = function.parameters.map(parameter => write_parameter(parameter)).join(", ")
+  "{" ".repeat(function.depth)}{function.name.name}({parameters}) \{\n"
+}
+
+fn write_function(function: Function) -> Text {
+  margin = " ".repeat(function.depth)
+  closing = if function.is_closed { "{margin}}\n" } else { "" }
+  "{write_heading(function)}{margin}   x\n{margin}   y\n{closing}"
+}
+
+fn write_functions(functions: [Function]) -> Text {
+  functions.map(function => write_function(function)).join("")
+}
+
+// Checks that a proposal quotes the picked lines, whatever parameters one function is given, unless
+// they make it a second match for a scope's heading that had to keep its own.
+fn expect_to_survive(notation: Str, picked: Str, functions: [Function], changed: Int) {
+  var edited = copy functions
+  for size in 0..=2 {
+    for parameter in Parameter.all {
+      edited[changed].parameters = List.filled(size, parameter)
+      text = write_functions(edited)
+      heading = write_heading(edited[changed]).trim()
+      if any at in 0..heading.size { notation.contains(" in only '{heading[at..]}' ") } {
+        expect resolve(notation, text) fails Miss { reason: :not_unique(_, _), .. }
+      } else {
+        expect (notation, quote(notation, text)) == (notation, quote(picked, text))
+      }
+    }
+  }
+}
+
+fn expect_cuts_to_survive(functions: [Function]) {
+  text = write_functions(functions)
+  for index, function in functions {
+    line = write_functions(functions[..index]).count("\n") + 1
+    literal = "{function.name.name}("
+    var picks: List<Text> = ["{line} block", "{line} body"]
+    if function.is_closed { picks += ["{line} to block +1", "after {line} to block +1"] }
+    for picked in picks {
+      notation = proposal(picked, text)
+      is_cut = notation.trim_prefix("after ").starts_with("only '{literal}' ")
+      if text.count(literal) == 1 { expect (notation, is_cut) == (notation, true) }
+      if is_cut { expect_to_survive(notation, picked, functions, index) }
+      for above, outer in functions[..index] {
+        if notation.contains(" in only '{outer.name.name}(' ") {
+          expect_to_survive(notation, picked, functions, above)
+        }
+      }
+    }
+  }
+}
+
+test "a proposal that stops at a bracket survives any change to the parameters there" (
+  functions: Functions,
+) {
+  expect_cuts_to_survive(functions)
+}
+
+test "so does one whose scope's name ends with that of an overloaded function" {
+  outer = Function { depth: 0, name: :rerun, parameters: [], is_closed: false }
+  inner = Function { depth: 1, name: :run, parameters: [:path], is_closed: false }
+  overload = Function { ..inner, parameters: [:url] }
+  expect_cuts_to_survive([outer, inner, overload, Function { ..outer, name: :load }, inner])
 }
