@@ -25,6 +25,11 @@ pub spec fn Mark.is_true(self, document: Document) -> Bool {
     and (@names_lines or @pattern is :literal(_))
 }
 
+// Whether a literal's match is as long as the literal.
+pub spec fn Mark.has_its_size(self) -> Bool {
+  if @pattern is :literal(literal) { @found.end == @found.start + literal.size }
+}
+
 pub spec fn Mark.search(self, pick: Pick) -> Search {
   Search { pattern: @pattern, pick, direction: :next, names_lines: @names_lines }
 }
@@ -51,8 +56,33 @@ pub fn Mark.notation(self) -> Text {
   }
 }
 
+spec fn opens_parameters(literal: [u8], at: Int) -> Bool {
+  1 <= at < literal.size
+    and literal[at] == '('
+    and literal[at - 1] is 'a'..='z' | 'A'..='Z' | '0'..='9' | '_' | '>'
+}
+
 // A line's mark, cut just after the first `(` that follows a name, if it has one.
 pub fn Mark.without_parameters(self) -> Mark? {
+  proved require @has_its_size()
+
+  claim if @names_lines and @pattern is :literal(literal) {
+    if result is some(short) {
+      short.pattern is :literal(kept)
+        and literal.starts_with(kept)
+        and opens_parameters(literal, kept.size - 1)
+        and every at in 0..kept.size - 1 { not opens_parameters(literal, at) }
+    } else {
+      every at in 0..literal.size { not opens_parameters(literal, at) }
+    }
+  } else {
+    result is none
+  }
+
+  claim if result is some(short) {
+    short.has_its_size() and short.names_lines and short.place == @place
+  }
+
   if not @names_lines { return none }
   :literal(literal) = @pattern else return none
   for at in 1..literal.size {

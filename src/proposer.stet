@@ -133,6 +133,7 @@ fn as_block(document: Document, heading: Address, span: Span) -> Text {
 fn as_unscoped_block(document: Document, heading: Address, span: Span) -> Text {
   require span.fits(document.text)
   require heading.edge.mark.place.fits(document.text), not heading.edge.mark.place.is_empty()
+  proved require heading.edge.mark.has_its_size()
 
   if heading.pick is not :only { return as_block(document, heading, span) }
   mark = shortened(document, heading.edge.mark, Span { start: 0, end: document.text.size })
@@ -197,6 +198,11 @@ fn unique_mark(document: Document, line: Span, region: Span) -> Mark? {
 // in the region.
 fn shortened(document: Document, mark: Mark, region: Span) -> Mark {
   require region.fits(document.text)
+  proved require mark.has_its_size()
+
+  // A cut never loses the heading's line, or makes its search ambiguous.
+  claim result.place == mark.place
+  claim result == mark or patterns.total(document.text, result.pattern, region) == 1
 
   if mark.without_parameters() is some(short) and is_unique(document, short, region) {
     return short
