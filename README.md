@@ -111,7 +111,11 @@ The rest of the range is worked out from each match, and the results are joined 
 ## Proposals
 `propose` prefers `only` searches, which miss if an edit makes them ambiguous, and it names a block, a body or a paragraph of several lines as one, so that the quote grows with it. A block or a body may have its closing bracket. For a line that's repeated, it counts from a unique line above, or else from the top.
 
-If you pick a whole block of several lines, with or without its closing bracket, and its heading is repeated, it's named inside the nearest block around it that has a unique heading, as in `only 'def run():' block in only 'class B:' block`. That misses once your block is removed. A comment that's added at the margin inside the outer block may make it miss too. If there's no such block, or the heading is repeated there too, it's counted like any repeated line. A comment that's already at the margin ends the outer block, so a block below that comment is counted too.
+The heading of a block, a body or a scope that's found with `only` stops just after its first `(` that comes straight after an ASCII letter, a digit, `_` or `>`. So a function gets `only 'def load(' block`, which still quotes it after you add, rename or remove a parameter on that line. It misses if you change what's before that `(`, such as a receiver in Go, or if the edit makes a second match for one of its literals.
+
+A heading keeps its parameters if it isn't unique without them, as with an overload. So does one that's counted, and so do the proposals for one line, a paragraph and part of a block.
+
+If you pick a whole block of several lines, with or without its closing bracket, and its heading is repeated, it's named inside the nearest block around it that has a unique heading, as in `only 'def run(' block in only 'class Step(' block`. That misses once your block is removed. A comment that's added at the margin inside the outer block may make it miss too. If there's no such block, or the heading is repeated there too, it's counted like any repeated line. A comment that's already at the margin ends the outer block, so a block below that comment is counted too.
 
 A whole paragraph has no blank line inside, and a blank line or the text's edge on each side. If you pick whole lines that aren't a whole paragraph, block or body, and the last isn't blank, the proposal ends on that last line, so lines that are added below it are never quoted. If it's repeated, it's counted from a unique line close above it inside the span, or else from the span's start.
 
@@ -146,7 +150,7 @@ These hold for every text, and for every selector once it's parsed. The claims a
 **Only tested:**
 - That the rest of the notation, including `in` and `every`, is parsed as it's described here, with its numbers unchanged, and that anything else is a syntax error.
 - Which part a miss blames, its reason, the lines that it names and its message, and which match of `every` it's reported for.
-- That a proposal is made of searches, which one is preferred, and how well it survives edits. That includes leaving out lines that are added below it, keeping its closing bracket, and using a scope so that it misses once its block is removed.
+- That a proposal is made of searches, which one is preferred, and how well it survives edits. That includes leaving out lines that are added below it, keeping its closing bracket, leaving out a heading's parameters so that they can change, and using a scope so that it misses once its block is removed.
 
 Generated selectors are also compared with a slow model that shares no code with the package or with src/meaning.stet, from the notation to the spans or the part that missed. The model also checks that the lines a miss names fit its reason.
 
