@@ -124,28 +124,30 @@ A proposal is only sure to be right for the text that it was made for. These edi
 - So a copy of the last line that's added inside a span may cut the quote short. Another line that has the same text in it counts as a copy.
 - A span that begins or ends with a blank line, or in the middle of a line, may have an edge named by the text next to it, as in `until only 'fn next'` or `until blank line`. Anything that's added between the two is then quoted too.
 - A blank line that's added inside a paragraph ends it there. A function that's picked with the comment above it, or with a heading of several lines, isn't one block, so it may be named as a paragraph.
-- A comment at the margin that's added among a block's indented lines ends it there, or at the next closing bracket if the proposal has one.
+- A line at the margin that's added among a block's indented lines ends it there, or at the next closing bracket if the proposal has one. It may be a comment, a label or part of a long string.
+- So does the `)` of a heading that's wrapped, if it's put on a new line and isn't indented under the heading. `only 'def load(' block` then quotes the parameters, and not the function's body.
+- A heading that stops at its `(` is matched by any line that has the same text. So `only 'test('` quotes a different test that replaces yours.
 - A closing bracket is named as the first of its kind after its block, as in `to block then '}'`. So blank lines and comments at the margin can be added above it, but one that has that bracket in it ends the quote. If the proposal has a scope, any comment there is a miss.
 
 ## What's proved
-These hold for every text, and for every selector once it's parsed. The claims are on the public calls in addresses.stet.
+These hold for every text, and for every selector once it's parsed. Parsing itself is mostly only tested. The claims are on the public calls in addresses.stet.
 - **The search for the end of a range begins after its start.** That covers `to`, `until` and `or end`, and every search among the end's steps.
 - **An `only` search has exactly one match** in the part that it searches, or the selector misses. With `or end` it may have none, but never two.
 - **Nothing is clipped.** A line, a column, an offset or an occurrence is the very one that was counted to, in the direction that was asked for, and it's a miss if that isn't there. Neither end of a range is moved to make it fit. Only `or end` excuses a miss, and only that of a search with too few matches.
 - **`R in S` never gives anything outside S, and never cuts anything to fit S.** A line that a step leads to is whole, and a block is the same as in the whole text. That holds for each scope in a chain too.
-- **`every` skips no match.** It gives the join of the same range for the 1st match, the 2nd and so on to the last, and misses if there's no match or if any of those misses.
-- **A selector gives just what it names, and misses only if that isn't there.** That includes `last line`, blank lines, where a block ends, and which bytes and empty spans are left by `and` and `except`.
+- **`every` skips no match.** It gives the join of the same range for the 1st match, the 2nd and so on to the last, and misses if there's no match or if any of those misses. That's fully proved for a plain `every 'x'`. If steps or an end follow, as in `every 'x' to +1`, the proof relies on a check that the range has `every`, and that check is only tested.
+- **A selector gives just what it names, and misses only when the notation says that it should.** That includes `last line`, blank lines, where a block ends, and which bytes and empty spans are left by `and` and `except`.
 - There's at least one span. The spans are inside the text and in order, don't overlap or touch, and split no character.
 - **If `quote` succeeds, you get at least one character.** It returns the text of each span, and only refuses a selector that resolves if all of its spans are empty.
 - **Every span of a text gets a proposal.** `propose` fails only for a span that runs past the end or splits a character.
 - Every call ends, and none panics.
 
-**Checked on every call:** `propose` tries a few selectors, and parses and resolves each before it returns one, so it can't return one for another span. The last that it tries is proved to pass that check.
+**Checked on every call:** a proposal resolves to exactly your span, in the text that it was made for. `propose` tries a few selectors, and returns the first that does. The last one, its fallback, is proved to pass that check. Nothing is proved about what a proposal quotes after an edit.
 
 **Where the proofs stop:**
-- What a parsed selector names is defined in src/meaning.stet. That it matches the notation above is for a reader to judge. The first four rules are also stated by themselves, in src/rules.stet. So is that a last `and every 'x'` or `except every 'x'` leaves no match out.
-- Parsing is only proved right for the forms that the last proposal uses: one range of forward searches, as `propose` spells it, or `start` or `end`.
-- They don't cover running out of memory, or how long a call takes.
+- The proofs take the meaning of the notation from src/meaning.stet, and a reader has to judge whether that agrees with this page. In case it has a mistake, src/rules.stet states the first four rules separately, and the fifth for a selector whose last range is a plain `every 'x'`.
+- Parsing is only proved right for the forms that `propose` falls back on: `start`, `end`, or one range of forward searches, spelled as `propose` spells it.
+- The proofs don't cover running out of memory, or how long a call takes.
 
 **Only tested:**
 - That the rest of the notation, including `in` and `every`, is parsed as it's described here, with its numbers unchanged, and that anything else is a syntax error.
