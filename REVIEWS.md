@@ -33,3 +33,35 @@ Each of these follows a ticket or a stated rule. All but the last quote the wron
 
 ### What's called proved
 One slip gets past the claims. The code and the claims both ask `Range.repeated_search` whether a range is repeated. In a copy, I made it say no for a range that has an end. `every 'a' to +1` then gave only its first match, and every claim of addresses.stet was still proved. The committed code is right, and the claims do pin down a plain `every 'x'`. I found no such slip for the other rules.
+
+## 2027-01-09, a second review, at f78f2f8
+Two more bugs, both on uncommon input. The first gives a wrong quote with no miss. What's likeliest to hurt a user is the first item under "For the owner to decide". The code hasn't changed since the review above, so all of that still stands.
+
+### What I tried
+All of it went through a separate program that added the package with `stet add`. I didn't look at the proofs again.
+- 964 real files of about 20 kinds, among them Markdown, YAML, JSON, HTML, Perl, C++ and assembly. I added lines above a closing bracket 22,666 times, inside a block or a body 22,718 times, and inside a paragraph 6,488 times. None gave a wrong quote, and the only misses were the stated ones for a comment in a scope.
+- 9,269 arbitrary spans of those files, with a line added at the top. Three moved, as a count is said to.
+- 1.7 million picks in 49,786 small generated texts, with tabs, form feeds, CR LF, stray brackets, and headings that have each other's text in them. Rules 7, 11 and 12 held. Only bug 1 turned up.
+- Picks as an editor makes them, without the last line's ending, and edits to settings files.
+- About 40 misses and syntax errors on text that isn't ASCII, and a caller that matches on reasons, hints and offsets.
+- Literals of 10 KB that nearly match everywhere, in both directions, and `every` on JSON that's all on one line.
+
+### Bugs
+**1. A proposal loses its closing bracket if a comment at the margin above it has the same bracket.**
+- Input: propose lines 1 to 4 of `fn a() {\n  start()\n// if x { stop() }\n}\n\nfn b() {\n  y()\n}\n`. Then add a blank line below line 3.
+- Right: all five lines of the function, or at worst a miss. By NOTES.md, line 4 closes the block, as only a comment at the margin comes between them. The ticket in 18a1336 says that a proposal for a block and its closing bracket must keep the bracket when blank lines are added just above it. Its exception, and README.md's, is for a comment that's added later.
+- Got: `only 'fn a() {' until blank line`, which then quotes lines 1 to 3, without the brace. With the blank line added below line 2, it quotes lines 1 and 2. `xs = (\n  1,\n# f(2),\n)\n\nys = 2\n` loses its `)` in the same way.
+- It's rare. 22,203 real files had 29 such blocks, and two lost their bracket. One is a `sub empty` in Perl's Tie::File.
+
+**2. `every` with a column takes minutes on a long line.**
+- Input: `every 'token':1 to column 80`, for the first 80 characters of each line that matches. The text is a JSON array on one line of 16 MB, with 300,000 items like `{"id": 1, "name": "user 1", "token": "abc"}`.
+- Right: bytes 0 to 80, in a second or so. `every 'token'` takes 0.01 s, and `'token':1 to column 80` takes less. README.md only warns of a long search from each match, and this goes just 80 characters.
+- Got: the right span, after 426 s. With 100,000 items (5 MB), it took 37 s.
+
+### For the owner to decide
+Each of these follows a stated rule, and quotes the wrong text with no miss.
+1. **A function that's picked without its last line's ending isn't named as a block.** That's what an editor gives if you drag from `fn` to just after `}`. In `fn a() {\n  start()\n}\nfn b() {\n  y()\n}\n`, the first function then gets `only 'fn a() {' to text '}'`. Add an `if` with braces, and the quote stops at the `if`'s. That edit silently cut 127 of 579 real Go functions that were picked this way, and none that were picked as whole lines. Should such a pick be treated as its block?
+2. **A block that's put on one line takes in the code below it.** `const xs = [\n  1,\n  2,\n];\n` gets `only 'const xs = [' to block then ']'`. Remove an item, and let a formatter write `const xs = [1];`. The quote now runs to the next line that has a `]`, however far down that is. README.md's list of silent edits doesn't name this one.
+3. **A long heading's literal may leave out the function's name.** `export async function fetchUserProfile(id) {` gets `only 'export async function'` if it's the file's only such function, although its `(` is within the first 40 bytes. It quotes any async function that's exported in its place, and misses once another is added. NOTES.md allows this, but README.md says that a heading stops at its `(`. It happened to 2 of 660 real functions.
+4. **A line is counted if its text is part of another line.** In `port: 80\nadmin_port: 8080\n`, line 1 gets `'port: 80'`. Change that port to 443, and it quotes `admin_port: 8080`. No line there is repeated, and a new value is an everyday edit to a settings file.
+5. **A function whose `{` is on its own line, or a fenced block of Markdown, is named as a paragraph** if it has no blank line yet. `int f(void)\n{\n\ta();\n}\n\n` gets `only 'int f(void)' until blank line`. A blank line that's added inside cuts off the rest, with the closing brace or fence. This is the sixth item of the review above, for two commoner layouts.
