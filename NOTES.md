@@ -1,9 +1,5 @@
 # Notes
 
-## Open questions about the spec
-- What should a heading get if it isn't unique without its parameters, as with overloads, or a method that's also called? Cutting it at its `(` would break rule 4, so it keeps them. A scope would tell some of those apart, but one is still only used for a heading that's repeated in full.
-- Rule 12 has two exceptions. Are they acceptable? Both are misses. A parameter before the cut, such as the receiver in `func (s *Server) Start(`, is still in the literal. And an edit that makes its line a second match for one of the proposal's literals is refused by rule 2. So adding `retry: int` to `load` breaks `only 'try:' block in only 'def load(' block`. A `body` scope would survive that one, but the ticket's case 3 has `block`.
-
 ## Rules that must always hold
 1. The search for the end of a range begins after its start.
 2. A search that has to be unique fails if it matches twice.
@@ -16,7 +12,7 @@
 9. `R in S` never gives anything outside S, and never cuts anything to fit S.
 10. `every` skips no match. It gives just what I'd get by joining the same range for the 1st match, the 2nd and so on to the last, and misses if that would.
 11. If I pick a whole block of several lines whose heading is repeated, but unique inside an enclosing block with a unique heading, the proposal misses once my block is removed.
-12. A proposal that stops at a heading's `(` still quotes my block after I add, rename or remove a parameter on that line.
+12. A proposal that stops at a heading's `(` still quotes my block after I add, rename or remove a parameter on that line. That gives way, by a miss, to a change before the cut, and to an edit that makes a second match for one of its literals.
 
 ## Other rules that a user would notice
 - A line ends at LF or CR LF. A text that ends with one has no empty line after it, and an empty text has no lines.
@@ -49,6 +45,7 @@
 - To a proposal, a heading is repeated if its text, without the indentation, is anywhere in another line. So `elif x:` repeats `if x:`.
 - A proposal's scope is the nearest block that has a unique heading and holds all of the pick, however far above it begins. It's that block's `body` if its heading has the picked heading's literal in it, as `dry_run(a)` has `run(`. If the scope's literal stops at a `(`, the picked one is compared without its parameters, even if it keeps them. A comment at the margin ends a block, so nothing below one is enclosed by what's above it.
 - Where a proposal names the heading of a block, a body or a scope with `only`, the literal stops just after its first `(` that comes straight after an ASCII letter, a digit, `_` or `>`, if it's still unique. That's decided for a block's heading and its scope's separately. The `(` needn't begin the parameters, so `pub(crate) fn f(a) {` may become `pub(`.
+- A heading that keeps its parameters to be unique gets no scope for that. One is only used for a heading that's repeated in full.
 - A long heading's literal is its first 40 bytes or fewer, if those are unique. It isn't made longer to reach a `(`.
 - A pick that begins inside its heading's line, even just after the indentation, is part of a block, so its literal keeps the parameters.
 - A proposal looks up to 40 lines above a repeated line for a unique one to count from.
