@@ -320,9 +320,29 @@ pub spec fn indentation(document: Document, number: Int) -> [u8]? {
   bytes[..bytes.skip(0, spaces_and_tabs)]
 }
 
-// Whether a line is indented no further than a heading, and so ends its block.
+// Whether the first line from `number` on that isn't blank is indented further than a heading.
+pub spec fn is_indented_from(document: Document, outer: [u8], number: Int) -> Bool {
+  decreases document.line_count() + 1 - number
+
+  if number > document.line_count() { return false }
+  inner = indentation(document, number) else return is_indented_from(document, outer, number + 1)
+  inner.size > outer.size and inner.starts_with(outer)
+}
+
+// Whether a line has a heading's own indentation, begins with `)`, and has lines indented under it.
+pub spec fn continues_heading(document: Document, outer: [u8], number: Int) -> Bool {
+  line = numbered_line(document, number) else return false
+  indentation(document, number) == some(outer)
+    and document.text.get(line.start + outer.size) == ')'
+    and is_indented_from(document, outer, number + 1)
+}
+
+// Whether a line ends a heading's block. It's indented no further, and doesn't continue the
+// heading.
 pub spec fn ends_block(document: Document, outer: [u8], number: Int) -> Bool {
-  indentation(document, number) is some(inner) and outer.starts_with(inner)
+  indentation(document, number) is some(inner)
+    and outer.starts_with(inner)
+    and not continues_heading(document, outer, number)
 }
 
 // The first line from `number` on that ends a block, or else one past the last.
@@ -372,11 +392,32 @@ pub spec fn block(document: Document, place: Span) -> Span? {
   Span { start: top.start, end: (try numbered_line(document, last)).end }
 }
 
+// The numbers of the lines in `low..high` that continue a heading.
+pub spec fn continuing_lines(document: Document, outer: [u8], low: Int, high: Int) -> [Int] {
+  claim every number in result {
+    low <= number < high and continues_heading(document, outer, number)
+  }
+
+  range_list(low, high).filter(number => continues_heading(document, outer, number))
+}
+
+// Where a block's heading ends, with all of the lines that continue it.
+pub spec fn heading_end(document: Document, place: Span) -> Size? {
+  require place.fits(document.text)
+
+  top = try heading(document, place)
+  outer = try indentation(document, document.line_number_at(place.start))
+  first = document.line_number_at(top.end)
+  stop = first_outside(document, outer, first)
+  last = continuing_lines(document, outer, first, stop).last() else return top.end
+  (try numbered_line(document, last)).end
+}
+
 // A block without its heading, if that leaves anything.
 pub spec fn body(document: Document, place: Span) -> Span? {
   require place.fits(document.text)
 
-  start = (try heading(document, place)).end
+  start = try heading_end(document, place)
   end = (try block(document, place)).end
   if start < end { Span { start, end } } else { none }
 }

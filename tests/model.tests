@@ -195,20 +195,32 @@ fn indentation(text: Str, line: Span) -> Str {
   whole[..whole.size - whole.trim_start().size]
 }
 
-fn block(text: Str, place: Span) -> Span? {
-  if is_blank(text, try lines_touched(text, Span.at(place.start))) { return none }
-  heading = try lines_touched(text, place)
+// The lines under a heading, as far as the last that's indented further. If a `)` with more lines
+// under it comes next, it's what's under that instead.
+fn under(text: Str, heading: Span) -> Span? {
   outer = indentation(text, heading)
   below = lines(text).filter(line => line.start >= heading.end and not is_blank(text, line))
   count = below.find_where(line => outer.starts_with(indentation(text, line))) else below.size
   if not below[..count].all(line => indentation(text, line).starts_with(outer)) { return none }
-  Span { start: heading.start, end: below[..count].last()?.end else heading.end }
+  if below[count..] is [bracket, next, ..]
+      and text[bracket.start..].starts_with("{outer})")
+      and ["{outer} ", "{outer}\t"].any(deeper => text[next.start..].starts_with(deeper)) {
+    return under(text, bracket)
+  }
+
+  Span { start: heading.end, end: below[..count].last()?.end else heading.end }
+}
+
+fn block(text: Str, place: Span) -> Span? {
+  if is_blank(text, try lines_touched(text, Span.at(place.start))) { return none }
+  heading = try lines_touched(text, place)
+  Span { start: heading.start, end: (try under(text, heading)).end }
 }
 
 fn body(text: Str, place: Span) -> Span? {
-  start = (try lines_touched(text, place)).end
-  end = (try block(text, place)).end
-  if start < end { Span { start, end } } else { none }
+  _ = try block(text, place)
+  found = try under(text, try lines_touched(text, place))
+  if found.start < found.end { found } else { none }
 }
 
 fn search(pick: Pick, found: [Span], part: Str) -> Span {
@@ -396,6 +408,21 @@ const sample = "a\n  é aaa\r\n \n    b\n  a\n\n\taa é\n a\nab"
 
 test "ranges agree with the model on a text where many resolve" (ranges: [Range]) {
   for range in ranges { expect_agreement(sample, range) }
+}
+
+const block_lines: List<Text> = ["a", " a", "  a", "\ta", ")", " )", "", " "]
+
+test "every block and body agrees with the model, wherever the text has a `)`" (picks: [u8]) {
+  ending = each("\n", "\r\n")
+  chosen = picks.map(pick => block_lines[pick % block_lines.size])
+  for top in 0..chosen.size {
+    text = chosen[top..].first_items(8).join(ending)
+    for step in [Next.block, :body] {
+      expect_agreement(text, :single(Place { first: :start, steps: [step] }))
+      across = First.search(:nth(1), :text(:across))
+      expect_agreement(text, :single(Place { first: across, steps: [step] }))
+    }
+  }
 }
 
 test "every step at the end of a range agrees with the model" (steps: [Next]) {

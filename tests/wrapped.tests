@@ -55,3 +55,94 @@ test "a block that's among a heading's parameters has a scope too" {
   text = "fn f(\n  on \{\n    a\n  }\n) \{\n  b\n}\non \{\n}\n"
   expect proposal("2,4", text) == "only 'on \{' to block then '}' in only 'fn f(' block"
 }
+
+// The ways that a formatter may lay out a heading.
+type Layout = one_line | wrapped | no_parameters | spaced | nested | twice
+
+fn heading_of(name: Str, layout: Layout, opening: Str) -> List<Text> {
+  parameters: List<Text> = match layout {
+    :one_line => return ["{name}(a){opening}"]
+    :wrapped => ["  a,", "  b,"]
+    :no_parameters => []
+    :spaced => ["", "  a,", ""]
+    :nested => ["  a = g(", "    1,", "  ),", "  b = \{},"]
+    :twice => ["  a,", ") (", "  Int,"]
+  }
+
+  ["{name}("] + parameters + ["){opening}"]
+}
+
+fn text_of(lines: [Text], margin: Str, ending: Str) -> Text {
+  lines.map(line => if line.is_empty() { copy ending } else { margin + line + ending }).join("")
+}
+
+// A function's text, in the parts that may be picked.
+data Function { heading: Text, body: Text, closing: Text }
+
+fn function_of(layout: Layout, closing: Str, margin: Str, ending: Str) -> Function {
+  opening = match closing {
+    "}" => " \{"
+    ")" => " = ("
+    "]" => " = ["
+    else => ":"
+  }
+
+  Function {
+    heading: text_of(heading_of("fn load", layout, opening), margin, ending),
+    body: text_of(["  x", "  if (y) \{", "    z[0]", "  }"], margin, ending),
+    closing: if closing.is_empty() { "" } else { margin + closing + ending },
+  }
+}
+
+// What's above a pick, the pick, and what's below it.
+data Passage { above: Text, picked: Text, below: Text }
+
+fn Function.pick(self, has_heading: Bool, has_closing: Bool) -> Passage {
+  (above, heading) = if has_heading { ("", @heading) } else { (@heading, "") }
+  (closing, below) = if has_closing { (@closing, "") } else { ("", @closing) }
+  Passage { above, picked: heading + @body + closing, below }
+}
+
+fn Passage.text(self) -> Text { @above + @picked + @below }
+
+fn expect_to_follow(before: Passage, after: Passage) {
+  span = addresses.Span { start: before.above.size, end: before.above.size + before.picked.size }
+  notation = propose(span, before.text())
+  expect (notation, quote(notation, after.text())) == (notation, [after.picked])
+}
+
+test "a proposal quotes just the same block or body, however its heading is laid out afterward" {
+  (margin, ending) = each(("", "\n"), ("\t", "\r\n"))
+  (closing, has_heading, has_closing) =
+    (each("", "}", ")", "]"), each(true, false), each(true, false))
+  passages = Layout.all.map(layout => {
+    var passage = function_of(layout, closing, margin, ending).pick(has_heading, has_closing)
+    passage.below += text_of(["", "fn save(a) \{", "  x[0]", "}"], margin, ending)
+    passage
+  })
+
+  for before in passages {
+    for after in passages { expect_to_follow(before, after) }
+  }
+}
+
+// A method of a class, when a later class has one with the same heading.
+fn method_of(outer: Layout, inner: Layout, closing: Str) -> Passage {
+  method = function_of(inner, closing, "  ", "\n").pick(true, true).picked
+  above = text_of(heading_of("class A", outer, ":") + ["  fn first(): 1"], "", "\n")
+  Passage { above, picked: method, below: "class B:\n{method}" }
+}
+
+test "so does one with a scope, and it still misses once its block is removed" {
+  closing = each("", "}")
+  before = method_of(each(Layout.all), each(Layout.all), closing)
+  for outer in Layout.all {
+    for inner in Layout.all { expect_to_follow(before, method_of(outer, inner, closing)) }
+  }
+
+  span = addresses.Span { start: before.above.size, end: before.above.size + before.picked.size }
+  expect resolve(propose(span, before.text()), before.above + before.below) fails addresses.Miss {
+    reason: :not_found(_),
+    ..,
+  }
+}
