@@ -13,6 +13,7 @@
 10. `every` skips no match. It gives just what I'd get by joining the same range for the 1st match, the 2nd and so on to the last, and misses if that would.
 11. If I pick a whole block of several lines whose heading is repeated, but unique inside an enclosing block with a unique heading, the proposal misses once my block is removed.
 12. A proposal that stops at a heading's `(` still quotes my block after I add, rename or remove a parameter on that line. That gives way, by a miss, to a change before the cut, and to an edit that makes a second match for one of its literals.
+13. Such a proposal still quotes my whole block or body after its parameters are wrapped, with the `)` beginning a line at the heading's indentation.
 
 ## Other rules that a user would notice
 - A line ends at LF or CR LF. A text that ends with one has no empty line after it, and an empty text has no lines.
@@ -27,7 +28,9 @@
 - A subtracted range may stick out, so `1,10 except from 8` gives lines 1 to 7. It still has to fit the text.
 - An empty span stays in a join unless it touches another span, or is inside one that's subtracted.
 - A block has the blank lines between its lines, but not those after them. A line with nothing under it is a block of one line, and asking for its `body` is a miss.
-- `block` and `body` go by indentation alone. So a comment at the margin ends one, and `to block +1` is the next line whether or not that's the closing brace. Neither is a miss.
+- Apart from a wrapped heading's `)`, `block` and `body` go by indentation alone. So a comment at the margin ends one, and `to block +1` is the next line whether or not that's the closing brace. Neither is a miss.
+- A `)` has lines indented under it if the next line that isn't blank is plainly indented further. If that one mixes tabs and spaces, the block ends above the `)`, with no miss.
+- A wrapped heading's `)` line still has a block of its own if I ask for it, or pick just that.
 - A block is a miss if its heading is blank, or if tabs and spaces are mixed so that neither line's indentation begins with the other's.
 - `or end` only excuses a search that has too few matches. It doesn't excuse an ambiguous one, or an offset.
 - In a scope, a step to a line or a character that the text doesn't have misses as it would anywhere else, so `9 in 12,14` says that there's no line 20. A step to one that's there, but outside the scope, misses as `outside_scope`.
@@ -41,9 +44,10 @@
 - A quote with no text blames the whole selector, and names the line of its first span, or says that the text is empty.
 - A miss says that `after A` starts on the last line of A, and that the end of the text is on its last line.
 - To a proposal, a line that begins with `}`, `)` or `]` closes a block if only blank lines and comments at the margin come between them. A comment is a line that begins with one of `/ # - ; %`. A block with no body has to open that bracket in its heading.
+- A body with its closing bracket is proposed as `H body to '}'` if its heading is wrapped or stops at its `(`, and otherwise as `after H to block then '}'`.
 - The proposal for one line names that line, even if it's a whole paragraph or body. Lines that are both a block and the body of the line above are proposed as the block, and a block is preferred to a paragraph.
 - To a proposal, a heading is repeated if its text, without the indentation, is anywhere in another line. So `elif x:` repeats `if x:`.
-- A proposal's scope is the nearest block that has a unique heading and holds all of the pick, however far above it begins. It's that block's `body` if its heading has the picked heading's literal in it, as `dry_run(a)` has `run(`. If the scope's literal stops at a `(`, the picked one is compared without its parameters, even if it keeps them. A comment at the margin ends a block, so nothing below one is enclosed by what's above it.
+- A proposal's scope is the nearest block that has a unique heading and holds all of the pick, however far above it begins. It's that block's `body` if that holds the pick, and any line of its heading has the picked heading's literal in it, as `dry_run:` has `run:`. If the scope's literal stops at a `(`, the picked one is compared without its parameters, even if it keeps them. A comment at the margin ends a block, so nothing below one is enclosed by what's above it.
 - Where a proposal names the heading of a block, a body or a scope with `only`, the literal stops just after its first `(` that comes straight after an ASCII letter, a digit, `_` or `>`, if it's still unique. That's decided for a block's heading and its scope's separately. The `(` needn't begin the parameters, so `pub(crate) fn f(a) {` may become `pub(`.
 - A heading that keeps its parameters to be unique gets no scope for that. One is only used for a heading that's repeated in full.
 - A long heading's literal is its first 40 bytes or fewer, if those are unique. It isn't made longer to reach a `(`.

@@ -76,6 +76,12 @@ Any number of steps can follow a place:
 | `'def f' block` | That line, and those indented under it |
 | `'def f' body` | Just those indented under it |
 
+A heading may have its parameters wrapped. If the line that would end a block has the heading's own indentation, begins with `)`, and has lines indented under it, the block goes on through it and those lines. That may happen more than once, and the `body` is just what's under the last such line. That rule can't be right for every layout:
+- If the wrapped parameters have no `)` line of their own, they're part of the `body`.
+- If nothing is indented under the `)`, as in an empty function or when `{` has its own line, the block ends above the `)`, and its `body` is the parameters.
+- A heading that's closed by `]` or `>`, or whose `)` is followed by a `where` that lines up with it, ends there too.
+- A call whose `)` has a chain of methods indented under it is one block, and its `body` is that chain.
+
 Straight after a line's or a column's number, write an offset upward as `20 -5`. `20-5` and `20:1 - 5` look like ranges, so they're syntax errors.
 
 ### Ranges
@@ -89,7 +95,7 @@ Straight after a line's or a column's number, write an offset upward as `20 -5`.
 `from A` and `after A` run to the end of the text, and `to B` and `until B` begin at its start.
 
 - B's searches only see the text after A, so `'##' until '##'` is one section.
-- B can begin with a step, which is taken from A. `10,+5` is lines 10 to 15, and `'fn f' to block then '}'` is a function with its closing brace, if it has a heading of one line and an indented body. Blocks only go by indentation, and braces aren't matched.
+- B can begin with a step, which is taken from A. `10,+5` is lines 10 to 15, and `'fn f' to block then '}'` is a function with its closing brace, if it has an indented body. Blocks only go by indentation, and braces aren't matched.
 - If B isn't found, that's a miss. To take the rest of the text instead, write `until blank line or end`.
 
 ### Scopes
@@ -109,9 +115,9 @@ The rest of the range is worked out from each match, and the results are joined 
 `1,3 and 'def f' block except 'log('` is worked out from left to right. Each range is found in its own scope, or else in the whole text, whatever comes before it. Spans that overlap or touch are merged. So `except 'log('` takes out the text's first such line, and leaves any others. `except every 'log('` subtracts the join of them all, so it's enough that one takes something. An `except` that takes nothing, or leaves nothing, is a miss.
 
 ## Proposals
-`propose` prefers `only` searches, which miss if an edit makes them ambiguous, and it names a block, a body or a paragraph of several lines as one, so that the quote grows with it. A block or a body may have its closing bracket. For a line that's repeated, it counts from a unique line above, or else from the top.
+`propose` prefers `only` searches, which miss if an edit makes them ambiguous, and it names a block, a body or a paragraph of several lines as one, so that the quote grows with it. A block or a body may have its closing bracket, and a wrapped heading is named by its first line. For a line that's repeated, it counts from a unique line above, or else from the top.
 
-The heading of a block, a body or a scope that's found with `only` stops just after its first `(` that comes straight after an ASCII letter, a digit, `_` or `>`. So a function gets `only 'def load(' block`, which still quotes it after you add, rename or remove a parameter on that line. It misses if you change what's before that `(`, such as a receiver in Go, or if the edit makes a second match for one of its literals.
+The heading of a block, a body or a scope that's found with `only` stops just after its first `(` that comes straight after an ASCII letter, a digit, `_` or `>`. So a function gets `only 'def load(' block`, which still quotes it after you add, rename or remove a parameter on that line, or wrap them with the `)` beginning a line at the heading's indentation. It misses if you change what's before that `(`, such as a receiver in Go, or if the edit makes a second match for one of its literals.
 
 A heading keeps its parameters if it isn't unique without them, as with an overload. So does one that's counted, and so do the proposals for one line, a paragraph and part of a block.
 
@@ -123,9 +129,10 @@ A proposal is only sure to be right for the text that it was made for. These edi
 - Adding or removing a match moves a count, or an end that isn't unique.
 - So a copy of the last line that's added inside a span may cut the quote short. Another line that has the same text in it counts as a copy.
 - A span that begins or ends with a blank line, or in the middle of a line, may have an edge named by the text next to it, as in `until only 'fn next'` or `until blank line`. Anything that's added between the two is then quoted too.
-- A blank line that's added inside a paragraph ends it there. A function that's picked with the comment above it, or with a heading of several lines, isn't one block, so it may be named as a paragraph.
+- A blank line that's added inside a paragraph ends it there. A function that's picked with the comment above it, or whose heading has a second line that its block stops at, isn't one block, so it may be named as a paragraph.
 - A line at the margin that's added among a block's indented lines ends it there, or at the next closing bracket if the proposal has one. It may be a comment, a label or part of a long string.
-- So does the `)` of a heading that's wrapped, if it's put on a new line and isn't indented under the heading. `only 'def load(' block` then quotes the parameters, and not the function's body.
+- Wrapping a heading in one of the layouts that blocks don't follow may add the parameters to a body, or leave out the body. So may wrapping a call whose last argument is the block, as in `x = on(a, () => {`.
+- If lines come to be indented under a closing `)`, the block goes on through them, and `to block then ')'` runs on to a later bracket.
 - A heading that stops at its `(` is matched by any line that has the same text. So `only 'test('` quotes a different test that replaces yours.
 - A closing bracket is named as the first of its kind after its block, as in `to block then '}'`. So blank lines and comments at the margin can be added above it, but one that has that bracket in it ends the quote. If the proposal has a scope, any comment there is a miss.
 
@@ -152,7 +159,7 @@ These hold for every text, and for every selector once it's parsed. Parsing itse
 **Only tested:**
 - That the rest of the notation, including `in` and `every`, is parsed as it's described here, with its numbers unchanged, and that anything else is a syntax error.
 - Which part a miss blames, its reason, the lines that it names and its message, and which match of `every` it's reported for.
-- That a proposal is made of searches, which one is preferred, and how well it survives edits. That includes leaving out lines that are added below it, keeping its closing bracket, leaving out a heading's parameters so that they can change, and using a scope so that it misses once its block is removed.
+- That a proposal is made of searches, which one is preferred, and how well it survives edits. That includes leaving out lines that are added below it, keeping its closing bracket, leaving out a heading's parameters so that they can change or be wrapped, and using a scope so that it misses once its block is removed.
 
 Generated selectors are also compared with a slow model that shares no code with the package or with src/meaning.stet, from the notation to the spans or the part that missed. The model also checks that the lines a miss names fit its reason.
 

@@ -95,6 +95,13 @@ pub fn Mark.without_parameters(self) -> Mark? {
   none
 }
 
+// Whether a mark is cut there already.
+pub fn Mark.stops_at_parameters(self) -> Bool {
+  proved require @has_its_size()
+
+  @without_parameters() == self
+}
+
 // Marks whose places start where `room` does, and stay inside it. Only an empty room has none.
 pub fn at_start(document: Document, room: Span) -> List<Mark> {
   require room.fits(document.text)

@@ -89,13 +89,15 @@ fn candidates(document: Document, span: Span) -> List<Text> {
 
   // A block, a body or a paragraph is named as one, so that it's still whole after it's edited.
   opening = if start.edge.is_included { place } else { "after {place}" }
-  var found: List<Text> = [as_unscoped_block(document, start, span)]
+  var found: List<Text> = [as_block(document, without_parameters(document, start), span)]
   if start.pick is not :only and as_scoped_block(document, span) is some(scoped) {
     found.insert(0, scoped)
   }
 
+  // A start that's left out is the line above, which may be only the end of a heading.
   if heading_above(document, span) is some(heading) {
-    found.push(as_unscoped_block(document, heading, span))
+    body = as_body(document, without_parameters(document, heading), span)
+    if start.edge.is_included { found.push(body) } else { found.insert(0, body) }
   }
 
   // Lines that are only the end of a paragraph would take in whatever is added below them.
@@ -112,7 +114,7 @@ fn candidates(document: Document, span: Span) -> List<Text> {
   found
 }
 
-// The span as a block whose heading is at an address, or as its body if that's left out.
+// The span as a block whose heading is at an address.
 fn as_block(document: Document, heading: Address, span: Span) -> Text {
   require span.fits(document.text)
   require heading.edge.mark.place.fits(document.text), not heading.edge.mark.place.is_empty()
@@ -125,19 +127,36 @@ fn as_block(document: Document, heading: Address, span: Span) -> Text {
     return "{opening} to block then '{bracket.closing}'"
   }
 
-  if heading.edge.is_included { "{place} block" } else { "{place} body" }
+  "{place} block"
 }
 
-// The same, where the heading is searched for in the whole text. One that's counted keeps its
-// parameters.
-fn as_unscoped_block(document: Document, heading: Address, span: Span) -> Text {
+// The span as the body under a heading that's left out.
+fn as_body(document: Document, heading: Address, span: Span) -> Text {
   require span.fits(document.text)
   require heading.edge.mark.place.fits(document.text), not heading.edge.mark.place.is_empty()
   proved require heading.edge.mark.has_its_size()
 
-  if heading.pick is not :only { return as_block(document, heading, span) }
+  mark = heading.edge.mark
+  body = "{heading.notation()} body"
+  bracket = closing_bracket(document, mark.place, span) else return body
+
+  // To begin after the heading's first line would take in the rest, if it's wrapped now or later.
+  if mark.place.end < span.start or mark.stops_at_parameters() {
+    return "{body} to '{bracket.closing}'"
+  }
+
+  as_block(document, heading, span)
+}
+
+// A heading's address in the whole text, without its parameters. One that's counted keeps them.
+fn without_parameters(document: Document, heading: Address) -> Address {
+  proved require heading.edge.mark.has_its_size()
+
+  claim result.edge.mark.place == heading.edge.mark.place and result.edge.mark.has_its_size()
+
+  if heading.pick is not :only { return heading }
   mark = shortened(document, heading.edge.mark, Span { start: 0, end: document.text.size })
-  as_block(document, Address { ..heading, edge: Edge { ..heading.edge, mark } }, span)
+  Address { ..heading, edge: Edge { ..heading.edge, mark } }
 }
 
 // The span as a block whose heading is repeated, inside the nearest block whose heading isn't. If
@@ -157,17 +176,21 @@ fn as_scoped_block(document: Document, span: Span) -> Text? {
     block = blocks.whole(document, above) catch _ { continue }
     if not block.holds(span) { continue }
 
+    // The body won't do as the scope of a block that's among a heading's wrapped parameters.
+    body = blocks.body(document, above) catch _ { continue }
+    least = if body.holds(span) { body } else { block }
+
     // If it's repeated here, a block that's further out has all of these matches too.
-    body = Span { start: above.end, end: block.end }
-    inner = try (unique_mark(document, line, block) else unique_mark(document, line, body))
-    mark = shortened(document, inner, body)
+    inner = try (unique_mark(document, line, block) else unique_mark(document, line, least))
+    mark = shortened(document, inner, least)
     heading = Address { pick: :only, edge: Edge { mark, is_included: true } }
 
     // The body leaves out a heading such as `dry_run:`, which `run:` would match too. If its
     // parameters are free to change, then `run(b)` may come to match `dry_run(a)`.
     scope = shortened(document, outer, whole_text)
-    rival = if scope == outer { mark } else { mark.without_parameters() else mark }
-    is_matched = patterns.first_from(document.text, rival.pattern, above, above.start) is not none
+    rival = if scope.stops_at_parameters() { mark.without_parameters() else mark } else { mark }
+    top = Span { start: block.start, end: least.start }
+    is_matched = patterns.first_from(document.text, rival.pattern, top, top.start) is not none
     step = if is_matched { "body" } else { "block" }
     return "{as_block(document, heading, span)} in only {scope.notation()} {step}"
   }
@@ -211,9 +234,11 @@ fn shortened(document: Document, mark: Mark, region: Span) -> Mark {
   mark
 }
 
-// The line above a span, if the span begins with that line's whole body.
+// The first line of the heading above a span, if the span begins with its whole body.
 fn heading_above(document: Document, span: Span) -> Address? {
-  line = try document.line(document.lines_ended_by(span.start))
+  above = document.lines_ended_by(span.start)
+  if above == 0 { return none }
+  line = blocks.first_of_heading(document, above)
   body = blocks.body(document, line) catch _ { return none }
   if body.start != span.start or body.end > span.end { return none }
   address = start_of(document, line)

@@ -47,7 +47,7 @@ test "so does a body's, even if it begins with a blank line" {
 
 test "so does the heading of a block or a body with its closing bracket" {
   expect proposal("11,13") == "only 'func (s *Server) Start(' to block then '}'"
-  expect proposal("12,13") == "after only 'func (s *Server) Start(' to block then '}'"
+  expect proposal("12,13") == "only 'func (s *Server) Start(' body to '}'"
   expect proposal("17,19") == "only 'fn first<T>(' to block then '}'"
 }
 

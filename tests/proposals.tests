@@ -47,7 +47,7 @@ test "a block or a paragraph is named as one" {
 
 test "so is a body, by its heading" {
   expect proposal("3,4") == "only 'fn area(' body"
-  expect proposal("8,10") == "after only 'fn perimeter(' to block then '}'"
+  expect proposal("8,10") == "only 'fn perimeter(' body to '}'"
 }
 
 test "a repeated line or word is named from something unique nearby" {
