@@ -65,6 +65,29 @@ test "it stops at the first bracket after an ASCII letter, a digit, `_` or `>`" 
   expect proposal("1,2", "(é) f{ending}(g(x)):\n  y\n") == "only '(é) f{ending}(' block"
 }
 
+test "a bracket with no space or tab before it is passed over, so the function's name is kept" {
+  notation = proposal("1,3", "pub(crate) fn f(a) \{\n  x\n}\nfn g() \{\n  y\n}\n")
+  expect notation == "only 'pub(crate) fn f(' to block then '}'"
+  expect resolve(notation, "pub(crate) fn g() \{\n  y\n}\n") fails Miss {
+    reason: :not_found(_),
+    ..,
+  }
+
+  expect proposal("1,2", "int\tf(a):\n  x\n") == `only 'int\tf(' block`
+}
+
+test "a heading that has no other is whole, even if it's indented" {
+  expect proposal("1,3", "test('adds', () => \{\n  x\n})\n")
+    == `only "test('adds', () => {" to block then '}'`
+  expect proposal("1,3", "  render() \{\n    x\n  }\n") == "only 'render() \{' to block then '}'"
+}
+
+test "a long name is kept too" {
+  heading = "pub(crate) fn load_configuration_from_disk("
+  expect proposal("1,3", "{heading}a) \{\n  x\n}\nfn g() \{\n  y\n}\n")
+    == "only '{heading}' to block then '}'"
+}
+
 test "a heading with no such bracket is whole" {
   expect proposal("14,16") == "only 'if (ready) \{' to block then '}'"
 
