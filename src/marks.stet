@@ -60,6 +60,7 @@ spec fn opens_parameters(literal: [u8], at: Int) -> Bool {
   1 <= at < literal.size
     and literal[at] == '('
     and literal[at - 1] is 'a'..='z' | 'A'..='Z' | '0'..='9' | '_' | '>'
+    and any before in 0..at { literal[before] is ' ' | '\t' }
 }
 
 // A line's mark, cut just after the first `(` that follows a name, if it has one.

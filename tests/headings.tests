@@ -152,6 +152,37 @@ test "a line, a paragraph, part of a block and a counted heading keep their para
   expect proposal("3,4", "f(a):\n  x\nf(a):\n  x\n") == "2nd 'f(a):' block"
 }
 
+type Modifier = visible | exported | asynchronous | annotated | receiver
+type Modifiers = List<Modifier> where it.size <= 4
+type NameSize = Int where 0 <= it <= 120
+
+table write_modifier(modifier: Modifier) -> Str {
+  :visible      => "pub "
+  :exported     => "export default\t"
+  :asynchronous => "async "
+  :annotated    => "[[nodiscard]] "
+  :receiver     => "(s *Sérver) "
+}
+
+test "a proposal misses once another function takes the place of its own" (
+  modifiers: Modifiers,
+  size: NameSize,
+) {
+  margin = each("", "\t")
+  opening = each("", "pub(crate) ", "@Test(1) ") + modifiers.map(write_modifier).join("")
+  heading = "{margin}{opening}fn {"n".repeat(size)}NAME(a, b) \{\n"
+  function = "{heading}{margin}  x\n{margin}  y\n{margin}}\n"
+  for picked in ["1,3", "1,4", "2,3", "2,4"] { expect_miss_once_replaced(picked, function) }
+
+  // So does one whose scope it was.
+  expect_miss_once_replaced("2,3", "{heading}{margin}  x\n{margin}   y\nother:\n  x\n   y\n")
+}
+
+fn expect_miss_once_replaced(picked: Str, text: Str) {
+  notation = proposal(picked, text.replace("NAME", "f"))
+  expect resolve(notation, text.replace("NAME", "g")) fails Miss { reason: :not_found(_), .. }
+}
+
 // There are few names and parameters, so that many headings are repeated or overloaded. One name
 // ends with another.
 type Name = run | rerun | load | save | stop
