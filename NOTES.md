@@ -48,9 +48,9 @@
 - The proposal for one line names that line, even if it's a whole paragraph or body. Lines that are both a block and the body of the line above are proposed as the block, and a block is preferred to a paragraph.
 - To a proposal, a heading is repeated if its text, without the indentation, is anywhere in another line. So `elif x:` repeats `if x:`.
 - A proposal's scope is the nearest block that has a unique heading and holds all of the pick, however far above it begins. It's that block's `body` if that holds the pick, and any line of its heading has the picked heading's literal in it, as `dry_run:` has `run:`. If the scope's literal stops at a `(`, the picked one is compared without its parameters, even if it keeps them. A comment at the margin ends a block, so nothing below one is enclosed by what's above it.
-- Where a proposal names the heading of a block, a body or a scope with `only`, the literal stops just after its first `(` that comes straight after an ASCII letter, a digit, `_` or `>`, if it's still unique. That's decided for a block's heading and its scope's separately. The `(` needn't begin the parameters, so `pub(crate) fn f(a) {` may become `pub(`.
+- Whether a literal is still unique when it's cut at its `(` is decided for a block's heading and its scope's separately.
 - A heading that keeps its parameters to be unique gets no scope for that. One is only used for a heading that's repeated in full.
-- A long heading's literal is its first 40 bytes or fewer, if those are unique. It isn't made longer to reach a `(`.
+- A long heading's literal is its first 40 bytes or fewer, if those are unique and it has no `(` to stop at in its first 200. Those bytes are counted from the end of its indentation.
 - A pick that begins inside its heading's line, even just after the indentation, is part of a block, so its literal keeps the parameters.
 - A proposal looks up to 40 lines above a repeated line for a unique one to count from.
 - The proposal for an empty span at an edge of the text is `start` or `end`, and not a search.

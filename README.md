@@ -117,7 +117,12 @@ The rest of the range is worked out from each match, and the results are joined 
 ## Proposals
 `propose` prefers `only` searches, which miss if an edit makes them ambiguous, and it names a block, a body or a paragraph of several lines as one, so that the quote grows with it. A block or a body may have its closing bracket, and a wrapped heading is named by its first line. For a line that's repeated, it counts from a unique line above, or else from the top.
 
-The heading of a block, a body or a scope that's found with `only` stops just after its first `(` that comes straight after an ASCII letter, a digit, `_` or `>`. So a function gets `only 'def load(' block`, which still quotes it after you add, rename or remove a parameter on that line, or wrap them with the `)` beginning a line at the heading's indentation. It misses if you change what's before that `(`, such as a receiver in Go, or if the edit makes a second match for one of its literals.
+The heading of a block, a body or a scope that's found with `only` stops just after its first `(` that comes straight after an ASCII letter, a digit, `_` or `>`, and has a space or a tab somewhere before it, indentation aside. The literal reaches that `(` if it's within the heading's first 200 bytes. So a function gets `only 'def load(' block`, which still quotes it after you add, rename or remove a parameter on that line, or wrap them with the `)` beginning a line at the heading's indentation. It misses if you change what's before that `(`, such as a receiver in Go, or if the edit makes a second match for one of its literals.
+
+That rule can't be right for every layout:
+- `pub(crate) fn f(a) {` is cut at `f(`. But `render(a) {` and `test('adds', () => {` have no such `(`, so they aren't cut, and miss if their parameters change.
+- The `(` needn't begin any parameters. `if len(a) > 1:` is still cut at `len(`, `test('calls f(x)', () => {` at `f(`, and `export default memo(function Page() {` at `memo(`.
+- A long heading that isn't cut is named by its first 40 bytes or fewer, if those are unique, and they may leave out its name.
 
 A heading keeps its parameters if it isn't unique without them, as with an overload. So does one that's counted, and so do the proposals for one line, a paragraph and part of a block.
 
@@ -133,7 +138,7 @@ A proposal is only sure to be right for the text that it was made for. These edi
 - A line at the margin that's added among a block's indented lines ends it there, or at the next closing bracket if the proposal has one. It may be a comment, a label or part of a long string.
 - Wrapping a heading in one of the layouts that blocks don't follow may add the parameters to a body, or leave out the body. So may wrapping a call whose last argument is the block, as in `x = on(a, () => {`.
 - If lines come to be indented under a closing `)`, the block goes on through them, and `to block then ')'` runs on to a later bracket.
-- A heading that stops at its `(` is matched by any line that has the same text. So `only 'test('` quotes a different test that replaces yours.
+- A heading that stops at its `(` is matched by any line that has the same text. So `only 'if len('` quotes a different `if` that replaces yours.
 - A closing bracket is named as the first of its kind after its block, as in `to block then '}'`. So blank lines and comments at the margin can be added above it, but one that has that bracket in it ends the quote. If the proposal has a scope, any comment there is a miss.
 
 ## What's proved

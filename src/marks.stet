@@ -25,11 +25,6 @@ pub spec fn Mark.is_true(self, document: Document) -> Bool {
     and (@names_lines or @pattern is :literal(_))
 }
 
-// Whether a literal's match is as long as the literal.
-pub spec fn Mark.has_its_size(self) -> Bool {
-  if @pattern is :literal(literal) { @found.end == @found.start + literal.size }
-}
-
 pub spec fn Mark.search(self, pick: Pick) -> Search {
   Search { pattern: @pattern, pick, direction: :next, names_lines: @names_lines }
 }
@@ -41,7 +36,11 @@ const widths: List<Width> = [40, 200]
 // A width has room for any character.
 pub type Width = Size where it >= 4
 
+// How many bytes of a heading are looked at for the `(` of its parameters.
+const parameters_reach = 200
+
 const padding = ascii_set(" \t\r\n")
+const spacing = ascii_set(" \t")
 
 // What a function's name may end with. A `>` ends its type parameters.
 const name_endings = ascii_set_where(c => c.is_letter() or c.is_digit() or c is '_' | '>')
@@ -56,51 +55,56 @@ pub fn Mark.notation(self) -> Text {
   }
 }
 
-spec fn opens_parameters(literal: [u8], at: Int) -> Bool {
-  1 <= at < literal.size
-    and literal[at] == '('
-    and literal[at - 1] is 'a'..='z' | 'A'..='Z' | '0'..='9' | '_' | '>'
-    and any before in 0..at { literal[before] is ' ' | '\t' }
+spec fn opens_parameters(words: [u8], at: Int) -> Bool {
+  1 <= at < words.size
+    and words[at] == '('
+    and words[at - 1] is 'a'..='z' | 'A'..='Z' | '0'..='9' | '_' | '>'
+    and any before in 0..at { words[before] is ' ' | '\t' }
 }
 
-// A line's mark, cut just after the first `(` that follows a name, if it has one.
-pub fn Mark.without_parameters(self) -> Mark? {
-  proved require @has_its_size()
+// A line's mark, cut or made longer to end just after the first `(` that follows a name. One in the
+// line's first word doesn't count, since what tells `pub(crate) fn f` or `test('adds'` from others
+// comes after it.
+pub fn Mark.without_parameters(self, text: Str) -> Mark? {
+  proved require @is_in(text, @place)
 
-  claim if @names_lines and @pattern is :literal(literal) {
+  // It looks at the line's first 200 bytes, or at the literal if that's longer.
+  spec words = text.bytes[@found.start..max(@found.end, min(@found.start + 200, @place.end))]
+  claim if @names_lines and @pattern is :literal(_) {
     if result is some(short) {
       short.pattern is :literal(kept)
-        and literal.starts_with(kept)
-        and opens_parameters(literal, kept.size - 1)
-        and every at in 0..kept.size - 1 { not opens_parameters(literal, at) }
+        and words.starts_with(kept)
+        and opens_parameters(words, kept.size - 1)
+        and every at in 0..kept.size - 1 { not opens_parameters(words, at) }
     } else {
-      every at in 0..literal.size { not opens_parameters(literal, at) }
+      every at in 0..words.size { not opens_parameters(words, at) }
     }
   } else {
     result is none
   }
 
   claim if result is some(short) {
-    short.has_its_size() and short.names_lines and short.place == @place
+    short.is_in(text, @place) and short.names_lines and short.place == @place
   }
 
-  if not @names_lines { return none }
-  :literal(literal) = @pattern else return none
-  for at in 1..literal.size {
-    if literal[at] == '(' and name_endings.has(literal[at - 1]) {
-      found = Span { start: @found.start, end: @found.start + at + 1 }
-      return Mark { ..self, pattern: :literal(copy literal[..=at]), found }
+  if not @names_lines or @pattern is :blank_line { return none }
+  end = max(@found.end, min(@found.start + parameters_reach, @place.end))
+  gap = @found.start + try text.bytes[@found.start..end].find_in(spacing)
+  for at in gap + 1..end {
+    if text[at] == '(' and name_endings.has(text[at - 1]) {
+      cut = of_text(text, Span { start: @found.start, end: at + 1 })
+      return Mark { ..cut, names_lines: true, place: @place }
     }
   }
 
   none
 }
 
-// Whether a mark is cut there already.
-pub fn Mark.stops_at_parameters(self) -> Bool {
-  proved require @has_its_size()
+// Whether a mark ends there already.
+pub fn Mark.stops_at_parameters(self, text: Str) -> Bool {
+  proved require @is_in(text, @place)
 
-  @without_parameters() == self
+  @without_parameters(text) == self
 }
 
 // Marks whose places start where `room` does, and stay inside it. Only an empty room has none.

@@ -132,31 +132,31 @@ fn as_block(document: Document, heading: Address, span: Span) -> Text {
 
 // The span as the body under a heading that's left out.
 fn as_body(document: Document, heading: Address, span: Span) -> Text {
-  require span.fits(document.text)
-  require heading.edge.mark.place.fits(document.text), not heading.edge.mark.place.is_empty()
-  proved require heading.edge.mark.has_its_size()
+  require span.fits(document.text), not heading.edge.mark.place.is_empty()
+  proved require heading.edge.mark.is_in(document.text, heading.edge.mark.place)
 
   mark = heading.edge.mark
   body = "{heading.notation()} body"
   bracket = closing_bracket(document, mark.place, span) else return body
 
   // To begin after the heading's first line would take in the rest, if it's wrapped now or later.
-  if mark.place.end < span.start or mark.stops_at_parameters() {
+  if mark.place.end < span.start or mark.stops_at_parameters(document.text) {
     return "{body} to '{bracket.closing}'"
   }
 
   as_block(document, heading, span)
 }
 
-// A heading's address in the whole text, without its parameters. One that's counted keeps them.
+// A heading's address without its parameters, if that's unique in the whole text.
 fn without_parameters(document: Document, heading: Address) -> Address {
-  proved require heading.edge.mark.has_its_size()
+  spec line = heading.edge.mark.place
+  proved require heading.edge.mark.is_in(document.text, line)
 
-  claim result.edge.mark.place == heading.edge.mark.place and result.edge.mark.has_its_size()
+  claim result.edge.mark.place == line and result.edge.mark.is_in(document.text, line)
 
-  if heading.pick is not :only { return heading }
-  mark = shortened(document, heading.edge.mark, Span { start: 0, end: document.text.size })
-  Address { ..heading, edge: Edge { ..heading.edge, mark } }
+  mark = cut_if_unique(document, heading.edge.mark, Span { start: 0, end: document.text.size })
+  if mark == heading.edge.mark { return heading }
+  Address { pick: :only, edge: Edge { ..heading.edge, mark } }
 }
 
 // The span as a block whose heading is repeated, inside the nearest block whose heading isn't. If
@@ -182,13 +182,14 @@ fn as_scoped_block(document: Document, span: Span) -> Text? {
 
     // If it's repeated here, a block that's further out has all of these matches too.
     inner = try (unique_mark(document, line, block) else unique_mark(document, line, least))
-    mark = shortened(document, inner, least)
+    mark = cut_if_unique(document, inner, least)
     heading = Address { pick: :only, edge: Edge { mark, is_included: true } }
 
     // The body leaves out a heading such as `dry_run:`, which `run:` would match too. If its
-    // parameters are free to change, then `run(b)` may come to match `dry_run(a)`.
-    scope = shortened(document, outer, whole_text)
-    rival = if scope.stops_at_parameters() { mark.without_parameters() else mark } else { mark }
+    // parameters are free to change, then `fn f(b)` may come to match `pub fn f(a)`.
+    scope = cut_if_unique(document, outer, whole_text)
+    is_cut = scope.stops_at_parameters(document.text)
+    rival = if is_cut { mark.without_parameters(document.text) else mark } else { mark }
     top = Span { start: block.start, end: least.start }
     is_matched = patterns.first_from(document.text, rival.pattern, top, top.start) is not none
     step = if is_matched { "body" } else { "block" }
@@ -212,26 +213,23 @@ fn unique_mark(document: Document, line: Span, region: Span) -> Mark? {
   require line.fits(document.text), not line.is_empty(), region.fits(document.text)
   proved require document.line(document.line_number_at(line.start)) == line
 
-  claim if result is some(mark) { mark.place == line }
+  claim if result is some(mark) { mark.place == line and mark.is_in(document.text, line) }
 
   marks.of_heading(document, line).first_where(mark => is_unique(document, mark, region))
 }
 
 // A heading's mark without its parameters, which often change, unless it needs them to be unique
 // in the region.
-fn shortened(document: Document, mark: Mark, region: Span) -> Mark {
+fn cut_if_unique(document: Document, mark: Mark, region: Span) -> Mark {
   require region.fits(document.text)
-  proved require mark.has_its_size()
+  proved require mark.is_in(document.text, mark.place)
 
   // A cut never loses the heading's line, or makes its search ambiguous.
-  claim result.place == mark.place
+  claim result.place == mark.place and result.is_in(document.text, mark.place)
   claim result == mark or patterns.total(document.text, result.pattern, region) == 1
 
-  if mark.without_parameters() is some(short) and is_unique(document, short, region) {
-    return short
-  }
-
-  mark
+  cut = mark.without_parameters(document.text) else return mark
+  if is_unique(document, cut, region) { cut } else { mark }
 }
 
 // The first line of the heading above a span, if the span begins with its whole body.

@@ -92,48 +92,65 @@ test "a heading with no such bracket is whole" {
   expect proposal("14,16") == "only 'if (ready) \{' to block then '}'"
 
   heading = each("(x):", "f (x):", "é(x):", "f[T](x):", "f!(x):", "f$(x):", "f-(x):", "f[x]:")
-  expect proposal("1,2", "{heading}\n  y\n") == "only '{heading}' block"
+  expect proposal("1,2", "fn {heading}\n  y\n") == "only 'fn {heading}' block"
 }
 
-test "a long heading only reaches its bracket if it needs that much to be unique" {
-  name = "x".repeat(40)
-  text = "{name}a(path):\n  y\n"
-  expect proposal("1,2", text) == "only '{name}' block"
-  expect proposal("1,2", "{text}{name}b(path):\n") == "only '{name}a(' block"
+test "a long heading reaches a bracket in its first 200 bytes, even if less would be unique" {
+  (margin, word) = (each("", "    "), "w{"x".repeat(119)}")
+  (name, rest) = ("{word} {"y".repeat(78)}", each("", "{word} other(path):\n"))
+  expect proposal("1,2", "{margin}{name}(path):\n{margin}  z\n{rest}") == "only '{name}(' block"
+  expect proposal("1,2", "{margin}{name}y(path):\n{margin}  z\n") == "only '{word[..40]}' block"
+}
+
+test "a scoped heading reaches one further on if it needs that much to be unique" {
+  name = "fn {"x".repeat(200)}"
+  text = "A:\n {name}f(a):\n  1\n {name}g(a):\nB:\n {name}f(a):\n"
+  expect proposal("2,3", text) == "only '{name}f(' block in only 'A:' block"
 }
 
 test "a heading keeps its parameters if it isn't unique without them" {
-  text = "load(path) \{\n  x\n  y\n}\n{each("load(url) \{\n}", "preload(1)", "// See load().")}\n"
-  expect proposal("1,3", text) == "only 'load(path) \{' block"
-  expect proposal("2,3", text) == "only 'load(path) \{' body"
-  expect proposal("1,4", text) == "only 'load(path) \{' to block then '}'"
-  expect proposal("2,4", text) == "after only 'load(path) \{' to block then '}'"
-  expect proposal("1,2", "f(f(x)):\n  y\n") == "only 'f(f(x)):' block"
+  other = each("fn load(url) \{\n}", "pub fn load(1)", "// See fn load().")
+  text = "fn load(path) \{\n  x\n  y\n}\n{other}\n"
+  expect proposal("1,3", text) == "only 'fn load(path) \{' block"
+  expect proposal("2,3", text) == "only 'fn load(path) \{' body"
+  expect proposal("1,4", text) == "only 'fn load(path) \{' to block then '}'"
+  expect proposal("2,4", text) == "after only 'fn load(path) \{' to block then '}'"
+  expect proposal("1,2", "fn f(fn f(x)):\n  y\n") == "only 'fn f(fn f(x)):' block"
 }
 
 test "either heading of a scoped proposal may keep them, and it still misses once it's removed" {
   (added, expected) = each(
-    (" f(b):\n", "only 'f(a):' block in only 'B(' block"),
-    ("B(y):\n", "only 'f(' block in only 'B(x):' block"),
-    (" f(b):\nB(y):\n", "only 'f(a):' block in only 'B(x):' block"),
+    (" fn f(b):\n", "only 'fn f(a):' block in only 'class B(' block"),
+    ("class B(y):\n", "only 'fn f(' block in only 'class B(x):' block"),
+    (" fn f(b):\nclass B(y):\n", "only 'fn f(a):' block in only 'class B(x):' block"),
   )
 
-  below = "{added}C(x):\n f(a):\n  2\n"
-  expect proposal("2,3", "B(x):\n f(a):\n  1\n{below}") == expected
-  expect resolve(expected, "B(x):\n{below}") fails Miss { reason: :not_found(_), .. }
+  below = "{added}class C(x):\n fn f(a):\n  2\n"
+  expect proposal("2,3", "class B(x):\n fn f(a):\n  1\n{below}") == expected
+  expect resolve(expected, "class B(x):\n{below}") fails Miss { reason: :not_found(_), .. }
 }
 
 test "a scope leaves out its own heading if the shorter literal would match that too" {
-  text = "dry_run(a):\n run(b):\n  x\nother:\n run(b):\n"
+  text = "async def run(a):\n def run(b):\n  x\nother:\n def run(b):\n"
   notation = proposal("2,3", text)
-  expect notation == "only 'run(' block in only 'dry_run(' body"
-  expect quote(notation, text.replace("(a)", "(b)")) == [" run(b):\n  x\n"]
+  expect notation == "only 'def run(' block in only 'async def run(' body"
+  expect quote(notation, text.replace("(a)", "(b)")) == [" def run(b):\n  x\n"]
 }
 
 test "a change of parameters that makes a second match for a literal is a miss" {
   (text, expected, changed, replacement) = each(
-    ("f():\nf(a):\n f():\n  x\n", "only 'f(' block in only 'f(a):' body", " f()", " f(a)"),
-    ("try:\nf():\n try:\n  x\n", "only 'try:' block in only 'f(' block", "f()", "f(retry: int)"),
+    (
+      "fn f():\nfn f(a):\n fn f():\n  x\n",
+      "only 'fn f(' block in only 'fn f(a):' body",
+      " fn f()",
+      " fn f(a)",
+    ),
+    (
+      "try:\nfn f():\n try:\n  x\n",
+      "only 'try:' block in only 'fn f(' block",
+      "f()",
+      "f(retry: int)",
+    ),
   )
 
   expect proposal("3,4", text) == expected
@@ -145,11 +162,12 @@ test "a change of parameters that makes a second match for a literal is a miss" 
 
 test "a line, a paragraph, part of a block and a counted heading keep their parameters" {
   expect proposal("1") == "only 'def load(path):'"
-  expect proposal("1,2", "open(a)\nread(a)\n\nexit()\n") == "only 'open(a)' until blank line"
+  expect proposal("1,2", "x = open(a)\nread(a)\n\nexit()\n")
+    == "only 'x = open(a)' until blank line"
   expect proposal("1,2") == "only 'def load(path):' to only 'read(path)'"
   expect proposal("17:4,19") == "only text 'first<T>(items: [T]) \{' to block then '}'"
   expect proposal("9,10") == "only 'class Step(Task):' then 'def run(self):' body"
-  expect proposal("3,4", "f(a):\n  x\nf(a):\n  x\n") == "2nd 'f(a):' block"
+  expect proposal("3,4", "fn f(a):\n  x\nfn f(a):\n  x\n") == "2nd 'fn f(a):' block"
 }
 
 type Modifier = visible | exported | asynchronous | annotated | receiver
@@ -185,7 +203,14 @@ fn expect_miss_once_replaced(picked: Str, text: Str) {
 
 // There are few names and parameters, so that many headings are repeated or overloaded. One name
 // ends with another.
-type Name = run | rerun | load | save | stop
+table Name   | written: Str {
+  run        | "fn run"
+  public_run | "pub fn run"
+  load       | "fn load"
+  save       | "fn save"
+  stop       | "fn stop"
+}
+
 type Parameter = path | url | typed | called
 type Parameters = List<Parameter> where it.size <= 2
 type Depth = Int where 0 <= it <= 2
@@ -201,7 +226,7 @@ table write_parameter(parameter: Parameter) -> Str {
 
 fn write_heading(function: Function) -> Text {
   parameters = function.parameters.map(parameter => write_parameter(parameter)).join(", ")
-  "{" ".repeat(function.depth)}{function.name.name}({parameters}) \{\n"
+  "{" ".repeat(function.depth)}{function.name.written}({parameters}) \{\n"
 }
 
 fn write_function(function: Function) -> Text {
@@ -236,7 +261,7 @@ fn expect_cuts_to_survive(functions: [Function]) {
   text = write_functions(functions)
   for index, function in functions {
     line = write_functions(functions[..index]).count("\n") + 1
-    literal = "{function.name.name}("
+    literal = "{function.name.written}("
     var picks: List<Text> = ["{line} block", "{line} body"]
     if function.is_closed { picks += ["{line} to block +1", "after {line} to block +1"] }
     for picked in picks {
@@ -245,7 +270,7 @@ fn expect_cuts_to_survive(functions: [Function]) {
       if text.count(literal) == 1 { expect (notation, is_cut) == (notation, true) }
       if is_cut { expect_to_survive(notation, picked, functions, index) }
       for above, outer in functions[..index] {
-        if notation.contains(" in only '{outer.name.name}(' ") {
+        if notation.contains(" in only '{outer.name.written}(' ") {
           expect_to_survive(notation, picked, functions, above)
         }
       }
@@ -260,7 +285,7 @@ test "a proposal that stops at a bracket survives any change to the parameters t
 }
 
 test "so does one whose scope's name ends with that of an overloaded function" {
-  outer = Function { depth: 0, name: :rerun, parameters: [], is_closed: false }
+  outer = Function { depth: 0, name: :public_run, parameters: [], is_closed: false }
   inner = Function { depth: 1, name: :run, parameters: [:path], is_closed: false }
   overload = Function { ..inner, parameters: [:url] }
   expect_cuts_to_survive([outer, inner, overload, Function { ..outer, name: :load }, inner])
