@@ -1,6 +1,6 @@
 // What a proposal quotes after its text is edited, for generated texts and edits.
 
-import addresses { propose, quote, resolve }
+import addresses { Span, propose, quote, resolve }
 
 fn text_of(lines: [Text], ending: Str) -> Text { lines.map(line => line + ending).join("") }
 
@@ -88,6 +88,44 @@ test "a proposal for any body grows, with or without its closing bracket" (
   more = body_of(added, "")
   grown = text_of(more + lines + more, ending) + picked_closing
   expect (notation, quote(notation, above + grown + below)) == (notation, [grown])
+}
+
+// What a drag leaves out of some whole lines.
+fn dragged(lines: Str, has_indentation: Bool) -> Str {
+  (if has_indentation { lines } else { lines.trim_start() }).trim_end_chars(ascii_set("\r\n"))
+}
+
+test "a pick without its last line's ending quotes what the whole lines do, after any edit" (
+  bracket: Bracket,
+  statements: Statements,
+  fillers: Fillers,
+  added_statements: Statements,
+  added_fillers: Fillers,
+) {
+  (margin, ending) = each(("", "\n"), ("\t", "\r\n"), ("  ", "\n"))
+  (heading, closing) = ("{margin}fn top(a) {bracket.opening}", "{margin}{bracket.closing}")
+  twin = text_of([heading, closing], ending)
+  (above, below) = each(("", ""), ("\n", "\n"), (twin, twin), ("A:\n", "B:\n{twin}"))
+  (body, gap) = (body_of([:plain] + statements, margin), gap_of(fillers, bracket))
+  lines = [heading] + body + gap + [closing + each("", "); ")]
+  text = above + text_of(lines, ending) + below
+  longer = body + body_of(added_statements, margin) + gap + gap_of(added_fillers, bracket)
+  edits = [heading, heading.replace("(a)", "(a, b)"), heading.replace("(a)", "(\n{margin})")].map(
+    top => above + text_of([top] + longer + ["{closing}, 1)"], ending) + below
+  )
+
+  // The block is picked with and without its indentation, and then its body is.
+  for (skipped, has_indentation) in [(0, true), (0, false), (1, true)] {
+    whole = text_of(lines[skipped..], ending)
+    end = text.size - below.size
+    model = propose(Span { start: end - whole.size, end }, text)
+    size = dragged(whole, has_indentation).size
+    notation = propose(Span { start: end - ending.size - size, end: end - ending.size }, text)
+    for edited in edits {
+      expected = quote_or_none(model, edited)?.map(piece => copy dragged(piece, has_indentation))
+      expect (notation, quote_or_none(notation, edited)) == (notation, expected)
+    }
+  }
 }
 
 // There are few kinds of line, so that most are repeated. Only a `numbered` one never is.
