@@ -51,6 +51,7 @@
 - Whether a literal is still unique when it's cut at its `(` is decided for a block's heading and its scope's separately.
 - A heading that keeps its parameters to be unique gets no scope for that. One is only used for a heading that's repeated in full.
 - A long heading's literal is its first 40 bytes or fewer, if those are unique and it has no `(` to stop at in its first 200. Those bytes are counted from the end of its indentation.
-- A pick that begins inside its heading's line, even just after the indentation, is part of a block, so its literal keeps the parameters.
+- A pick that begins inside its heading's line is part of a block, so its literal keeps the parameters and it gets no scope. The exception is one that leaves out just the indentation, and ends with its closing bracket's line but for the ending.
+- A body, or a block that's picked from inside its heading, also grows if it has its closing bracket's line but for the ending.
 - A proposal looks up to 40 lines above a repeated line for a unique one to count from.
 - The proposal for an empty span at an edge of the text is `start` or `end`, and not a search.

@@ -128,6 +128,8 @@ A heading keeps its parameters if it isn't unique without them, as with an overl
 
 If you pick a whole block of several lines, with or without its closing bracket, and its heading is repeated, it's named inside the nearest block around it that has a unique heading, as in `only 'def run(' block in only 'class Step(' block`. That misses once your block is removed. A comment that's added at the margin inside the outer block may make it miss too. If there's no such block, or the heading is repeated there too, it's counted like any repeated line. A comment that's already at the margin ends the outer block, so a block below that comment is counted too.
 
+If you drag over a block to the end of its closing bracket's line, the pick has no line ending, and may have no indentation before its heading. It's still named as that block, as in `only 'fn a(' until block then text '}' then text '\n'`, and grows as the whole lines would. Without the indentation, it begins with `text`, so words that are added before the heading aren't quoted. It names the line ending that the text had, so propose again if you convert between LF and CR LF.
+
 A whole paragraph has no blank line inside, and a blank line or the text's edge on each side. If you pick whole lines that aren't a whole paragraph, block or body, and the last isn't blank, the proposal ends on that last line, so lines that are added below it are never quoted. If it's repeated, it's counted from a unique line close above it inside the span, or else from the span's start.
 
 A proposal is only sure to be right for the text that it was made for. These edits change what it quotes, with no miss:
@@ -164,7 +166,7 @@ These hold for every text, and for every selector once it's parsed. Parsing itse
 **Only tested:**
 - That the rest of the notation, including `in` and `every`, is parsed as it's described here, with its numbers unchanged, and that anything else is a syntax error.
 - Which part a miss blames, its reason, the lines that it names and its message, and which match of `every` it's reported for.
-- That a proposal is made of searches, which one is preferred, and how well it survives edits. That includes leaving out lines that are added below it, keeping its closing bracket, leaving out a heading's parameters so that they can change or be wrapped, and using a scope so that it misses once its block is removed.
+- That a proposal is made of searches, which one is preferred, and how well it survives edits. That includes leaving out lines that are added below it, keeping its closing bracket with or without that line's ending, leaving out a heading's parameters so that they can change or be wrapped, and using a scope so that it misses once its block is removed.
 
 Generated selectors are also compared with a slow model that shares no code with the package or with src/meaning.stet, from the notation to the spans or the part that missed. The model also checks that the lines a miss names fit its reason.
 

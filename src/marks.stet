@@ -55,6 +55,9 @@ pub fn Mark.notation(self) -> Text {
   }
 }
 
+// A mark for the same match, which names just that and not its line.
+pub fn Mark.as_text(self) -> Mark { Mark { ..self, names_lines: false, place: @found } }
+
 spec fn opens_parameters(words: [u8], at: Int) -> Bool {
   1 <= at < words.size
     and words[at] == '('
@@ -164,8 +167,8 @@ pub fn of_line(document: Document, line: Span, sizes: [Width] = widths) -> List<
     return [Mark { pattern: :blank_line, names_lines: true, found: line, place: line }]
   }
 
-  words = document.text[line.start..line.end].trim_start_chars(padding)
-  start = line.end - words.size
+  start = words_start(document, line)
+  words = document.text[start..line.end]
   sizes.map(width => {
     size = head(words.trim_end_chars(padding), width).size
     mark = of_text(document.text, Span { start, end: start + size })
@@ -179,6 +182,13 @@ pub fn of_heading(document: Document, line: Span) -> List<Mark> {
   proved require document.line(document.line_number_at(line.start)) == line
 
   of_line(document, line, widths + [max(line.end - line.start, 4)])
+}
+
+// Where a line's marks begin, which is after its indentation.
+pub fn words_start(document: Document, line: Span) -> Size {
+  require line.fits(document.text)
+
+  line.end - document.text[line.start..line.end].trim_start_chars(padding).size
 }
 
 fn of_text(text: Str, span: Span) -> Mark {

@@ -6,6 +6,7 @@ part proofs/proposer
 import ./blocks
 import ./document { Document }
 import ./limits { Limits }
+import ./literals
 import ./marks { Mark }
 import ./meaning
 import ./parser
@@ -46,6 +47,20 @@ fn Address.notation(self) -> Text {
   }
 
   if @landmark is some(landmark) { "only {landmark.notation()} then {search}" } else { search }
+}
+
+// A span's last line, which begins with a block's closing bracket. `left_out` is as much of its
+// ending as the span doesn't have.
+data Closing { bracket: Bracket, left_out: Str }
+
+// The end of a range, after any steps that lead to the end of the block. The bracket is searched
+// for, since blank lines and comments above it aren't in the block.
+fn Closing.notation(self, steps: Str) -> Text {
+  target = "'{@bracket.closing}'"
+  if @left_out.is_empty() { return "to {steps}{target}" }
+
+  // A search for the rest of the line would run on to another if this one were changed.
+  "until {steps}text {target} then text {literals.write(@left_out)}"
 }
 
 pub fn propose(document: Document, span: Span) -> Text {
@@ -89,8 +104,9 @@ fn candidates(document: Document, span: Span) -> List<Text> {
 
   // A block, a body or a paragraph is named as one, so that it's still whole after it's edited.
   opening = if start.edge.is_included { place } else { "after {place}" }
-  var found: List<Text> = [as_block(document, without_parameters(document, start), span)]
-  if start.pick is not :only and as_scoped_block(document, span) is some(scoped) {
+  top = if dragged_heading(document, span) is some(line) { start_of(document, line) } else { start }
+  var found: List<Text> = [as_block(document, without_parameters(document, top), span)]
+  if top.pick is not :only and as_scoped_block(document, span) is some(scoped) {
     found.insert(0, scoped)
   }
 
@@ -119,15 +135,16 @@ fn as_block(document: Document, heading: Address, span: Span) -> Text {
   require span.fits(document.text)
   require heading.edge.mark.place.fits(document.text), not heading.edge.mark.place.is_empty()
 
-  place = heading.notation()
-
-  // The bracket is searched for, since blank lines and comments above it aren't in the block.
-  if closing_bracket(document, heading.edge.mark.place, span) is some(bracket) {
-    opening = if heading.edge.is_included { place } else { "after {place}" }
-    return "{opening} to block then '{bracket.closing}'"
+  // A line would take in the indentation that the span leaves out.
+  var address = heading
+  if heading.edge.mark.place.start < span.start and heading.edge.is_included {
+    address.edge.mark = heading.edge.mark.as_text()
   }
 
-  "{place} block"
+  place = address.notation()
+  closing = closing_of(document, heading.edge.mark.place, span) else return "{place} block"
+  opening = if heading.edge.is_included { place } else { "after {place}" }
+  "{opening} {closing.notation("block then ")}"
 }
 
 // The span as the body under a heading that's left out.
@@ -137,11 +154,11 @@ fn as_body(document: Document, heading: Address, span: Span) -> Text {
 
   mark = heading.edge.mark
   body = "{heading.notation()} body"
-  bracket = closing_bracket(document, mark.place, span) else return body
+  closing = closing_of(document, mark.place, span) else return body
 
   // To begin after the heading's first line would take in the rest, if it's wrapped now or later.
   if mark.place.end < span.start or mark.stops_at_parameters(document.text) {
-    return "{body} to '{bracket.closing}'"
+    return "{body} {closing.notation("")}"
   }
 
   as_block(document, heading, span)
@@ -203,9 +220,25 @@ fn as_scoped_block(document: Document, span: Span) -> Text? {
 fn is_block(document: Document, line: Span, span: Span) -> Bool {
   require line.fits(document.text), not line.is_empty(), span.fits(document.text)
 
-  if line.start != span.start { return false }
+  if line.start != span.start { return dragged_heading(document, span) == line }
   block = blocks.whole(document, line) catch _ { return false }
-  block == span or closing_bracket(document, line, span) is not none
+  block == span or closing_of(document, line, span) is not none
+}
+
+// The heading's line, if a span is a block with its closing bracket, but for the heading's
+// indentation and the last line's ending.
+fn dragged_heading(document: Document, span: Span) -> Span? {
+  require span.fits(document.text)
+
+  claim if result is some(line) { line.fits(document.text) and not line.is_empty() }
+
+  line = try document.line(document.line_number_at(span.start))
+  if span.start == line.start or marks.words_start(document, line) != span.start { return none }
+  if document.without_ending(span) != span or closing_of(document, line, span) is none {
+    return none
+  }
+
+  line
 }
 
 // The shortest mark for a heading that has just one match in the region.
@@ -243,12 +276,14 @@ fn heading_above(document: Document, span: Span) -> Address? {
   Address { ..address, edge: Edge { mark: address.edge.mark, is_included: false } }
 }
 
-// The bracket that begins a span's last line, if it closes the block under a heading.
-fn closing_bracket(document: Document, heading: Span, span: Span) -> Bracket? {
+// A span's last line, if it has all of that but perhaps the ending, and it closes the block under a
+// heading.
+fn closing_of(document: Document, heading: Span, span: Span) -> Closing? {
   require heading.fits(document.text), not heading.is_empty(), span.fits(document.text)
 
   text = document.text
   last = try document.line(document.last_line_of(span))
+  if last.start <= span.start or span.end < document.without_ending(last).end { return none }
   words = text[last.start..last.end].trim_start()
   bracket = try Bracket.all.first_where(bracket => words.starts_with(bracket.closing))
   block = blocks.whole(document, heading) catch _ { return none }
@@ -257,7 +292,8 @@ fn closing_bracket(document: Document, heading: Span, span: Span) -> Bracket? {
   // Any line is a block, but one with no body only has a closing bracket if it opens one.
   has_body = block != document.lines_around(heading)
   if not has_body and not leaves_open(text[block.start..block.end], bracket) { return none }
-  if text[block.end..last.start].split('\n').all(is_blank_or_comment) { bracket } else { none }
+  if not text[block.end..last.start].split('\n').all(is_blank_or_comment) { return none }
+  Closing { bracket, left_out: text[span.end..last.end] }
 }
 
 fn leaves_open(line: Str, bracket: Bracket) -> Bool {

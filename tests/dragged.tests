@@ -20,6 +20,19 @@ test "so does one that's picked from after its indentation, with more after its 
   expect quote(notation, "mod m \{\n  {grown}\n}\n") == [grown]
 }
 
+test "it's the same at the end of a text, and with CR LF" {
+  expect proposal("text 'fn' to end", "  fn f(a) \{\n    x\n  }")
+    == "only text 'fn f(' to block then '}'"
+  expect proposal("1 to text '}'", "fn f(a) \{\r\n  x\r\n}\r\n")
+    == `only 'fn f(' until block then text '}' then text '\r\n'`
+}
+
+test "a pick that has only part of the closing line, or only that line, isn't a block" {
+  expect proposal("1 to text '}'", "on(() => \{\n  x\n});\n")
+    == "only 'on(() => \{' to only text '}'"
+  expect proposal("text '}'", "f \{\n}\ng \{\n}\n") == "after only 'f \{' to text '}'"
+}
+
 test "a method with a repeated heading gets its scope, and misses once it's removed" {
   method = "fn f(a) \{\n    x\n  }"
   text = "impl A \{\n  {method}\n}\nimpl B \{\n  {method}\n}\n"
