@@ -98,6 +98,16 @@ test "a proposal for a function keeps its brace when lines are added above that"
     == ["fn a() \{\n  start()\n  x = 1\n{added}}\n"]
 }
 
+test "a proposal keeps its bracket even if a comment above that has one" {
+  text = each(
+    "fn a() \{\n  start()\n// if x \{ stop() }\n}\n\nfn b() \{\n  y()\n}\n",
+    "xs = (\n  1,\n# f(2),\n)\n\nys = 2\n",
+  )
+
+  edited = with_added(text, each(2, 3), "\n")
+  expect quote(proposal("1,4", text), edited) == quote("1,5", edited)
+}
+
 test "a proposal for the last lines of a function doesn't take in one that's added below" {
   edited = with_added(functions, 4, "fn c() \{\n  z = 3\n}\n")
   expect quote(proposal("3,4", functions), edited) == ["  x = 1\n}\n"]
