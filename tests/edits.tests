@@ -90,9 +90,45 @@ test "a proposal for any body grows, with or without its closing bracket" (
   expect (notation, quote(notation, above + grown + below)) == (notation, [grown])
 }
 
-// What a drag leaves out of some whole lines.
+// Some whole lines, less what a drag leaves out.
 fn dragged(lines: Str, has_indentation: Bool) -> Str {
   (if has_indentation { lines } else { lines.trim_start() }).trim_end_chars(ascii_set("\r\n"))
+}
+
+// Any of these may come between a block and its closing bracket, where `@` is that bracket.
+table GapLine | written: Str {
+  blank       | ""
+  words       | "// done"
+  one         | "// @"
+  touching    | "#@@"
+  apart       | "-- if x @ else @;"
+}
+
+type Gap = List<GapLine> where it.size <= 4
+
+test "blank lines never cut a closing bracket off, whatever the comments above it have in them" (
+  bracket: Bracket,
+  statements: Statements,
+  gap: Gap,
+) {
+  (margin, ending) = each(("", "\n"), ("\t", "\r\n"))
+  comments = gap.map(line => line.written.replace("@", bracket.closing))
+  lines = ["{margin}fn top(a) {bracket.opening}"]
+    + body_of(statements, margin)
+    + comments
+    + ["{margin}{bracket.closing}{each("", ";")}"]
+
+  whole = text_of(lines, ending)
+  (above, below) = each(("", ""), ("\n", "\nnext\n"), ("{whole}\n", "\n{whole}"))
+  is_whole_lines = each(true, false)
+  picked = if is_whole_lines { whole[..] } else { dragged(whole, false) }
+  start = above.size + if is_whole_lines { 0 } else { margin.size }
+  notation = propose(Span { start, end: start + picked.size }, above + whole + below)
+  for at in 1..lines.size {
+    grown = text_of(lines[..at] + [""] + lines[at..], ending)
+    expected = if is_whole_lines { grown[..] } else { dragged(grown, false) }
+    expect (notation, quote(notation, above + grown + below)) == (notation, [copy expected])
+  }
 }
 
 test "a pick without its last line's ending quotes what the whole lines do, after any edit" (
