@@ -14,6 +14,7 @@
 11. If I pick a whole block of several lines whose heading is repeated, but unique inside an enclosing block with a unique heading, the proposal misses once my block is removed.
 12. A proposal that stops at a heading's `(` still quotes my block after I add, rename or remove a parameter on that line. That gives way, by a miss, to a change before the cut, and to an edit that makes a second match for one of its literals.
 13. Such a proposal still quotes my whole block or body after its parameters are wrapped, with the `)` beginning a line at the heading's indentation.
+14. A proposal for a block and its closing bracket never silently loses the bracket when blank lines are added inside, with or without the last line's ending.
 
 ## Other rules that a user would notice
 - A line ends at LF or CR LF. A text that ends with one has no empty line after it, and an empty text has no lines.

@@ -55,9 +55,6 @@ pub fn Mark.notation(self) -> Text {
   }
 }
 
-// A mark for the same match, which names just that and not its line.
-pub fn Mark.as_text(self) -> Mark { Mark { ..self, names_lines: false, place: @found } }
-
 spec fn opens_parameters(words: [u8], at: Int) -> Bool {
   1 <= at < words.size
     and words[at] == '('
@@ -182,6 +179,15 @@ pub fn of_heading(document: Document, line: Span) -> List<Mark> {
   proved require document.line(document.line_number_at(line.start)) == line
 
   of_line(document, line, widths + [max(line.end - line.start, 4)])
+}
+
+// A mark that names a line by some of its text.
+pub fn of_part(document: Document, part: Span) -> Mark {
+  require part.fits(document.text), not part.is_empty()
+
+  claim result.is_true(document) and result.found == part
+
+  Mark { ..of_text(document.text, part), names_lines: true, place: document.lines_around(part) }
 }
 
 // Where a line's marks begin, which is after its indentation.

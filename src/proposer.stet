@@ -49,18 +49,23 @@ fn Address.notation(self) -> Text {
   if @landmark is some(landmark) { "only {landmark.notation()} then {search}" } else { search }
 }
 
-// A span's last line, which begins with a block's closing bracket. `left_out` is as much of its
-// ending as the span doesn't have.
-data Closing { bracket: Bracket, left_out: Str }
+// The same address, which names just its match and not that line.
+fn Address.as_text(self) -> Address {
+  mark = Mark { ..@edge.mark, names_lines: false, place: @edge.mark.found }
+  Address { ..self, edge: Edge { ..@edge, mark } }
+}
+
+// A span's last line, which begins with a block's closing bracket. The bracket's address is from
+// the end of the block, and `left_out` is as much of the line's ending as the span doesn't have.
+data Closing { bracket: Address, left_out: Str }
 
 // The end of a range, after any steps that lead to the end of the block. The bracket is searched
 // for, since blank lines and comments above it aren't in the block.
 fn Closing.notation(self, steps: Str) -> Text {
-  target = "'{@bracket.closing}'"
-  if @left_out.is_empty() { return "to {steps}{target}" }
+  if @left_out.is_empty() { return "to {steps}{@bracket.notation()}" }
 
   // A search for the rest of the line would run on to another if this one were changed.
-  "until {steps}text {target} then text {literals.write(@left_out)}"
+  "until {steps}{@bracket.as_text().notation()} then text {literals.write(@left_out)}"
 }
 
 pub fn propose(document: Document, span: Span) -> Text {
@@ -136,12 +141,8 @@ fn as_block(document: Document, heading: Address, span: Span) -> Text {
   require heading.edge.mark.place.fits(document.text), not heading.edge.mark.place.is_empty()
 
   // A line would take in the indentation that the span leaves out.
-  var address = heading
-  if heading.edge.mark.place.start < span.start and heading.edge.is_included {
-    address.edge.mark = heading.edge.mark.as_text()
-  }
-
-  place = address.notation()
+  is_inside_line = heading.edge.is_included and heading.edge.mark.place.start < span.start
+  place = if is_inside_line { heading.as_text().notation() } else { heading.notation() }
   closing = closing_of(document, heading.edge.mark.place, span) else return "{place} block"
   opening = if heading.edge.is_included { place } else { "after {place}" }
   "{opening} {closing.notation("block then ")}"
@@ -293,7 +294,14 @@ fn closing_of(document: Document, heading: Span, span: Span) -> Closing? {
   has_body = block != document.lines_around(heading)
   if not has_body and not leaves_open(text[block.start..block.end], bracket) { return none }
   if not text[block.end..last.start].split('\n').all(is_blank_or_comment) { return none }
-  Closing { bracket, left_out: text[span.end..last.end] }
+
+  // Those comments may have the bracket in them too.
+  at = last.end - words.size
+  mark = marks.of_part(document, Span { start: at, end: at + 1 })
+  edge = Edge { mark, is_included: true }
+  below = Span { start: block.end, end: text.size }
+  address = nearest(document, [edge], below) else counted(document, edge, below)
+  Closing { bracket: address, left_out: text[span.end..last.end] }
 }
 
 fn leaves_open(line: Str, bracket: Bracket) -> Bool {

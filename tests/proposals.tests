@@ -108,6 +108,15 @@ test "a proposal keeps its bracket even if a comment above that has one" {
   expect quote(proposal("1,4", text), edited) == quote("1,5", edited)
 }
 
+test "that bracket is counted from a unique comment, so it misses once that's removed" {
+  text = "fn a() \{\n  start()\n// }\n}\nfn b() \{\n}\n"
+  notation = proposal("1,4", text)
+  expect notation == "only 'fn a(' to block then only '// }' then '}'"
+  expect resolve(notation, text.replace("// }\n", "")) fails Miss { reason: :not_found(_), .. }
+  expect proposal("2,4", text) == "only 'fn a(' body to only '// }' then '}'"
+  expect proposal("1,4", "{text}// }\n") == "only 'fn a(' to block then 2nd '}'"
+}
+
 test "a proposal for the last lines of a function doesn't take in one that's added below" {
   edited = with_added(functions, 4, "fn c() \{\n  z = 3\n}\n")
   expect quote(proposal("3,4", functions), edited) == ["  x = 1\n}\n"]
