@@ -58,3 +58,9 @@ test "600,000 separate lines of 20 MB are joined and subtracted by one `every`" 
   expect quote("every 'work(' and every 'log('", text) == [text]
   expect quote("every '(' in from 1 except every 'work('", text) == List.filled(count, copy logged)
 }
+
+test "`every` in a small scope isn't slowed by the rest of a large log" {
+  lines = List.filled_by(200_000, n => "request {n + 1} took 5 ms, and its status was 200\n")
+  expect quote("every 'request' until blank line or end in 1,2000", lines.join(""))
+    == [lines[..2000].join("")]
+}
