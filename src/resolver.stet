@@ -25,6 +25,9 @@ pub fn resolve(document: Document, parts: [Part]) -> List<Span> {
     if meaning.spans_of(document, part) is some([span]) { result == [span] }
   }
 
+  // A hint reads the whole text, however small the scope, so only a miss that's reported gets one.
+  claim if succeeds { searches.hint never called }
+
   var selected = List<Span>()
   for index, part in parts {
     // The spans so far are what the parts so far select.

@@ -64,3 +64,20 @@ test "`every` in a small scope isn't slowed by the rest of a large log" {
   expect quote("every 'request' until blank line or end in 1,2000", lines.join(""))
     == [lines[..2000].join("")]
 }
+
+test "nor is any other step from its matches, even if the rest is on the scope's own line" {
+  step = each(
+    "until text 'z' or end",
+    "until blank line or end",
+    "until 2nd text 'b' then text 'z' or end",
+    "until only previous text 'z' or end",
+    "to text ';'",
+    "to +1 chars",
+    ":1",
+    ":1 to column 80",
+  )
+
+  (scope, rest) = ("ab;".repeat(5000), each("x", "x\n").repeat(20_000_000))
+  notation = "every text 'a' {step} in 1:1,1:{scope.size}"
+  expect resolve(notation, scope + rest) == resolve(notation, scope)
+}
