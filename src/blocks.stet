@@ -90,9 +90,6 @@ fn find(document: Document, place: Span) -> Block {
       and result.body.end == result.whole.end
   }
 
-  // `or end` excuses these, so they're only for searches.
-  claim not fails Reason.not_found(_) and not fails Reason.too_few_matches(_)
-
   heading_line = document.line_number_at(place.start)
   first =
     document.line(heading_line) else fail Reason.no_such_line(heading_line, document.line_count())

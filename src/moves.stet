@@ -5,6 +5,7 @@ import ./document { Document, begins_line, is_line }
 import ./limits { Limits }
 import ./meaning
 import ./misses { Reason }
+import ./patterns { TooFew }
 import ./searches
 import ./spans { Span }
 import ./syntax { Count, Move }
@@ -16,7 +17,7 @@ pub fn make(document: Document, move: Move, place: Span, limits: Limits) -> Span
   claim if succeeds { limits.allow(document.text, result) }
   claim meaning.destination(document, move, place, limits)
     == if succeeds { some(result) } else { none }
-  claim (fails Reason.not_found(_) or fails Reason.too_few_matches(_))
+  claim fails TooFew
     == (move is :search(search) and meaning.runs_out(document.text, search, place, limits))
 
   // An empty scope has no lines to count. If the text is empty too, the miss says that instead.
@@ -41,7 +42,7 @@ fn reach(document: Document, move: Move, place: Span, limits: Limits) -> Span {
 
   claim if succeeds { result.fits(document.text) }
   claim meaning.reached(document, move, place, limits) == if succeeds { some(result) } else { none }
-  claim (fails Reason.not_found(_) or fails Reason.too_few_matches(_))
+  claim fails TooFew
     == (move is :search(search) and meaning.runs_out(document.text, search, place, limits))
 
   // A step that counts lines gets the very line that it counted to, or else misses.

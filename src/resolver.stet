@@ -3,9 +3,9 @@
 import ./document { Document }
 import ./limits { Limits }
 import ./meaning
-import ./misses { Miss, miss }
+import ./misses { Miss, Reason, miss }
 import ./moves
-import ./patterns
+import ./patterns { TooFew }
 import ./searches
 import ./span_lists { are_apart, covers, is_join_of }
 import ./spans { Span }
@@ -133,6 +133,8 @@ fn resolve_every(document: Document, range: Range, search: Search, scope: Span) 
     fails
   }
 
+  claim if succeeds { searches.hint never called }
+
   var joined = List<Span>(), low = scope.start
   spec var results: [Span] = []
   while patterns.first_from(document.text, search.pattern, scope, low) is some(found) {
@@ -182,6 +184,7 @@ fn resolve_from(document: Document, range: Range, first: Span, scope: Span) -> S
 fn resolve_scopes(document: Document, scopes: [Range]) -> Span {
   claim if succeeds { result.fits(document.text) }
   claim meaning.scope_of(document, scopes) == if succeeds { some(result) } else { none }
+  claim if succeeds { searches.hint never called }
 
   var scope = Span { start: 0, end: document.text.size }
   for index, range in reverse scopes {
@@ -221,11 +224,7 @@ fn extend_to_end(document: Document, range: Range, start: Span, scope: Span) -> 
     == if succeeds { some(result) } else { none }
 
   bound = range.end else return start
-  end = locate(document, bound.steps, start, Limits.after(start, scope)) catch problem {
-    if not (bound.or_end and problem.reason is :not_found(_) | :too_few_matches(_)) { fail problem }
-    Span.at(scope.end)
-  }
-
+  end = locate(document, bound.steps, start, Limits.after(start, scope), bound.or_end)
   between(start, range.start.is_included, end, bound.is_included) else {
     start_line = if range.start.is_included {
       document.first_line_of(start)
@@ -260,17 +259,26 @@ fn between(start: Span, includes_start: Bool, end: Span, includes_end: Bool) -> 
   Span { start: low, end: high }
 }
 
-// Takes each step in turn, beginning at `origin`.
-fn locate(document: Document, steps: [Step], origin: Span, limits: Limits) -> Span {
+// Takes each step in turn, beginning at `origin`. With `or_end`, a search that has too few matches
+// leads to the end of the scope.
+fn locate(
+  document: Document,
+  steps: [Step],
+  origin: Span,
+  limits: Limits,
+  or_end: Bool = false,
+) -> Span {
   require limits.allow(document.text, origin)
 
   claim if succeeds { limits.allow(document.text, result) }
-  claim if succeeds and ends_in_search(steps) { result.end > limits.floor }
-  claim meaning.place_of(document, steps, origin, limits)
-    == if succeeds { some(result) } else { none }
-  claim fails Miss { reason: :not_found(_) | :too_few_matches(_), .. }
-    == meaning.is_out_of_matches(document, steps, origin, limits)
+  claim if succeeds and not or_end and ends_in_search(steps) { result.end > limits.floor }
+  claim if or_end and meaning.is_out_of_matches(document, steps, origin, limits) {
+    succeeds and result == Span.at(limits.scope.end)
+  } else {
+    meaning.place_of(document, steps, origin, limits) == if succeeds { some(result) } else { none }
+  }
 
+  claim if succeeds { searches.hint never called }
   claim before searches.pick(_, _, region) {
     region.start >= limits.floor and limits.scope.holds(region)
   }
@@ -279,9 +287,16 @@ fn locate(document: Document, steps: [Step], origin: Span, limits: Limits) -> Sp
   for index, step in steps {
     invariant meaning.place_of(document, steps[..index], origin, limits) == place
 
-    place = moves.make(document, step.move, place, limits) catch reason {
+    place = moves.make(document, step.move, place, limits) catch problem {
       proof meaning.first_miss_decides(document, steps, index + 1, origin, limits)
-      fail miss(step.written, reason)
+      match problem {
+        Reason(reason) => fail miss(step.written, reason)
+        TooFew(few) => {
+          if or_end { return Span.at(limits.scope.end) }
+          :search(search) = step.move else panic("only a search has matches")
+          fail miss(step.written, searches.explain(document, few, search, place, limits))
+        }
+      }
     }
   }
 

@@ -24,23 +24,33 @@ pub fn run(document: Document, search: Search, place: Span, limits: Limits) -> S
   // It leads to the match that was asked for, counted from the end that was asked for.
   claim meaning.found(document, search, place, limits) == if succeeds { some(result) } else { none }
 
-  // `or end` goes by these two reasons.
-  claim (fails Reason.not_found(_) or fails Reason.too_few_matches(_))
-    == meaning.runs_out(document.text, search, place, limits)
+  // `or end` goes by this failure, which is only explained if it isn't excused.
+  claim fails TooFew == meaning.runs_out(document.text, search, place, limits)
 
   region = region_of(document.text, search.direction, place, limits)
-  found = pick(document.text, search, region) catch e {
-    fail match e {
-      TooFew(TooFew { found: 0 }) => Reason.not_found(hint(document, search.pattern, region))
-      TooFew(few) => Reason.too_few_matches(few.found)
-      Ambiguous(two) => Reason.not_unique(
-        document.line_number_at(two.first.start),
-        document.line_number_at(two.second.start),
-      )
-    }
+  found = pick(document.text, search, region) catch Ambiguous(two) {
+    fail Reason.not_unique(
+      document.line_number_at(two.first.start),
+      document.line_number_at(two.second.start),
+    )
   }
 
   place_of_match(document, search, found)
+}
+
+// Why a search from a place had too few matches.
+pub fn explain(
+  document: Document,
+  few: TooFew,
+  search: Search,
+  place: Span,
+  limits: Limits,
+) -> Reason {
+  require limits.allow(document.text, place)
+
+  if few.found > 0 { return :too_few_matches(few.found) }
+  region = region_of(document.text, search.direction, place, limits)
+  :not_found(hint(document, search.pattern, region))
 }
 
 // Where a search leads, once its match is found.

@@ -70,7 +70,7 @@ test "nor is any other step from its matches, even if the rest is on the scope's
     "until text 'z' or end",
     "until blank line or end",
     "until 2nd text 'b' then text 'z' or end",
-    "until only previous text 'z' or end",
+    "until +1 chars then only previous text 'z' or end",
     "to text ';'",
     "to +1 chars",
     ":1",
