@@ -125,19 +125,20 @@ fn column(document: Document, line_number: Int, number: Count) -> Span {
 
   whole = line(document, line_number)
   content = document.without_ending(whole)
-  char_count = document.text[content.start..content.end].char_count()
-  proof char_count_of_slice(document.text, content.start, content.end)
-  if number <= char_count {
-    char = char_after(document.text[..content.end], content.start, number)
-    proof is_nth_char(document.text, content.start, content.end, char, number)
-    return char
+
+  // The line may be far longer than the column, so it's only counted if it's too short.
+  char = char_after(document.text[..content.end], content.start, number) catch _ {
+    char_count = document.text[content.start..content.end].char_count()
+    proof char_count_of_slice(document.text, content.start, content.end)
+    if number == char_count + 1 and content.end < whole.end {
+      return Span { start: content.end, end: whole.end }
+    }
+
+    fail Reason.no_such_column(line_number, number, char_count)
   }
 
-  if number == char_count + 1 and content.end < whole.end {
-    return Span { start: content.end, end: whole.end }
-  }
-
-  fail Reason.no_such_column(line_number, number, char_count)
+  proof is_nth_char(document.text, content.start, content.end, char, number)
+  char
 }
 
 // The character that's `count` along from an offset, where the one that starts there is the first.
