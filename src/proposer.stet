@@ -200,7 +200,10 @@ fn as_scoped_block(document: Document, span: Span) -> Text? {
 
     // If it's repeated here, a block that's further out has all of these matches too.
     inner = try (unique_mark(document, line, block) else unique_mark(document, line, least))
-    mark = cut_if_unique(document, inner, least)
+
+    // A cut mustn't match wrapped parameters, which are the body if nothing is left under the `)`.
+    rest = if body.holds(span) { Span { start: above.end, end: block.end } } else { block }
+    mark = cut_if_unique(document, inner, rest)
     heading = Address { pick: :only, edge: Edge { mark, is_included: true } }
 
     // The body leaves out a heading such as `dry_run:`, which `run:` would match too. If its

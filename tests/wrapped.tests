@@ -51,6 +51,14 @@ test "a scope leaves out all of its own heading if any line of that would match 
   expect proposal("4,5", text) == "only 'try:' block in only 'def load(' body"
 }
 
+// With nothing left under the `)`, the scope's body is its parameters.
+test "a scoped block isn't mistaken for a parameter once it's removed" {
+  (above, method) = ("struct A(\n  hook: fn run(Int),\n) \{\n", "  fn run(a) =\n    x\n")
+  below = "}\nstruct B \{\n{method}}\n"
+  notation = proposal("4,5", above + method + below)
+  expect resolve(notation, above + below) fails addresses.Miss { reason: :not_found(_), .. }
+}
+
 test "a block that's among a heading's parameters has a scope too" {
   text = "fn f(\n  on \{\n    a\n  }\n) \{\n  b\n}\non \{\n}\n"
   expect proposal("2,4", text) == "only 'on \{' to block then '}' in only 'fn f(' block"
