@@ -27,6 +27,7 @@ pub fn body(document: Document, place: Span) -> Span {
   require place.fits(document.text)
 
   claim if succeeds { result.fits(document.text) }
+  claim if succeeds { meaning.block(document, place)?.holds(result) == true }
   claim meaning.body(document, place) == if succeeds { some(result) } else { none }
 
   block = find(document, place)
@@ -81,7 +82,9 @@ fn find(document: Document, place: Span) -> Block {
 
   claim never panics
   claim if succeeds {
-    result.whole.fits(document.text) and result.body.fits(document.text)
+    result.whole.fits(document.text)
+      and result.body.fits(document.text)
+      and result.whole.holds(result.body)
   }
 
   claim meaning.block(document, place) == if succeeds { some(result.whole) } else { none }
