@@ -1,5 +1,8 @@
 # Notes
 
+## Open questions about the spec
+- Should rule 13 cover a call whose last argument is the block, as in `x = on(a, () => {`? Today it doesn't. Wrapping that call moves the block among the arguments, and leaves nothing under the `)`, so `to block then '}'` runs on to a later brace with no miss. Not cutting a heading whose `(` is still open at the end of its line would make that a miss, but the ticket's rule cuts it.
+
 ## Rules that must always hold
 1. The search for the end of a range begins after its start.
 2. A search that has to be unique fails if it matches twice.

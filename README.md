@@ -95,7 +95,7 @@ Straight after a line's or a column's number, write an offset upward as `20 -5`.
 `from A` and `after A` run to the end of the text, and `to B` and `until B` begin at its start.
 
 - B's searches only see the text after A, so `'##' until '##'` is one section.
-- B can begin with a step, which is taken from A. `10,+5` is lines 10 to 15, and `'fn f' to block then '}'` is a function with its closing brace, if it has an indented body. Blocks only go by indentation, and braces aren't matched.
+- B can begin with a step, which is taken from A. `10,+5` is lines 10 to 15, and `'fn f' to block then '}'` is a function with its closing brace, if it has an indented body. Blocks go by indentation, and braces aren't matched.
 - If B isn't found, that's a miss. To take the rest of the text instead, write `until blank line or end`.
 
 ### Scopes
@@ -136,7 +136,7 @@ A proposal is only sure to be right for the text that it was made for. These edi
 - Adding or removing a match moves a count, or an end that isn't unique.
 - So a copy of the last line that's added inside a span may cut the quote short. Another line that has the same text in it counts as a copy.
 - A span that begins or ends with a blank line, or in the middle of a line, may have an edge named by the text next to it, as in `until only 'fn next'` or `until blank line`. Anything that's added between the two is then quoted too.
-- A blank line that's added inside a paragraph ends it there. A function that's picked with the comment above it, or whose heading has a second line that its block stops at, isn't one block, so it may be named as a paragraph.
+- A blank line that's added inside a paragraph ends it there. A function that's picked with the comment above it, or with a heading of several lines that blocks don't follow, isn't one block, so it may be named as a paragraph.
 - A line at the margin that's added among a block's indented lines ends it there, or at the next closing bracket if the proposal has one. It may be a comment, a label or part of a long string.
 - Wrapping a heading in one of the layouts that blocks don't follow may add the parameters to a body, or leave out the body. So may wrapping a call whose last argument is the block, as in `x = on(a, () => {`.
 - If lines come to be indented under a closing `)`, the block goes on through them, and `to block then ')'` runs on to a later bracket.
@@ -151,7 +151,7 @@ These hold for every text, and for every selector once it's parsed. Parsing itse
 - **Nothing is clipped.** A line, a column, an offset or an occurrence is the very one that was counted to, in the direction that was asked for, and it's a miss if that isn't there. Neither end of a range is moved to make it fit. Only `or end` excuses a miss, and only that of a search with too few matches.
 - **`R in S` never gives anything outside S, and never cuts anything to fit S.** A line that a step leads to is whole, and a block is the same as in the whole text. That holds for each scope in a chain too.
 - **`every` skips no match.** It gives the join of the same range for the 1st match, the 2nd and so on to the last, and misses if there's no match or if any of those misses. That's fully proved for a plain `every 'x'`. If steps or an end follow, as in `every 'x' to +1`, the proof relies on a check that the range has `every`, and that check is only tested.
-- **A selector gives just what it names, and misses only when the notation says that it should.** That includes `last line`, blank lines, where a block ends, and which bytes and empty spans are left by `and` and `except`.
+- **A selector gives just what it names, and misses only when the notation says that it should.** That includes `last line`, blank lines, where a block ends, where its body begins if its heading is wrapped, and which bytes and empty spans are left by `and` and `except`.
 - There's at least one span. The spans are inside the text and in order, don't overlap or touch, and split no character.
 - **If `quote` succeeds, you get at least one character.** It returns the text of each span, and only refuses a selector that resolves if all of its spans are empty.
 - **Every span of a text gets a proposal.** `propose` fails only for a span that runs past the end or splits a character.
@@ -167,11 +167,11 @@ These hold for every text, and for every selector once it's parsed. Parsing itse
 **Only tested:**
 - That the rest of the notation, including `in` and `every`, is parsed as it's described here, with its numbers unchanged, and that anything else is a syntax error.
 - Which part a miss blames, its reason, the lines that it names and its message, and which match of `every` it's reported for.
-- That a proposal is made of searches, which one is preferred, and how well it survives edits. That includes leaving out lines that are added below it, keeping its closing bracket with or without that line's ending, leaving out a heading's parameters so that they can change or be wrapped, and using a scope so that it misses once its block is removed.
+- That a proposal is made of searches, which one is preferred, and how well it survives edits. That includes leaving out lines that are added below it, keeping its closing bracket with or without that line's ending, keeping a function's name but leaving out its parameters so that they can change or be wrapped, and using a scope so that it misses once its block is removed.
 
 Generated selectors are also compared with a slow model that shares no code with the package or with src/meaning.stet, from the notation to the spans or the part that missed. The model also checks that the lines a miss names fit its reason.
 
 ## Speed
 Resolving or proposing indexes the text's lines, and each search scans it. On a text of 100 MB, resolving one range took about 0.1 s or less, and a proposal took 0.1 to 0.4 s. A proposal for nearly all of 100 MB took 2 s if that was one repeated line, and 14 s if it was one repeated letter. The time to join ranges grows with the square of their number: 10,000 took 0.03 s, and 100,000 took 2 s.
 
-That doesn't apply to the results of `every`. On 20 MB, joining or subtracting 600,000 separate lines took 0.2 s, and 50 million matches in 100 MB took 6.5 s. But the rest of the range is worked out afresh from each match. So if that takes a long search each time, as `every 'a' until 'b' or end` does in a text with no `b`, the time is the number of matches times the size of the text.
+That doesn't apply to the results of `every`. On 20 MB, joining or subtracting 600,000 separate lines took 0.2 s, and 50 million matches in 100 MB took 6.5 s. But the rest of the range is worked out afresh from each match. So if that takes a long search each time, as `every 'a' until 'b' or end` does in a text with no `b`, the time is the number of matches times the size of the text. In a scope it's the scope's size that counts: `every 'request' until blank line or end in 1,2000` took about 0.1 s on a log of those lines, and hardly longer on one of 200,000.
