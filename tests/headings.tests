@@ -242,13 +242,14 @@ fn write_functions(functions: [Function]) -> Text {
 // Checks that a proposal quotes the picked lines, whatever parameters one function is given, unless
 // they make it a second match for a scope's heading that had to keep its own.
 fn expect_to_survive(notation: Str, picked: Str, functions: [Function], changed: Int) {
+  scope = notation.cut_text(" in only '").1?.cut('\'').0
   var edited = copy functions
   for size in 0..=2 {
     for parameter in Parameter.all {
       edited[changed].parameters = List.filled(size, parameter)
       text = write_functions(edited)
       heading = write_heading(edited[changed]).trim()
-      if any at in 0..heading.size { notation.contains(" in only '{heading[at..]}' ") } {
+      if scope is some(literal) and not literal.ends_with("(") and heading.contains(literal) {
         expect resolve(notation, text) fails Miss { reason: :not_unique(_, _), .. }
       } else {
         expect (notation, quote(notation, text)) == (notation, quote(picked, text))
