@@ -141,8 +141,9 @@ A proposal is only sure to be right for the text that it was made for. These edi
 - Wrapping a heading in one of the layouts that blocks don't follow may add the parameters to a body, or leave out the body. So may wrapping a call whose last argument is the block, as in `x = on(a, () => {`.
 - If lines come to be indented under a closing `)`, the block goes on through them, and `to block then ')'` runs on to a later bracket.
 - A heading that stops at its `(` is matched by any line that has the same text. So `only 'if len('` quotes a different `if` that replaces yours.
-- A closing bracket is named as the first of its kind after its block, as in `to block then '}'`. So blank lines and comments at the margin can be added above it, but one that has that bracket in it ends the quote. If the proposal has a scope, any comment there is a miss.
+- A closing bracket is usually named as the first of its kind after its block, as in `to block then '}'`. So blank lines and comments at the margin can be added above it, but one that has that bracket in it ends the quote. If the proposal has a scope, any comment there is a miss.
 - If a comment there already has that bracket in it, the closing one is counted from a unique comment above it, or else from the block's end, as in `to block then 2nd '}'`. Removing a comment that was counted makes the quote run on to a later bracket.
+- Proposals that were saved as `after only 'fn f(' to block then '}'` take in the parameters once they're wrapped. Propose them again, to get `only 'fn f(' body to '}'`.
 
 ## What's proved
 These hold for every text, and for every selector once it's parsed. Parsing itself is mostly only tested. The claims are on the public calls in addresses.stet.
