@@ -20,6 +20,15 @@ test "so does one that's picked from after its indentation, with more after its 
   expect quote(notation, "mod m \{\n  {grown}\n}\n") == [grown]
 }
 
+test "so does a body, even once its heading is wrapped" {
+  below = "\nfn b() \{\n  y()\n}\n"
+  notation = propose(Span { start: 9, end: 16 }, "fn a() \{\n  x()\n}{below}")
+  expect notation == `only 'fn a(' body until text '}' then text '\n'`
+
+  grown = "  if n \{\n  }\n  x()\n}"
+  expect quote(notation, "fn a(\n  n,\n) \{\n{grown}{below}") == [grown]
+}
+
 test "it's the same at the end of a text, and with CR LF" {
   expect proposal("text 'fn' to end", "  fn f(a) \{\n    x\n  }")
     == "only text 'fn f(' to block then '}'"

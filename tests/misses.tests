@@ -12,6 +12,15 @@ test "a hint's line is counted from the top, wherever the search began" {
   expect resolve("4 to 'walk'", text) fails Miss { reason: :not_found(:nowhere), .. }
 }
 
+test "a hint prefers another case in the part that was searched, and `or end` needs none" {
+  letters = "a\nb\nc\nC\n"
+  expect complaint("1 to 'C' in 1,3", letters)
+    == "'C': there's no match, but line 3 has one in another case"
+  expect complaint("1 to 'C' in 1,2", letters)
+    == "'C': there's no match in the part that was searched, but line 4 has one"
+  expect resolve("1 to 'C' or end in 1,2", letters) == resolve("1,2", letters)
+}
+
 test "a search counts only the matches that it could see" {
   expect resolve("3rd last '#'", text) fails Miss { reason: :too_few_matches(2), .. }
   expect resolve("1 to 2nd '#'", text) fails Miss { reason: :too_few_matches(1), .. }

@@ -15,6 +15,15 @@ test "a line's ending is one more column" {
   expect quote("2 until 2:4", text) == ["t€o"]
 }
 
+test "a byte order mark, a tab and CR LF are a column each, but CR LF is two characters" {
+  marked = "\u{feff}a\tb\r\nc"
+  expect quote("1:2", marked) == ["a"]
+  expect quote("1:4", marked) == ["b"]
+  expect quote("1:5", marked) == ["\r\n"]
+  expect quote("1:4 +1 chars", marked) == ["\r"]
+  expect complaint("1:6", marked) == ":6: there's no column 6, as line 1 has 4 characters"
+}
+
 test "a column past the end of its line is a miss" {
   expect complaint("2:5", text) == ":5: there's no column 5, as line 2 has 3 characters"
   expect resolve("4:5", text) fails Miss { reason: :no_such_column(4, 5, 4), .. }

@@ -50,6 +50,12 @@ test "so is a body, by its heading" {
   expect proposal("8,10") == "only 'fn perimeter(' body to '}'"
 }
 
+test "a function is a paragraph if it's picked with its decorator" {
+  text = "@cache\ndef f():\n  a()\n\nx = 1\n"
+  expect proposal("1,3", text) == "only '@cache' until blank line"
+  expect proposal("2,3", text) == "only 'def f(' block"
+}
+
 test "a repeated line or word is named from something unique nearby" {
   expect proposal("9") == "only 'total = 4 * side' then 'return total'"
   expect proposal("10") == "only 'total = 4 * side' then '}'"
@@ -60,6 +66,12 @@ test "a repeated line or word is named from something unique nearby" {
 test "matches are counted when nothing is unique" {
   expect proposal("2,3", "a\na\na\na\n") == "2nd 'a' to 'a'"
   expect proposal("1:3", "aaaa") == "3rd text 'a'"
+}
+
+test "so is a line whose text is part of another" {
+  text = "port: 80\nadmin_port: 8080\n"
+  expect proposal("1", text) == "'port: 80'"
+  expect proposal("2", text) == "only 'admin_port: 8080'"
 }
 
 test "a blank line is never taken to be unique" { expect proposal("2", "a\n\na\n") == "blank line" }
@@ -185,6 +197,13 @@ test "headings that only differ after 200 bytes are told apart" {
   long = "x".repeat(200)
   text = "{long}A\n {long}f\n  1\n {long}g\n{long}B\n {long}f\n"
   expect proposal("2,3", text) == "only '{long}f' block in only '{long}A' block"
+}
+
+test "a unique comment at the margin is the scope of a block below it" {
+  (above, below) = ("class A:\n# old\n", "class B:\n  def run(self):\n    b()\n")
+  notation = proposal("3,4", "{above}  def run(self):\n    a()\n{below}")
+  expect notation == "only 'def run(' block in only '# old' block"
+  expect resolve(notation, above + below) fails Miss { reason: :not_found(_), .. }
 }
 
 test "no other pick gets a scope" {

@@ -1,11 +1,14 @@
 // A block goes on past the `)` of a heading that's wrapped over several lines.
 
 import addresses { propose, quote, resolve }
+import ./helpers { complaint }
 
 const python =
   "def load(\n    path,\n    strict,\n):\n    read(path)\n    check()\n\ndef save():\n    pass\n"
 
 const go = "func load(\n\tp string,\n) (\n\tint,\n) \{\n\tif p \{\n\t\ta()\n\t}\n\tb()\n}\n"
+
+const chain = "xs = f(\n  1,\n)\n  .map(g)\nys = 2\n"
 
 // A proposal for the one span that another selector names.
 fn proposal(notation: Str, text: Str) -> Text { propose(resolve(notation, text)[0], text) }
@@ -19,6 +22,19 @@ test "a block goes on past its `)`, and its body is what's under that" {
 test "that may happen more than once" {
   expect quote("only 'func load(' to block then '}'", go) == [go]
   expect quote("only 'func load(' body", go) == quote("6,9", go)
+}
+
+test "a chain of methods under a call's `)` is its body" {
+  expect quote("1 block", chain) == quote("1,4", chain)
+  expect quote("1 body", chain) == quote("4", chain)
+  expect quote("3 block", chain) == quote("3,4", chain)
+}
+
+test "`every` and a scope see all of a wrapped heading" {
+  text = "def a(\n  x,\n):\n  log(1)\n  go()\ndef b():\n  log(2)\n  stop()\n"
+  expect quote("every 'def ' body except every 'log('", text) == ["  go()\n", "  stop()\n"]
+  expect complaint("only 'def a(' block in 1,3", text)
+    == "block: it leads outside its scope, which is on lines 1 to 3"
 }
 
 test "a `)` with nothing indented under it still ends a block" {
@@ -44,6 +60,11 @@ test "a proposal names the block or its body by its first line" {
 test "so does a scope" {
   text = "class A(\n  Base,\n):\n  def run(self):\n    a()\nclass B:\n  def run(self):\n    b()\n"
   expect proposal("4,5", text) == "only 'def run(' block in only 'class A(' block"
+}
+
+test "a call and the chain under its `)` are proposed as a block, and so are that `)` and chain" {
+  expect proposal("1,4", chain) == "only 'xs = f(' block"
+  expect proposal("3,4", chain) == "only '1,' then ')' block"
 }
 
 test "a scope leaves out all of its own heading if any line of that would match too" {
