@@ -33,75 +33,6 @@ spec fn reached_by(document: Document, route: Route, origin: Span) -> Span? {
 
 spec fn whole_text(document: Document) -> Span { Span { start: 0, end: document.text.size } }
 
-spec fn Address.route(self) -> Route {
-  search = @edge.mark.search(@pick)
-  landmark = @landmark else return Route { first: :search(search), second: none }
-  Route { first: :search(landmark.search(:only)), second: search }
-}
-
-// Whether an address's searches lead to its mark, when they begin at `floor`.
-spec fn Address.finds_its_mark(self, document: Document, floor: Size) -> Bool {
-  landmark = @landmark else return picks(document, @pick, @edge.mark, floor)
-  picks(document, :only, landmark, floor) and picks(document, @pick, @edge.mark, landmark.place.end)
-}
-
-// Whether a search that begins at `from` picks the mark's own match.
-spec fn picks(document: Document, pick: Pick, mark: Mark, from: Size) -> Bool {
-  text = document.text
-  mark.is_true(document)
-    and text.is_boundary(from)
-    and from <= mark.found.start
-    and meaning.chosen(text, mark.search(pick), Span { start: from, end: text.size }) == mark.found
-}
-
-spec fn can_be_found(document: Document, mark: Mark, region: Span) -> Bool {
-  mark.is_true(document) and mark.is_in(document.text, region) and region.end == document.text.size
-}
-
-spec fn Edge.begins(self, span: Span) -> Bool {
-  if @is_included {
-    @mark.place.start == span.start and not span.is_empty()
-  } else {
-    @mark.place.end == span.start
-  }
-}
-
-spec fn Edge.ends(self, span: Span) -> Bool {
-  if @is_included { @mark.place.end == span.end } else { @mark.place.start == span.end }
-}
-
-// The matches that end by the end of a mark are the mark's own, and those that start before it.
-proof fn counted_match_is_picked(document: Document, mark: Mark, from: Size) {
-  require mark.is_true(document), document.text.is_boundary(from), from <= mark.found.start
-
-  spec text = document.text
-  spec near = Span { start: from, end: mark.found.end }
-  spec number = patterns.total(text, mark.pattern, near)
-  claim 1 <= number <= text.size and picks(document, :nth(number), mark, from)
-
-  region = Span { start: from, end: text.size }
-  prove every at in from..mark.found.end {
-    patterns.matches_at(text, mark.pattern, near, at)
-      == (at <= mark.found.start and patterns.matches_at(text, mark.pattern, region, at))
-  }
-
-  meaning.position_of(
-    from,
-    mark.found.start,
-    near.end,
-    at => patterns.matches_at(text, mark.pattern, near, at),
-  )
-  meaning.position_of(
-    from,
-    mark.found.start,
-    region.end,
-    at => patterns.matches_at(text, mark.pattern, region, at),
-  )
-  prove patterns.count(text, mark.pattern, near, mark.found.start + 1, near.end) == 0
-  prove patterns.count(text, mark.pattern, near, from, mark.found.start)
-    == patterns.count(text, mark.pattern, region, from, mark.found.start)
-}
-
 proof fn route_reaches_mark(document: Document, address: Address, origin: Span) {
   require origin.fits(document.text), address.finds_its_mark(document, origin.end)
 
