@@ -29,6 +29,21 @@ pub fn Address.as_text(self) -> Address {
   Address { ..self, edge: Edge { ..@edge, mark } }
 }
 
+// The same address, as the start of a span. It names just its match if its line would take in
+// indentation that the span leaves out.
+pub fn Address.within(self, span: Span) -> Address {
+  if @edge.mark.place.start < span.start { @as_text() } else { self }
+}
+
+// The same address, for a span that has none of its mark.
+pub fn Address.left_out(self) -> Address {
+  Address { ..self, edge: Edge { mark: @edge.mark, is_included: false } }
+}
+
+// A closing bracket's address, from the end of its block. `left_out` is as much of its line's
+// ending as the span doesn't have.
+pub data Closing { bracket: Address, left_out: Str }
+
 pub fn start_of(document: Document, span: Span) -> Address {
   require span.fits(document.text), span.end > 0
 
@@ -71,6 +86,16 @@ pub fn end_of(document: Document, span: Span, floor: Size) -> Address {
   unique(document, edges, region)
     else nearest(document, edges, region)
     else counted(document, edges[0], region)
+}
+
+// The comments between a block and its closing bracket may have that bracket in them too.
+pub fn closing_of(document: Document, line: shapes.ClosingLine) -> Closing {
+  proved require line.fits(document.text)
+
+  edge = Edge { mark: marks.of_part(document, line.bracket), is_included: true }
+  below = Span { start: line.block_end, end: document.text.size }
+  bracket = nearest(document, [edge], below) else counted(document, edge, below)
+  Closing { bracket, left_out: line.left_out }
 }
 
 // A heading's address without its parameters, if that's unique in the whole text.
@@ -128,7 +153,7 @@ fn unique(document: Document, edges: [Edge], region: Span) -> Address? {
 }
 
 // The first edge whose mark is the region's first match.
-pub fn nearest(document: Document, edges: [Edge], region: Span) -> Address? {
+fn nearest(document: Document, edges: [Edge], region: Span) -> Address? {
   require region.fits(document.text)
   proved require every edge in edges { can_be_found(document, edge.mark, region) }
 
@@ -141,7 +166,7 @@ pub fn nearest(document: Document, edges: [Edge], region: Span) -> Address? {
 }
 
 // Counts matches from a unique line above the edge, or failing that from the region's start.
-pub fn counted(document: Document, edge: Edge, region: Span) -> Address {
+fn counted(document: Document, edge: Edge, region: Span) -> Address {
   require region.fits(document.text)
   proved require can_be_found(document, edge.mark, region)
 

@@ -2,29 +2,19 @@
 
 part proofs/proposer
 
-import ./addressing { Address, Edge }
+import ./addressing { Address, Closing, Edge }
 import ./blocks
 import ./document { Document }
 import ./limits { Limits }
 import ./literals
-import ./marks { Mark }
 import ./meaning
 import ./parser
 import ./patterns
 import ./resolver
-import ./shapes
+import ./shapes { Block }
 import ./spans { Span }
 import ./spelling { Outline, Route }
 import ./syntax { Count, Pick }
-
-table Bracket | opening: Str | closing: Str {
-  curly       | "\{"         | "}"
-  round       | "("          | ")"
-  square      | "["          | "]"
-}
-
-// What a comment begins with, in most languages.
-const comment_starts = ascii_set("/#-;%")
 
 fn place_of(address: Address) -> Text {
   claim result.bytes == spelling.of_route(address.route())
@@ -43,17 +33,13 @@ fn place_of(address: Address) -> Text {
   }
 }
 
-// A span's last line, which begins with a block's closing bracket. The bracket's address is from
-// the end of the block, and `left_out` is as much of the line's ending as the span doesn't have.
-data Closing { bracket: Address, left_out: Str }
-
 // The end of a range, after any steps that lead to the end of the block. The bracket is searched
 // for, since blank lines and comments above it aren't in the block.
-fn Closing.notation(self, steps: Str) -> Text {
-  if @left_out.is_empty() { return "to {steps}{place_of(@bracket)}" }
+fn through(closing: Closing, steps: Str) -> Text {
+  if closing.left_out.is_empty() { return "to {steps}{place_of(closing.bracket)}" }
 
   // A search for the rest of the line would run on to another if this one were changed.
-  "until {steps}{place_of(@bracket.as_text())} then text {literals.write(@left_out)}"
+  "until {steps}{place_of(closing.bracket.as_text())} then text {literals.write(closing.left_out)}"
 }
 
 pub fn propose(document: Document, span: Span) -> Text {
@@ -97,30 +83,21 @@ fn candidates(document: Document, span: Span) -> List<Text> {
 
   // A block, a body or a paragraph is named as one, so that it's still whole after it's edited.
   opening = if start.edge.is_included { place } else { "after {place}" }
-  top = if dragged_heading(document, span) is some(line) {
-    addressing.start_of(document, line)
-  } else {
-    start
+  var found: List<Text> = match shapes.of(document, span) {
+    some(:block(block)) => as_block(document, block, span, start)
+    some(:body(block)) => [as_body(document, block, span)]
+    some(:rest_of_block(line)) => [
+      block_from(
+        addressing.without_parameters(document, start),
+        addressing.closing_of(document, line),
+      ),
+    ]
+    none => []
   }
 
-  var found: List<Text> = [as_block(document, addressing.without_parameters(document, top), span)]
-  if top.pick is not :only and as_scoped_block(document, span) is some(scoped) {
-    found.insert(0, scoped)
-  }
-
-  // A start that's left out is the line above, which may be only the end of a heading.
-  if heading_above(document, span) is some(heading) {
-    body = as_body(document, addressing.without_parameters(document, heading), span)
-    if start.edge.is_included { found.push(body) } else { found.insert(0, body) }
-  }
-
-  // Lines that are only the end of a paragraph would take in whatever is added below them.
-  if shapes.begins_paragraph(document, span.start)
-      or not shapes.is_lines_ending_in_words(document, span) {
-    if not span.is_empty() { found.push("{opening} until blank line") }
-    if shapes.follows_break(document, span.start) and span.end == document.text.size {
-      found.push("{opening} until blank line or end")
-    }
+  if shapes.may_be_paragraph(document, span) { found.push("{opening} until blank line") }
+  if shapes.may_be_last_paragraph(document, span) {
+    found.push("{opening} until blank line or end")
   }
 
   end = addressing.end_of(document, span, start.edge.mark.place.end)
@@ -129,48 +106,51 @@ fn candidates(document: Document, span: Span) -> List<Text> {
   found
 }
 
-// The span as a block whose heading is at an address.
-fn as_block(document: Document, heading: Address, span: Span) -> Text {
-  require span.fits(document.text)
-  require heading.edge.mark.place.fits(document.text), not heading.edge.mark.place.is_empty()
+// A whole block, inside a scope if it has one, and then without. `start` is the span's own.
+fn as_block(document: Document, block: Block, span: Span, start: Address) -> List<Text> {
+  proved require block.fits(document), span.fits(document.text)
+  proved require start.edge.mark.is_in(document.text, start.edge.mark.place)
 
-  // A line would take in the indentation that the span leaves out.
-  is_inside_line = heading.edge.is_included and heading.edge.mark.place.start < span.start
-  place = if is_inside_line { place_of(heading.as_text()) } else { place_of(heading) }
-  closing = closing_of(document, heading.edge.mark.place, span) else return "{place} block"
-  opening = if heading.edge.is_included { place } else { "after {place}" }
-  "{opening} {closing.notation("block then ")}"
+  line = block.first_line
+  address = if line.start == span.start { start } else { addressing.start_of(document, line) }
+  closing = block.closing.map(last => addressing.closing_of(document, last))
+  unscoped = block_from(addressing.without_parameters(document, address).within(span), closing)
+  if address.pick is :only { return [unscoped] }
+  scoped = as_scoped_block(document, line, span, closing) else return [unscoped]
+  [scoped, unscoped]
 }
 
-// The span as the body under a heading that's left out.
-fn as_body(document: Document, heading: Address, span: Span) -> Text {
-  require span.fits(document.text), not heading.edge.mark.place.is_empty()
-  proved require heading.edge.mark.is_in(document.text, heading.edge.mark.place)
+fn as_body(document: Document, block: Block, span: Span) -> Text {
+  proved require block.fits(document)
 
-  mark = heading.edge.mark
-  body = "{place_of(heading)} body"
-  closing = closing_of(document, mark.place, span) else return body
+  line = block.first_line
+  heading = addressing.without_parameters(document, addressing.start_of(document, line))
+  closing = addressing.closing_of(document, block.closing else return "{place_of(heading)} body")
 
   // To begin after the heading's first line would take in the rest, if it's wrapped now or later.
-  if mark.place.end < span.start or mark.stops_at_parameters(document.text) {
-    return "{body} {closing.notation("")}"
+  if line.end < span.start or heading.edge.mark.stops_at_parameters(document.text) {
+    return "{place_of(heading)} body {through(closing, "")}"
   }
 
-  as_block(document, heading, span)
+  block_from(heading.left_out(), closing)
+}
+
+// A range from an address to the end of the block that's under it, or to its closing bracket.
+fn block_from(start: Address, closing: Closing?) -> Text {
+  place = place_of(start)
+  opening = if start.edge.is_included { place } else { "after {place}" }
+  "{opening} {through(closing else return "{place} block", "block then ")}"
 }
 
 // The span as a block whose heading is repeated, inside the nearest block whose heading isn't. If
 // its matches were counted instead, the next would be quoted once this block is removed.
-fn as_scoped_block(document: Document, span: Span) -> Text? {
-  require span.fits(document.text)
+fn as_scoped_block(document: Document, line: Span, span: Span, closing: Closing?) -> Text? {
+  require span.fits(document.text), line.fits(document.text)
+  proved require document.line(document.line_number_at(line.start)) == line
 
-  number = document.line_number_at(span.start)
-  line = try document.line(number)
+  number = document.line_number_at(line.start)
   whole_text = Span { start: 0, end: document.text.size }
-  if not is_block(document, line, span)
-      or addressing.unique_mark(document, line, whole_text) is not none {
-    return none
-  }
+  if addressing.unique_mark(document, line, whole_text) is not none { return none }
 
   for above in blocks.headings_above(document, number) {
     outer = addressing.unique_mark(document, above, whole_text) else continue
@@ -198,83 +178,10 @@ fn as_scoped_block(document: Document, span: Span) -> Text? {
     top = Span { start: block.start, end: least.start }
     is_matched = patterns.first_from(document.text, rival.pattern, top, top.start) is not none
     step = if is_matched { "body" } else { "block" }
-    return "{as_block(document, heading, span)} in only {scope.notation()} {step}"
+    return "{block_from(heading.within(span), closing)} in only {scope.notation()} {step}"
   }
 
   none
-}
-
-// Whether a span is the block under a line, with or without its closing bracket.
-fn is_block(document: Document, line: Span, span: Span) -> Bool {
-  require line.fits(document.text), not line.is_empty(), span.fits(document.text)
-
-  if line.start != span.start { return dragged_heading(document, span) == line }
-  block = blocks.whole(document, line) catch _ { return false }
-  block == span or closing_of(document, line, span) is not none
-}
-
-// The heading's line, if a span is a block with its closing bracket, but for the heading's
-// indentation and the last line's ending.
-fn dragged_heading(document: Document, span: Span) -> Span? {
-  require span.fits(document.text)
-
-  claim if result is some(line) { line.fits(document.text) and not line.is_empty() }
-
-  line = try document.line(document.line_number_at(span.start))
-  if span.start == line.start or marks.words_start(document, line) != span.start { return none }
-  if document.without_ending(span) != span or closing_of(document, line, span) is none {
-    return none
-  }
-
-  line
-}
-
-// The first line of the heading above a span, if the span begins with its whole body.
-fn heading_above(document: Document, span: Span) -> Address? {
-  above = document.lines_ended_by(span.start)
-  if above == 0 { return none }
-  line = blocks.first_of_heading(document, above)
-  body = blocks.body(document, line) catch _ { return none }
-  if body.start != span.start or body.end > span.end { return none }
-  address = addressing.start_of(document, line)
-  Address { ..address, edge: Edge { mark: address.edge.mark, is_included: false } }
-}
-
-// A span's last line, if it has all of that but perhaps the ending, and it closes the block under a
-// heading.
-fn closing_of(document: Document, heading: Span, span: Span) -> Closing? {
-  require heading.fits(document.text), not heading.is_empty(), span.fits(document.text)
-
-  text = document.text
-  last = try document.line(document.last_line_of(span))
-  if last.start <= span.start or span.end < document.without_ending(last).end { return none }
-  words = text[last.start..last.end].trim_start()
-  bracket = try Bracket.all.first_where(bracket => words.starts_with(bracket.closing))
-  block = blocks.whole(document, heading) catch _ { return none }
-  if block.end > last.start { return none }
-
-  // Any line is a block, but one with no body only has a closing bracket if it opens one.
-  has_body = block != document.lines_around(heading)
-  if not has_body and not leaves_open(text[block.start..block.end], bracket) { return none }
-  if not text[block.end..last.start].split('\n').all(is_blank_or_comment) { return none }
-
-  // Those comments may have the bracket in them too.
-  at = last.end - words.size
-  mark = marks.of_part(document, Span { start: at, end: at + 1 })
-  edge = Edge { mark, is_included: true }
-  below = Span { start: block.end, end: text.size }
-  address =
-    addressing.nearest(document, [edge], below) else addressing.counted(document, edge, below)
-  Closing { bracket: address, left_out: text[span.end..last.end] }
-}
-
-fn leaves_open(line: Str, bracket: Bracket) -> Bool {
-  line.find_last_bytes(bracket.opening) is some(at)
-    and not line.bytes[at..].contains(bracket.closing)
-}
-
-fn is_blank_or_comment(line: Str) -> Bool {
-  line.is_blank() or (line.get(0) is some(byte) and comment_starts.has(byte))
 }
 
 table ordinal_suffix(tens: Int, units: Int) -> Str {
