@@ -6,41 +6,15 @@ import ./addressing { Address, Closing, Edge }
 import ./blocks
 import ./document { Document }
 import ./limits { Limits }
-import ./literals
 import ./meaning
 import ./parser
 import ./patterns
 import ./resolver
-import ./shapes { Block }
+import ./shapes { Block, ClosingLine }
 import ./spans { Span }
 import ./spelling { Outline, Route }
+import ./wording
 import ./syntax { Count, Pick }
-
-fn place_of(address: Address) -> Text {
-  claim result.bytes == spelling.of_route(address.route())
-
-  target = address.edge.mark.notation()
-  search = match address.pick {
-    :only => "only {target}"
-    :nth(1) => target
-    :nth(number) => "{ordinal(number)} {target}"
-  }
-
-  if address.landmark is some(landmark) {
-    "only {landmark.notation()} then {search}"
-  } else {
-    search
-  }
-}
-
-// The end of a range, after any steps that lead to the end of the block. The bracket is searched
-// for, since blank lines and comments above it aren't in the block.
-fn through(closing: Closing, steps: Str) -> Text {
-  if closing.left_out.is_empty() { return "to {steps}{place_of(closing.bracket)}" }
-
-  // A search for the rest of the line would run on to another if this one were changed.
-  "until {steps}{place_of(closing.bracket.as_text())} then text {literals.write(closing.left_out)}"
-}
 
 pub fn propose(document: Document, span: Span) -> Text {
   require span.fits(document.text)
@@ -77,32 +51,23 @@ fn candidates(document: Document, span: Span) -> List<Text> {
   if span.start == document.text.size { return ["end"] }
 
   start = addressing.start_of(document, span)
-  place = place_of(start)
   proof place_is_sure(document, start)
-  if start.edge.is_included and start.edge.mark.place == span { return [place] }
+  if start.edge.is_included and start.edge.mark.place == span { return [wording.place(start)] }
 
   // A block, a body or a paragraph is named as one, so that it's still whole after it's edited.
-  opening = if start.edge.is_included { place } else { "after {place}" }
   var found: List<Text> = match shapes.of(document, span) {
     some(:block(block)) => as_block(document, block, span, start)
     some(:body(block)) => [as_body(document, block, span)]
-    some(:rest_of_block(line)) => [
-      block_from(
-        addressing.without_parameters(document, start),
-        addressing.closing_of(document, line),
-      ),
-    ]
+    some(:rest_of_block(last)) => [as_rest_of_block(document, last, start)]
     none => []
   }
 
-  if shapes.may_be_paragraph(document, span) { found.push("{opening} until blank line") }
-  if shapes.may_be_last_paragraph(document, span) {
-    found.push("{opening} until blank line or end")
-  }
+  if shapes.may_be_paragraph(document, span) { found.push(wording.paragraph(start)) }
+  if shapes.may_be_last_paragraph(document, span) { found.push(wording.last_paragraph(start)) }
 
   end = addressing.end_of(document, span, start.edge.mark.place.end)
   proof range_is_sure(document, start, end, span)
-  found.push("{opening} {if end.edge.is_included { "to" } else { "until" }} {place_of(end)}")
+  found.push(wording.range(start, end))
   found
 }
 
@@ -114,7 +79,7 @@ fn as_block(document: Document, block: Block, span: Span, start: Address) -> Lis
   line = block.first_line
   address = if line.start == span.start { start } else { addressing.start_of(document, line) }
   closing = block.closing.map(last => addressing.closing_of(document, last))
-  unscoped = block_from(addressing.without_parameters(document, address).within(span), closing)
+  unscoped = wording.block(addressing.without_parameters(document, address).within(span), closing)
   if address.pick is :only { return [unscoped] }
   scoped = as_scoped_block(document, line, span, closing) else return [unscoped]
   [scoped, unscoped]
@@ -125,21 +90,23 @@ fn as_body(document: Document, block: Block, span: Span) -> Text {
 
   line = block.first_line
   heading = addressing.without_parameters(document, addressing.start_of(document, line))
-  closing = addressing.closing_of(document, block.closing else return "{place_of(heading)} body")
+  last = block.closing else return wording.body(heading, none)
+  closing = addressing.closing_of(document, last)
 
   // To begin after the heading's first line would take in the rest, if it's wrapped now or later.
   if line.end < span.start or heading.edge.mark.stops_at_parameters(document.text) {
-    return "{place_of(heading)} body {through(closing, "")}"
+    wording.body(heading, closing)
+  } else {
+    wording.rest_of_block(heading.left_out(), closing)
   }
-
-  block_from(heading.left_out(), closing)
 }
 
-// A range from an address to the end of the block that's under it, or to its closing bracket.
-fn block_from(start: Address, closing: Closing?) -> Text {
-  place = place_of(start)
-  opening = if start.edge.is_included { place } else { "after {place}" }
-  "{opening} {through(closing else return "{place} block", "block then ")}"
+fn as_rest_of_block(document: Document, last: ClosingLine, start: Address) -> Text {
+  proved require last.fits(document.text),
+    start.edge.mark.is_in(document.text, start.edge.mark.place)
+
+  closing = addressing.closing_of(document, last)
+  wording.rest_of_block(addressing.without_parameters(document, start), closing)
 }
 
 // The span as a block whose heading is repeated, inside the nearest block whose heading isn't. If
@@ -178,24 +145,8 @@ fn as_scoped_block(document: Document, line: Span, span: Span, closing: Closing?
     top = Span { start: block.start, end: least.start }
     is_matched = patterns.first_from(document.text, rival.pattern, top, top.start) is not none
     step = if is_matched { "body" } else { "block" }
-    return "{block_from(heading.within(span), closing)} in only {scope.notation()} {step}"
+    return "{wording.block(heading.within(span), closing)} in only {scope.notation()} {step}"
   }
 
   none
 }
-
-table ordinal_suffix(tens: Int, units: Int) -> Str {
-  1 | _ => "th"
-  _ | 1 => "st"
-  _ | 2 => "nd"
-  _ | 3 => "rd"
-  _ | _ => "th"
-}
-
-fn ordinal(number: Size) -> Text {
-  claim result.bytes == decimal(number) + spelling.ordinal_suffix(number)
-
-  "{number}{ordinal_suffix(number / 10 % 10, number % 10)}"
-}
-
-expect [1, 2, 3, 4, 11, 21, 112].map(n => ordinal(n)).join(" ") == "1st 2nd 3rd 4th 11th 21st 112th"
