@@ -110,16 +110,6 @@ pub fn without_parameters(document: Document, heading: Address) -> Address {
   Address { pick: :only, edge: Edge { ..heading.edge, mark } }
 }
 
-// The shortest mark for a heading that has just one match in the region.
-pub fn unique_mark(document: Document, line: Span, region: Span) -> Mark? {
-  require line.fits(document.text), not line.is_empty(), region.fits(document.text)
-  proved require document.line(document.line_number_at(line.start)) == line
-
-  claim if result is some(mark) { mark.place == line and mark.is_in(document.text, line) }
-
-  marks.of_heading(document, line).first_where(mark => is_unique(document, mark, region))
-}
-
 // A heading's mark without its parameters, which often change, unless it needs them to be unique
 // in the region.
 pub fn cut_if_unique(document: Document, mark: Mark, region: Span) -> Mark {
@@ -199,7 +189,7 @@ fn landmark_above(document: Document, mark: Mark, region: Span) -> Mark? {
 }
 
 // A blank line is never relied on to be unique, since the next edit may well add another.
-fn is_unique(document: Document, mark: Mark, region: Span) -> Bool {
+pub fn is_unique(document: Document, mark: Mark, region: Span) -> Bool {
   require region.fits(document.text)
 
   claim if result and can_be_found(document, mark, region) {

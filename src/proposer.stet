@@ -8,13 +8,13 @@ import ./document { Document }
 import ./limits { Limits }
 import ./meaning
 import ./parser
-import ./patterns
 import ./resolver
+import ./scoping
 import ./shapes { Block, ClosingLine }
 import ./spans { Span }
 import ./spelling { Outline, Route }
-import ./wording
 import ./syntax { Count, Pick }
+import ./wording
 
 pub fn propose(document: Document, span: Span) -> Text {
   require span.fits(document.text)
@@ -81,8 +81,8 @@ fn as_block(document: Document, block: Block, span: Span, start: Address) -> Lis
   closing = block.closing.map(last => addressing.closing_of(document, last))
   unscoped = wording.block(addressing.without_parameters(document, address).within(span), closing)
   if address.pick is :only { return [unscoped] }
-  scoped = as_scoped_block(document, line, span, closing) else return [unscoped]
-  [scoped, unscoped]
+  scoped = scoping.find(document, line, span) else return [unscoped]
+  [wording.in_scope(wording.block(scoped.heading.within(span), closing), scoped.scope), unscoped]
 }
 
 fn as_body(document: Document, block: Block, span: Span) -> Text {
@@ -107,46 +107,4 @@ fn as_rest_of_block(document: Document, last: ClosingLine, start: Address) -> Te
 
   closing = addressing.closing_of(document, last)
   wording.rest_of_block(addressing.without_parameters(document, start), closing)
-}
-
-// The span as a block whose heading is repeated, inside the nearest block whose heading isn't. If
-// its matches were counted instead, the next would be quoted once this block is removed.
-fn as_scoped_block(document: Document, line: Span, span: Span, closing: Closing?) -> Text? {
-  require span.fits(document.text), line.fits(document.text)
-  proved require document.line(document.line_number_at(line.start)) == line
-
-  number = document.line_number_at(line.start)
-  whole_text = Span { start: 0, end: document.text.size }
-  if addressing.unique_mark(document, line, whole_text) is not none { return none }
-
-  for above in blocks.headings_above(document, number) {
-    outer = addressing.unique_mark(document, above, whole_text) else continue
-    block = blocks.whole(document, above) catch _ { continue }
-    if not block.holds(span) { continue }
-
-    // The body won't do as the scope of a block that's among a heading's wrapped parameters.
-    body = blocks.body(document, above) catch _ { continue }
-    least = if body.holds(span) { body } else { block }
-
-    // If it's repeated here, a block that's further out has all of these matches too.
-    inner = try (addressing.unique_mark(document, line, block)
-      else addressing.unique_mark(document, line, least))
-
-    // A cut mustn't match wrapped parameters, which are the body if nothing is left under the `)`.
-    rest = if body.holds(span) { Span { start: above.end, end: block.end } } else { block }
-    mark = addressing.cut_if_unique(document, inner, rest)
-    heading = Address { pick: :only, edge: Edge { mark, is_included: true } }
-
-    // The body leaves out a heading such as `dry_run:`, which `run:` would match too. If its
-    // parameters are free to change, then `fn f(b)` may come to match `pub fn f(a)`.
-    scope = addressing.cut_if_unique(document, outer, whole_text)
-    is_cut = scope.stops_at_parameters(document.text)
-    rival = if is_cut { mark.without_parameters(document.text) else mark } else { mark }
-    top = Span { start: block.start, end: least.start }
-    is_matched = patterns.first_from(document.text, rival.pattern, top, top.start) is not none
-    step = if is_matched { "body" } else { "block" }
-    return "{wording.block(heading.within(span), closing)} in only {scope.notation()} {step}"
-  }
-
-  none
 }

@@ -2,6 +2,7 @@
 
 import ./addressing { Address, Closing }
 import ./literals
+import ./scoping { Scope }
 import ./spelling
 
 pub fn place(address: Address) -> Text {
@@ -38,6 +39,10 @@ pub fn rest_of_block(start: Address, closing: Closing) -> Text {
 pub fn body(heading: Address, closing: Closing?) -> Text {
   lines = "{place(heading)} body"
   if closing is some(bracket) { "{lines} {through(bracket, "")}" } else { lines }
+}
+
+pub fn in_scope(selector: Str, scope: Scope) -> Text {
+  "{selector} in only {scope.mark.notation()} {if scope.is_body { "body" } else { "block" }}"
 }
 
 fn opening(start: Address) -> Text {
