@@ -90,7 +90,7 @@ pub fn end_of(document: Document, span: Span, floor: Size) -> Address {
 
 // The comments between a block and its closing bracket may have that bracket in them too.
 pub fn closing_of(document: Document, line: shapes.ClosingLine) -> Closing {
-  proved require line.fits(document.text)
+  proved require line.fits(document)
 
   edge = Edge { mark: marks.of_part(document, line.bracket), is_included: true }
   below = Span { start: line.block_end, end: document.text.size }
@@ -114,7 +114,7 @@ pub fn without_parameters(document: Document, heading: Address) -> Address {
 // in the region.
 pub fn cut_if_unique(document: Document, mark: Mark, region: Span) -> Mark {
   require region.fits(document.text)
-  proved require mark.is_in(document.text, mark.place)
+  proved require mark.fits(document.text)
 
   // A cut never loses the heading's line, or makes its search ambiguous.
   claim result.place == mark.place and result.is_in(document.text, mark.place)

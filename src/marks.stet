@@ -18,6 +18,8 @@ pub spec fn Mark.is_in(self, text: Str, room: Span) -> Bool {
     and @found.end <= @place.end <= room.end
 }
 
+pub spec fn Mark.fits(self, text: Str) -> Bool { @is_in(text, @place) }
+
 // Whether `found` really is a match, and `place` is where it leads.
 pub spec fn Mark.is_true(self, document: Document) -> Bool {
   patterns.is_match(document.text, @pattern, Span { start: 0, end: document.text.size }, @found)
@@ -66,7 +68,7 @@ spec fn opens_parameters(words: [u8], at: Int) -> Bool {
 // line's first word doesn't count, since what tells `pub(crate) fn f` or `test('adds'` from others
 // comes after it.
 pub fn Mark.without_parameters(self, text: Str) -> Mark? {
-  proved require @is_in(text, @place)
+  proved require @fits(text)
 
   // It looks at the line's first 200 bytes, or at the literal if that's longer.
   spec words = text.bytes[@found.start..max(@found.end, min(@found.start + 200, @place.end))]
@@ -102,7 +104,7 @@ pub fn Mark.without_parameters(self, text: Str) -> Mark? {
 
 // Whether a mark ends there already.
 pub fn Mark.stops_at_parameters(self, text: Str) -> Bool {
-  proved require @is_in(text, @place)
+  proved require @fits(text)
 
   @without_parameters(text) == self
 }

@@ -74,7 +74,7 @@ fn candidates(document: Document, span: Span) -> List<Text> {
 // A whole block, inside a scope if it has one, and then without. `start` is the span's own.
 fn as_block(document: Document, block: Block, span: Span, start: Address) -> List<Text> {
   proved require block.fits(document), span.fits(document.text)
-  proved require start.edge.mark.is_in(document.text, start.edge.mark.place)
+  proved require start.edge.mark.fits(document.text)
 
   line = block.first_line
   address = if line.start == span.start { start } else { addressing.start_of(document, line) }
@@ -102,8 +102,7 @@ fn as_body(document: Document, block: Block, span: Span) -> Text {
 }
 
 fn as_rest_of_block(document: Document, last: ClosingLine, start: Address) -> Text {
-  proved require last.fits(document.text),
-    start.edge.mark.is_in(document.text, start.edge.mark.place)
+  proved require last.fits(document), start.edge.mark.fits(document.text)
 
   closing = addressing.closing_of(document, last)
   wording.rest_of_block(addressing.without_parameters(document, start), closing)

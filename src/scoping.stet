@@ -19,7 +19,7 @@ pub data Scoped { heading: Address, scope: Scope }
 data Outer { mark: Mark, block: Span, body: Span? }
 
 spec fn Outer.fits(self, text: Str) -> Bool {
-  @mark.is_in(text, @mark.place)
+  @mark.fits(text)
     and @block.fits(text)
     and @mark.place.end <= @block.end
     and if @body is some(body) { body.fits(text) and @block.holds(body) }
@@ -66,7 +66,7 @@ fn mark_inside(document: Document, line: Span, outer: Outer) -> Mark? {
   proved require outer.fits(document.text)
   proved require document.line(document.line_number_at(line.start)) == line
 
-  claim if result is some(mark) { mark.is_in(document.text, mark.place) }
+  claim if result is some(mark) { mark.fits(document.text) }
 
   in_block = unique_mark(document, line, outer.block)
   body = outer.body else return cut_if_unique(document, try in_block, outer.block)
@@ -80,7 +80,7 @@ fn mark_inside(document: Document, line: Span, outer: Outer) -> Mark? {
 // `run:` does in `dry_run:`.
 fn needs_body(text: Str, outer: Outer, outer_mark: Mark, inner_mark: Mark) -> Bool {
   proved require outer.fits(text)
-  proved require outer_mark.is_in(text, outer_mark.place), inner_mark.is_in(text, inner_mark.place)
+  proved require outer_mark.fits(text), inner_mark.fits(text)
 
   body = outer.body else return false
   heading = Span { start: outer.block.start, end: body.start }

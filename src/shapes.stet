@@ -31,13 +31,14 @@ pub data ClosingLine { block_end: Size, bracket: Span, left_out: Str }
 pub spec fn Block.fits(self, document: Document) -> Bool {
   @first_line.fits(document.text)
     and document.line(document.line_number_at(@first_line.start)) == @first_line
-    and if @closing is some(closing) { closing.fits(document.text) }
+    and if @closing is some(closing) { closing.fits(document) }
 }
 
-pub spec fn ClosingLine.fits(self, text: Str) -> Bool {
-  text.is_boundary(@block_end)
-    and @bracket.fits(text)
-    and @block_end <= @bracket.start < @bracket.end
+pub spec fn ClosingLine.fits(self, document: Document) -> Bool {
+  document.text.is_boundary(@block_end)
+    and @bracket.fits(document.text)
+    and not @bracket.is_empty()
+    and @block_end <= document.lines_around(@bracket).start
 }
 
 // A span's shape, if it has one.
@@ -45,7 +46,7 @@ pub fn of(document: Document, span: Span) -> Shape? {
   require span.fits(document.text)
 
   claim if result is some(:block(block) | :body(block)) { block.fits(document) }
-  claim if result is some(:rest_of_block(closing)) { closing.fits(document.text) }
+  claim if result is some(:rest_of_block(closing)) { closing.fits(document) }
 
   number = document.line_number_at(span.start)
   line = try document.line(number)
@@ -99,8 +100,7 @@ fn block_ending_at(document: Document, first_line: Span, block_end: Size, span: 
   require document.text.is_boundary(block_end)
 
   claim if result is some(block) {
-    block.first_line == first_line
-      and if block.closing is some(closing) { closing.fits(document.text) }
+    block.first_line == first_line and if block.closing is some(closing) { closing.fits(document) }
   }
 
   if span.end == block_end { return Block { first_line, closing: none } }
