@@ -98,29 +98,30 @@ pub fn closing_of(document: Document, line: shapes.ClosingLine) -> Closing {
   Closing { bracket, left_out: line.left_out }
 }
 
-// A heading's address without its parameters, if that's unique in the whole text.
-pub fn without_parameters(document: Document, heading: Address) -> Address {
-  spec line = heading.edge.mark.place
-  proved require heading.edge.mark.is_in(document.text, line)
+// The address of a heading's first line, which ends at its parameters if that's unique in the whole
+// text.
+pub fn for_heading(document: Document, address: Address) -> Address {
+  spec line = address.edge.mark.place
+  proved require address.edge.mark.is_in(document.text, line)
 
   claim result.edge.mark.place == line and result.edge.mark.is_in(document.text, line)
 
-  mark = cut_if_unique(document, heading.edge.mark, Span { start: 0, end: document.text.size })
-  if mark == heading.edge.mark { return heading }
-  Address { pick: :only, edge: Edge { ..heading.edge, mark } }
+  mark = cut_if_unique(document, address.edge.mark, Span { start: 0, end: document.text.size })
+  if mark == address.edge.mark { return address }
+  Address { pick: :only, edge: Edge { ..address.edge, mark } }
 }
 
-// A heading's mark without its parameters, which often change, unless it needs them to be unique
-// in the region.
+// A line's mark up to its parameters, which often change, unless it needs them to be unique in the
+// region.
 pub fn cut_if_unique(document: Document, mark: Mark, region: Span) -> Mark {
   require region.fits(document.text)
   proved require mark.fits(document.text)
 
-  // A cut never loses the heading's line, or makes its search ambiguous.
+  // A cut never loses the mark's line, or makes its search ambiguous.
   claim result.place == mark.place and result.is_in(document.text, mark.place)
   claim result == mark or patterns.total(document.text, result.pattern, region) == 1
 
-  cut = mark.without_parameters(document.text) else return mark
+  cut = mark.up_to_parameters(document.text) else return mark
   if is_unique(document, cut, region) { cut } else { mark }
 }
 

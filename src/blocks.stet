@@ -38,23 +38,23 @@ pub fn body(document: Document, place: Span) -> Span {
   block.body
 }
 
-// The lines that may head a block around a line, the nearest first. Each is indented less than all
-// the lines from there down to that one.
-pub fn headings_above(document: Document, number: Int) -> List<Span> {
+// The first lines of the blocks that may be around a line, the nearest first. Each is indented less
+// than all the lines from the end of its heading down to that one.
+pub fn outer_first_lines(document: Document, number: Int) -> List<Span> {
   require 1 <= number <= document.line_count()
 
   claim every line in result { document.line(document.line_number_at(line.start)) == line }
 
-  var headings = List<Span>(), depth = indentation(document, number)?.size else 0
+  var lines = List<Span>(), depth = indentation(document, number)?.size else 0
   for above in reverse 1..number {
     if depth == 0 { break }
     if indentation(document, above) is some(outer) and outer.size < depth {
-      headings.push(first_of_heading(document, above))
+      lines.push(first_of_heading(document, above))
       depth = outer.size
     }
   }
 
-  headings
+  lines
 }
 
 // The first line of the heading that a line continues, or else that line itself.
@@ -98,26 +98,26 @@ fn find(document: Document, place: Span) -> Block {
     document.line(heading_line) else fail Reason.no_such_line(heading_line, document.line_count())
 
   outer = indentation(document, heading_line) else fail Reason.blank_heading(heading_line)
-  heading = if place.is_empty() { first } else { document.lines_around(place) }
+  top = if place.is_empty() { first } else { document.lines_around(place) }
 
   // Blank lines only join the block when a line of it follows them.
-  var end = heading.end, body_start = heading.end
-  below = document.line_number_at(heading.end)
+  var end = top.end, body_start = top.end
+  below = document.line_number_at(top.end)
   for number in below..document.line_count() + 1 {
     invariant meaning.first_outside(document, outer, below)
       == meaning.first_outside(document, outer, number)
-    invariant heading.end <= body_start <= end
+    invariant top.end <= body_start <= end
     invariant every above in below..number { meaning.lines_up(document, outer, above) }
     invariant if meaning.filled_lines(document, below, number).last() is some(last) {
       meaning.numbered_line(document, last)?.end == end
     } else {
-      end == heading.end
+      end == top.end
     }
 
     invariant if meaning.continuing_lines(document, outer, below, number).last() is some(last) {
       meaning.numbered_line(document, last)?.end == body_start
     } else {
-      body_start == heading.end
+      body_start == top.end
     }
 
     line = document.line(number) else panic("the line was counted")
@@ -132,7 +132,7 @@ fn find(document: Document, place: Span) -> Block {
     end = line.end
   }
 
-  Block { whole: Span { start: heading.start, end }, body: Span { start: body_start, end } }
+  Block { whole: Span { start: top.start, end }, body: Span { start: body_start, end } }
 }
 
 // Whether a line has a heading's own indentation, begins with `)`, and has lines indented under it.

@@ -35,10 +35,12 @@ pub spec fn Mark.search(self, pick: Pick) -> Search {
 // These are the sizes in bytes that are tried.
 const widths: List<Width> = [40, 200]
 
-// A width has room for any character.
-pub type Width = Size where it >= 4
+// A width has room for any character, and the largest has this many bytes in UTF-8.
+const min_width = 4
 
-// How many bytes of a heading are looked at for the `(` of its parameters.
+pub type Width = Size where it >= min_width
+
+// How many bytes of a heading's first line are looked at for the `(` of its parameters.
 const parameters_reach = 200
 
 const padding = ascii_set(" \t\r\n")
@@ -67,7 +69,7 @@ spec fn opens_parameters(words: [u8], at: Int) -> Bool {
 // A line's mark, cut or made longer to end just after the first `(` that follows a name. One in the
 // line's first word doesn't count, since what tells `pub(crate) fn f` or `test('adds'` from others
 // comes after it.
-pub fn Mark.without_parameters(self, text: Str) -> Mark? {
+pub fn Mark.up_to_parameters(self, text: Str) -> Mark? {
   proved require @fits(text)
 
   // It looks at the line's first 200 bytes, or at the literal if that's longer.
@@ -106,7 +108,7 @@ pub fn Mark.without_parameters(self, text: Str) -> Mark? {
 pub fn Mark.stops_at_parameters(self, text: Str) -> Bool {
   proved require @fits(text)
 
-  @without_parameters(text) == self
+  @up_to_parameters(text) == self
 }
 
 // Marks whose places start where `room` does, and stay inside it. Only an empty room has none.
@@ -176,11 +178,11 @@ pub fn of_line(document: Document, line: Span, sizes: [Width] = widths) -> List<
 }
 
 // The same, and then one that has all of the line's words, however long they are.
-pub fn of_heading(document: Document, line: Span) -> List<Mark> {
+pub fn of_line_in_full(document: Document, line: Span) -> List<Mark> {
   require line.fits(document.text), not line.is_empty()
   proved require document.line(document.line_number_at(line.start)) == line
 
-  of_line(document, line, widths + [max(line.end - line.start, 4)])
+  of_line(document, line, widths + [max(line.end - line.start, min_width)])
 }
 
 // A mark that names a line by some of its text.
@@ -212,9 +214,7 @@ fn of_text(text: Str, span: Span) -> Mark {
 }
 
 // The start of a text, cut between words if that keeps at least half of the width.
-fn head(text: Str, width: Int) -> Str {
-  require width >= 4
-
+fn head(text: Str, width: Width) -> Str {
   claim text.is_boundary(result.size) and result.is_empty() == text.is_empty()
 
   if text.size <= width { return text }
@@ -224,9 +224,7 @@ fn head(text: Str, width: Int) -> Str {
 }
 
 // The end of a text, cut in the same way, and without indentation unless that's all there is.
-fn tail(text: Str, width: Int) -> Str {
-  require width >= 4
-
+fn tail(text: Str, width: Width) -> Str {
   claim text.is_boundary(text.size - result.size) and result.is_empty() == text.is_empty()
 
   end = last_bytes(text, width)
@@ -238,9 +236,7 @@ fn tail(text: Str, width: Int) -> Str {
 }
 
 // This is `Str.last_bytes`, whose own claims don't say that it keeps anything.
-fn last_bytes(text: Str, width: Int) -> Str {
-  require width >= 4
-
+fn last_bytes(text: Str, width: Width) -> Str {
   claim text.is_boundary(text.size - result.size) and result.is_empty() == text.is_empty()
 
   spec last_char = text.first_bytes(text.size - 1).size

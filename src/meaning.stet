@@ -360,8 +360,8 @@ pub spec fn lines_up(document: Document, outer: [u8], number: Int) -> Bool {
   if indentation(document, number) is some(inner) { inner.starts_with(outer) }
 }
 
-// The lines that a place touches, or for an empty one the line that it's in.
-pub spec fn heading(document: Document, place: Span) -> Span? {
+// The lines that begin a heading: those that a place touches, or the one that an empty place is in.
+pub spec fn top_lines(document: Document, place: Span) -> Span? {
   require place.fits(document.text)
 
   if not place.is_empty() { return document.lines_around(place) }
@@ -383,7 +383,7 @@ pub spec fn block(document: Document, place: Span) -> Span? {
 
   claim if result is some(whole) { whole.fits(document.text) }
 
-  top = try heading(document, place)
+  top = try top_lines(document, place)
   outer = try indentation(document, document.line_number_at(place.start))
   first = document.line_number_at(top.end)
   stop = first_outside(document, outer, first)
@@ -405,7 +405,7 @@ pub spec fn continuing_lines(document: Document, outer: [u8], low: Int, high: In
 pub spec fn heading_end(document: Document, place: Span) -> Size? {
   require place.fits(document.text)
 
-  top = try heading(document, place)
+  top = try top_lines(document, place)
   outer = try indentation(document, document.line_number_at(place.start))
   first = document.line_number_at(top.end)
   stop = first_outside(document, outer, first)

@@ -79,25 +79,25 @@ fn as_block(document: Document, block: Block, span: Span, start: Address) -> Lis
   line = block.first_line
   address = if line.start == span.start { start } else { addressing.start_of(document, line) }
   closing = block.closing.map(last => addressing.closing_of(document, last))
-  unscoped = wording.block(addressing.without_parameters(document, address).within(span), closing)
+  unscoped = wording.block(addressing.for_heading(document, address).within(span), closing)
   if address.pick is :only { return [unscoped] }
   scoped = scoping.find(document, line, span) else return [unscoped]
-  [wording.in_scope(wording.block(scoped.heading.within(span), closing), scoped.scope), unscoped]
+  [wording.in_scope(wording.block(scoped.first_line.within(span), closing), scoped.scope), unscoped]
 }
 
 fn as_body(document: Document, block: Block, span: Span) -> Text {
   proved require block.fits(document)
 
   line = block.first_line
-  heading = addressing.without_parameters(document, addressing.start_of(document, line))
-  last = block.closing else return wording.body(heading, none)
+  address = addressing.for_heading(document, addressing.start_of(document, line))
+  last = block.closing else return wording.body(address, none)
   closing = addressing.closing_of(document, last)
 
   // To begin after the heading's first line would take in the rest, if it's wrapped now or later.
-  if line.end < span.start or heading.edge.mark.stops_at_parameters(document.text) {
-    wording.body(heading, closing)
+  if line.end < span.start or address.edge.mark.stops_at_parameters(document.text) {
+    wording.body(address, closing)
   } else {
-    wording.rest_of_block(heading.left_out(), closing)
+    wording.rest_of_block(address.left_out(), closing)
   }
 }
 
@@ -105,5 +105,5 @@ fn as_rest_of_block(document: Document, last: ClosingLine, start: Address) -> Te
   proved require last.fits(document), start.edge.mark.fits(document.text)
 
   closing = addressing.closing_of(document, last)
-  wording.rest_of_block(addressing.without_parameters(document, start), closing)
+  wording.rest_of_block(addressing.for_heading(document, start), closing)
 }

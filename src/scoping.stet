@@ -11,8 +11,8 @@ import ./spans { Span }
 // The block or the body that's under a unique mark.
 pub data Scope { mark: Mark, is_body: Bool }
 
-// A heading's address inside a scope.
-pub data Scoped { heading: Address, scope: Scope }
+// The address of a block's first line, inside a scope.
+pub data Scoped { first_line: Address, scope: Scope }
 
 // A block around the picked one, with a unique mark for its first line. `body` is none if the pick
 // is among its wrapped parameters.
@@ -39,7 +39,7 @@ pub fn find(document: Document, first_line: Span, picked: Span) -> Scoped? {
   outer_mark = cut_if_unique(document, outer.mark, whole_text)
   is_body = needs_body(document.text, outer, outer_mark, inner_mark)
   Scoped {
-    heading: Address { pick: :only, edge: Edge { mark: inner_mark, is_included: true } },
+    first_line: Address { pick: :only, edge: Edge { mark: inner_mark, is_included: true } },
     scope: Scope { mark: outer_mark, is_body },
   }
 }
@@ -50,7 +50,7 @@ fn nearest_outer(document: Document, first_line: Span, picked: Span) -> Outer? {
 
   claim if result is some(outer) { outer.fits(document.text) }
 
-  for line in blocks.headings_above(document, document.line_number_at(first_line.start)) {
+  for line in blocks.outer_first_lines(document, document.line_number_at(first_line.start)) {
     mark = unique_mark(document, line, Span { start: 0, end: document.text.size }) else continue
     block = blocks.whole(document, line) catch _ { continue }
     if not block.holds(picked) { continue }
@@ -87,7 +87,7 @@ fn needs_body(text: Str, outer: Outer, outer_mark: Mark, inner_mark: Mark) -> Bo
 
   // If the heading's parameters are free to change, `fn f(b)` may come to match `pub fn f(a)`.
   sought = if outer_mark.stops_at_parameters(text) {
-    inner_mark.without_parameters(text) else inner_mark
+    inner_mark.up_to_parameters(text) else inner_mark
   } else {
     inner_mark
   }
@@ -95,12 +95,13 @@ fn needs_body(text: Str, outer: Outer, outer_mark: Mark, inner_mark: Mark) -> Bo
   patterns.first_from(text, sought.pattern, heading, heading.start) is not none
 }
 
-// The shortest mark for a heading that has just one match in the region.
+// The shortest mark for a line that has just one match in the region.
 fn unique_mark(document: Document, line: Span, region: Span) -> Mark? {
   require line.fits(document.text), not line.is_empty(), region.fits(document.text)
   proved require document.line(document.line_number_at(line.start)) == line
 
   claim if result is some(mark) { mark.place == line and mark.is_in(document.text, line) }
 
-  marks.of_heading(document, line).first_where(mark => addressing.is_unique(document, mark, region))
+  marks.of_line_in_full(document, line)
+    .first_where(mark => addressing.is_unique(document, mark, region))
 }

@@ -27,8 +27,12 @@ pub fn paragraph(start: Address) -> Text { "{opening(start)} until blank line" }
 
 pub fn last_paragraph(start: Address) -> Text { "{paragraph(start)} or end" }
 
-pub fn block(heading: Address, closing: Closing?) -> Text {
-  if closing is some(bracket) { rest_of_block(heading, bracket) } else { "{place(heading)} block" }
+pub fn block(first_line: Address, closing: Closing?) -> Text {
+  if closing is some(bracket) {
+    rest_of_block(first_line, bracket)
+  } else {
+    "{place(first_line)} block"
+  }
 }
 
 // From an address in a heading, through its block's closing bracket.
@@ -36,8 +40,8 @@ pub fn rest_of_block(start: Address, closing: Closing) -> Text {
   "{opening(start)} {through(closing, "block then ")}"
 }
 
-pub fn body(heading: Address, closing: Closing?) -> Text {
-  lines = "{place(heading)} body"
+pub fn body(first_line: Address, closing: Closing?) -> Text {
+  lines = "{place(first_line)} body"
   if closing is some(bracket) { "{lines} {through(bracket, "")}" } else { lines }
 }
 
