@@ -4,7 +4,8 @@ part proofs/literals
 
 import scan { Scanner }
 import ./patterns { Literal }
-import ./spelling { continues, is_next, is_past, is_plain, of_literal }
+import ./scanning { continues, is_next, is_past, is_plain }
+import ./spelling { of_literal }
 
 const hex_digits = ascii_set("0123456789abcdefABCDEF")
 

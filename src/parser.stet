@@ -9,9 +9,9 @@ part proofs/parser
 
 import scan { Scanner }
 import ./literals
+import ./scanning { continues, is_next, is_past, is_plain, position, token_at }
 import ./spelling {
-  Outline, Route, continues, is_next, is_past, is_plain, of_closing, of_move, of_opening,
-  of_outline, of_pick, of_route, of_search, position, token_at,
+  Outline, Route, of_closing, of_move, of_opening, of_outline, of_pick, of_route, of_search,
 }
 import ./syntax {
   Bound, Count, Direction, Excerpt, Move, Operation, Part, Pick, Range, Search, Step,

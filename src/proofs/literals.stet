@@ -16,7 +16,7 @@ spec fn is_reading(before: Scanner, quote: u8, text: [u8], input: Scanner) -> Bo
 spec fn beyond(before: Scanner, literal: [u8]) -> [u8] {
   require is_next(before, of_literal(literal))
 
-  before.text.bytes[spelling.position(before) + of_literal(literal).size..]
+  before.text.bytes[scanning.position(before) + of_literal(literal).size..]
 }
 
 // Whether `done` begins a literal, and `unread` spells the rest of it and then has `after`.
@@ -43,7 +43,7 @@ spec fn goes_on(literal: [u8], done: [u8], unread: [u8], after: [u8]) -> Bool {
 
 proof fn begin_reading(before: Scanner, quote: u8, input: Scanner) {
   require if is_plain(before) {
-    before.text.bytes[spelling.position(before)..] == [quote] + input.rest.bytes
+    before.text.bytes[scanning.position(before)..] == [quote] + input.rest.bytes
   }
 
   claim is_reading(before, quote, [], input)
