@@ -1,6 +1,6 @@
 // What a parsed selector names, written plainly for claims to use. None of it is ever run.
-// It shares only the document's lines and the patterns' matches with the code, and those have
-// claims of their own.
+// It shares the document's lines and the patterns' matches with the code, and those have claims of
+// their own. Otherwise it shares only the types, and the small methods of Span and Limits.
 
 import ./document { Document }
 import ./limits { Limits }
@@ -58,9 +58,15 @@ pub spec fn is_selection(document: Document, parts: [Part], spans: [Span]) -> Bo
 // What a part's range names in its scope, or none if any of them misses.
 pub spec fn spans_of(document: Document, part: Part) -> [Span]? {
   scope = try scope_of(document, part.scopes)
-  search = part.range.repeated_search() else return [try span_of(document, part.range, scope)]
+  search = repeated_search(part.range) else return [try span_of(document, part.range, scope)]
   total = patterns.total(document.text, search.pattern, scope)
   if total == 0 { none } else { numbered_spans(document, part.range, scope, total) }
+}
+
+// The search that a range's `every` is on.
+pub spec fn repeated_search(range: Range) -> Search? {
+  [Step { move: :search(search), .. }, ..] = range.start.steps else return none
+  if range.is_every { search } else { none }
 }
 
 // What a range names for the 1st match of the search that begins it, the 2nd, and so on to `count`.
@@ -79,7 +85,7 @@ pub spec fn numbered_spans(document: Document, range: Range, scope: Span, count:
 
 // The same range, with a number in place of its `every`.
 pub spec fn numbered(range: Range, number: Count) -> Range {
-  search = range.repeated_search() else return range
+  search = repeated_search(range) else return range
   move = Move.search(Search { ..search, pick: :nth(number), direction: :next })
   steps = range.start.steps.with_item_at(0, Step { ..range.start.steps[0], move })
   Range { ..range, start: Bound { ..range.start, steps }, is_every: false }
@@ -492,7 +498,7 @@ pub proof fn numbered_starts_at_match(
   found: Span,
   number: Int,
 ) {
-  require scope.fits(document.text), range.repeated_search() == search
+  require scope.fits(document.text), repeated_search(range) == search
   require patterns.is_match(document.text, search.pattern, scope, found)
   require number
     == patterns.count(document.text, search.pattern, scope, scope.start, found.start) + 1

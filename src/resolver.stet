@@ -120,7 +120,7 @@ fn resolve_part(document: Document, part: Part) -> List<Span> {
 // Joins what a range gives from each match of the search that begins it.
 fn resolve_every(document: Document, range: Range, search: Search, scope: Span) -> List<Span> {
   require scope.fits(document.text)
-  proved require range.repeated_search() == search
+  proved require meaning.repeated_search(range) == search
 
   claim if succeeds {
     result.size > 0 and are_apart(result) and every span in result { span.fits(document.text) }

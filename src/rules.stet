@@ -17,7 +17,7 @@ import ./syntax { Move, Part, Range, Search, Step }
 pub spec fn are_kept_by_part(document: Document, part: Part) -> Bool {
   scope = scope_of(document, part.scopes) else return false
   if not are_kept_by_scopes(document, part.scopes) { return false }
-  search = part.range.repeated_search() else return are_kept(document, part.range, scope)
+  search = meaning.repeated_search(part.range) else return are_kept(document, part.range, scope)
   every number in 1..=patterns.total(document.text, search.pattern, scope) {
     are_kept(document, meaning.numbered(part.range, number), scope)
   }

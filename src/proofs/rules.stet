@@ -9,7 +9,7 @@ proof fn hold_of_part(document: Document, part: Part) {
 
   hold_of_scopes(document, part.scopes)
   if scope_of(document, part.scopes) is some(scope) {
-    if part.range.repeated_search() is some(search) {
+    if meaning.repeated_search(part.range) is some(search) {
       total = patterns.total(document.text, search.pattern, scope)
       prove every number in 1..=total {
         are_kept(document, meaning.numbered(part.range, number), scope)
@@ -186,7 +186,7 @@ pub proof fn selection_skips_no_match(document: Document, parts: [Part], spans: 
 
   if scope_of(document, part.scopes) is some(scope)
       and meaning.spans_of(document, part) is some(named)
-      and part.range.repeated_search() is some(search)
+      and meaning.repeated_search(part.range) is some(search)
       and part.range.start.steps.size == 1
       and part.range.end is none {
     prove every at in scope.start..scope.end {
@@ -207,7 +207,7 @@ proof fn match_is_covered(
 ) {
   spec text = document.text
 
-  require scope.fits(text), range.repeated_search() == search
+  require scope.fits(text), meaning.repeated_search(range) == search
   require range.start.steps.size == 1, range.end is none
   require patterns.matches_at(text, search.pattern, scope, at)
 
