@@ -5,27 +5,29 @@ import ./document { Document, begins_line, is_line }
 import ./limits { Limits }
 import ./meaning
 import ./misses { Reason }
-import ./patterns { TooFew }
-import ./searches
+import ./searches { Excused }
 import ./spans { Span }
 import ./syntax { Count, Move }
 
-// Moves on from a place, to another in the scope.
-pub fn make(document: Document, move: Move, place: Span, limits: Limits) -> Span {
+// Moves on from a place, to another in the scope. With `or_end`, a search that has too few matches
+// fails with Excused, and not with a Reason.
+pub fn make(document: Document, move: Move, place: Span, limits: Limits, or_end: Bool) -> Span {
   require limits.allow(document.text, place)
 
   claim if succeeds { limits.allow(document.text, result) }
   claim meaning.destination(document, move, place, limits)
     == if succeeds { some(result) } else { none }
-  claim fails TooFew
-    == (move is :search(search) and meaning.runs_out(document.text, search, place, limits))
+  claim fails Excused
+    == (or_end
+      and move is :search(search)
+      and meaning.runs_out(document.text, search, place, limits))
 
   // An empty scope has no lines to count. If the text is empty too, the miss says that instead.
   if move is :line(_) | :last_line and limits.scope.is_empty() and not document.text.is_empty() {
     fail outside(document, limits.scope)
   }
 
-  reached = reach(document, move, place, limits)
+  reached = reach(document, move, place, limits, or_end)
   if not limits.scope.holds(reached) { fail outside(document, limits.scope) }
   reached
 }
@@ -37,13 +39,15 @@ pub fn outside(document: Document, scope: Span) -> Reason {
 }
 
 // Where a move leads, which may be outside the scope.
-fn reach(document: Document, move: Move, place: Span, limits: Limits) -> Span {
+fn reach(document: Document, move: Move, place: Span, limits: Limits, or_end: Bool) -> Span {
   require limits.allow(document.text, place)
 
   claim if succeeds { result.fits(document.text) }
   claim meaning.reached(document, move, place, limits) == if succeeds { some(result) } else { none }
-  claim fails TooFew
-    == (move is :search(search) and meaning.runs_out(document.text, search, place, limits))
+  claim fails Excused
+    == (or_end
+      and move is :search(search)
+      and meaning.runs_out(document.text, search, place, limits))
 
   // A step that counts lines gets the very line that it counted to, or else misses.
   claim if line_asked_for(document, move, place, limits.scope) is some(number) {
@@ -92,7 +96,7 @@ fn reach(document: Document, move: Move, place: Span, limits: Limits) -> Span {
     :lines_before(count) => line(document, document.line_number_at(place.start) - count)
     :chars_after(count) => char_after(document.text, place.end, count)
     :chars_before(count) => char_before(document.text, place.start, count)
-    :search(search) => searches.run(document, search, place, limits)
+    :search(search) => searches.run(document, search, place, limits, or_end)
     :block => blocks.whole(document, place)
     :body => blocks.body(document, place)
   }

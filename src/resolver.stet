@@ -5,8 +5,8 @@ import ./limits { Limits }
 import ./meaning
 import ./misses { Miss, Reason, miss }
 import ./moves
-import ./patterns { TooFew }
-import ./searches
+import ./patterns
+import ./searches { Excused }
 import ./span_lists { are_apart, covers, is_join_of }
 import ./spans { Span }
 import ./syntax { Part, Range, Search, Step }
@@ -160,7 +160,7 @@ fn resolve_every(document: Document, range: Range, search: Search, scope: Span) 
   if joined.is_empty() {
     fail miss(
       range.start.steps[0].written,
-      :not_found(searches.hint(document, search.pattern, scope)),
+      searches.ran_out(document, search.pattern, scope, found: 0),
     )
   }
 
@@ -287,15 +287,11 @@ fn locate(
   for index, step in steps {
     invariant meaning.place_of(document, steps[..index], origin, limits) == place
 
-    place = moves.make(document, step.move, place, limits) catch problem {
+    place = moves.make(document, step.move, place, limits, or_end) catch problem {
       proof meaning.first_miss_decides(document, steps, index + 1, origin, limits)
       match problem {
         Reason(reason) => fail miss(step.written, reason)
-        TooFew(few) => {
-          if or_end { return Span.at(limits.scope.end) }
-          :search(search) = step.move else panic("only a search has matches")
-          fail miss(step.written, searches.explain(document, few, search, place, limits))
-        }
+        Excused(_) => return Span.at(limits.scope.end)
       }
     }
   }

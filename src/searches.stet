@@ -8,8 +8,11 @@ import ./patterns { Ambiguous, Pattern, TooFew }
 import ./spans { Span }
 import ./syntax { Direction, Search }
 
+// A search had too few matches, and `or end` excuses that.
+pub data Excused {}
+
 // Searches from a place. Nothing beyond the limits is looked at, whichever way the search goes.
-pub fn run(document: Document, search: Search, place: Span, limits: Limits) -> Span {
+pub fn run(document: Document, search: Search, place: Span, limits: Limits, or_end: Bool) -> Span {
   require limits.allow(document.text, place)
 
   claim if succeeds { result.fits(document.text) and result.end > limits.floor }
@@ -24,33 +27,28 @@ pub fn run(document: Document, search: Search, place: Span, limits: Limits) -> S
   // It leads to the match that was asked for, counted from the end that was asked for.
   claim meaning.found(document, search, place, limits) == if succeeds { some(result) } else { none }
 
-  // `or end` goes by this failure, which is only explained if it isn't excused.
-  claim fails TooFew == meaning.runs_out(document.text, search, place, limits)
+  claim fails Excused == (or_end and meaning.runs_out(document.text, search, place, limits))
 
   region = region_of(document.text, search.direction, place, limits)
-  found = pick(document.text, search, region) catch Ambiguous(two) {
-    fail Reason.not_unique(
-      document.line_number_at(two.first.start),
-      document.line_number_at(two.second.start),
-    )
+  found = pick(document.text, search, region) catch problem {
+    match problem {
+      TooFew(_) if or_end => fail Excused {}
+      TooFew(few) => fail ran_out(document, search.pattern, region, few.found)
+      Ambiguous(two) => fail Reason.not_unique(
+        document.line_number_at(two.first.start),
+        document.line_number_at(two.second.start),
+      )
+    }
   }
 
   place_of_match(document, search, found)
 }
 
-// Why a search from a place had too few matches.
-pub fn explain(
-  document: Document,
-  few: TooFew,
-  search: Search,
-  place: Span,
-  limits: Limits,
-) -> Reason {
-  require limits.allow(document.text, place)
+// Why a search misses, if its region has too few matches.
+pub fn ran_out(document: Document, pattern: Pattern, region: Span, found: Size) -> Reason {
+  require region.fits(document.text)
 
-  if few.found > 0 { return :too_few_matches(few.found) }
-  region = region_of(document.text, search.direction, place, limits)
-  :not_found(hint(document, search.pattern, region))
+  if found > 0 { :too_few_matches(found) } else { :not_found(hint(document, pattern, region)) }
 }
 
 // Where a search leads, once its match is found.
