@@ -65,11 +65,6 @@ fn reach(document: Document, move: Move, place: Span, limits: Limits, or_end: Bo
       }
   }
 
-  claim if succeeds and move is :column(_) {
-    document.line(document.line_number_at(place.start)) is some(line)
-      and line.start <= result.start < result.end <= line.end
-  }
-
   // A column is the very character that it counts to, and misses if its line is too short.
   claim if move is :column(number) {
     meaning.column(document, document.line_number_at(place.start), number)

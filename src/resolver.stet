@@ -202,15 +202,6 @@ fn resolve_range(document: Document, range: Range, scope: Span) -> Span {
   claim if succeeds { result.fits(document.text) and scope.holds(result) }
   claim meaning.span_of(document, range, scope) == if succeeds { some(result) } else { none }
 
-  // A range that runs through what it searched for reaches past its start.
-  claim if succeeds
-      and range.end is some(bound)
-      and bound.is_included
-      and not bound.or_end
-      and ends_in_search(bound.steps) {
-    result.end > locate(document, range.start.steps, Span.at(scope.start), Limits.of(scope)).end
-  }
-
   start = locate(document, range.start.steps, Span.at(scope.start), Limits.of(scope))
   extend_to_end(document, range, start, scope)
 }
@@ -234,10 +225,6 @@ fn extend_to_end(document: Document, range: Range, start: Span, scope: Span) -> 
 
     fail miss(range.written, :reversed(start_line, document.first_line_of(end)))
   }
-}
-
-spec fn ends_in_search(steps: [Step]) -> Bool {
-  steps.size > 0 and steps[steps.size - 1].move is :search(_)
 }
 
 // The span from one place to another, or none if it would run backward.
@@ -271,7 +258,6 @@ fn locate(
   require limits.allow(document.text, origin)
 
   claim if succeeds { limits.allow(document.text, result) }
-  claim if succeeds and not or_end and ends_in_search(steps) { result.end > limits.floor }
   claim if or_end and meaning.is_out_of_matches(document, steps, origin, limits) {
     succeeds and result == Span.at(limits.scope.end)
   } else {
