@@ -2,9 +2,7 @@
 // indentation before its heading.
 
 import addresses { Miss, Span, propose, quote, resolve }
-
-// A proposal for the one span that another selector names.
-fn proposal(notation: Str, text: Str) -> Text { propose(resolve(notation, text)[0], text) }
+import ./helpers { proposal }
 
 test "a function that's dragged over grows, and its parameters may change" {
   notation = propose(Span { start: 0, end: 20 }, "fn a() \{\n  start()\n}\nfn b() \{\n  y()\n}\n")

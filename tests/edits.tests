@@ -1,13 +1,7 @@
 // What a proposal quotes after its text is edited, for generated texts and edits.
 
-import addresses { Span, propose, quote, resolve }
-
-fn text_of(lines: [Text], ending: Str) -> Text { lines.map(line => line + ending).join("") }
-
-// A proposal for some whole lines, which are counted from 1.
-fn proposal(first: Int, last: Int, text: Str) -> Text {
-  propose(resolve("{first},{last}", text)[0], text)
-}
+import addresses { Span, propose, quote }
+import ./helpers { join_lines, proposal, quote_or_none }
 
 table Bracket | opening: Str | closing: Str {
   curly       | "\{"         | "}"
@@ -62,11 +56,11 @@ test "a proposal for any block and its closing bracket keeps the bracket, and gr
   (body, gap) = (body_of(statements, margin), gap_of(fillers, bracket))
   lines = [heading] + body + gap + [closing]
   first = above.count("\n") + 1
-  notation = proposal(first, first + lines.size - 1, above + text_of(lines, ending) + below)
+  notation = proposal("{first},+{lines.size - 1}", above + join_lines(lines, ending) + below)
 
   longer_body = body + body_of(added_statements, margin)
   longer_gap = gap + gap_of(added_fillers, bracket)
-  grown = text_of([heading] + longer_body + longer_gap + [closing], ending)
+  grown = join_lines([heading] + longer_body + longer_gap + [closing], ending)
   expect (notation, quote(notation, above + grown + below)) == (notation, [grown])
 }
 
@@ -81,12 +75,12 @@ test "a proposal for any body grows, with or without its closing bracket" (
   above = each("", "{heading}  x = 1{ending}{closing}// again{ending}") + heading
   (picked_closing, below) = each(("", ""), ("", "\nnext\n"), ("", closing), (closing, "next\n"))
   lines = body_of([each(Statement.plain, :spaced)] + statements + [:plain], "")
-  picked = text_of(lines, ending) + picked_closing
+  picked = join_lines(lines, ending) + picked_closing
   first = above.count("\n") + 1
-  notation = proposal(first, first + picked.count("\n") - 1, above + picked + below)
+  notation = proposal("{first},+{picked.count("\n") - 1}", above + picked + below)
 
   more = body_of(added, "")
-  grown = text_of(more + lines + more, ending) + picked_closing
+  grown = join_lines(more + lines + more, ending) + picked_closing
   expect (notation, quote(notation, above + grown + below)) == (notation, [grown])
 }
 
@@ -118,14 +112,14 @@ test "blank lines never cut a closing bracket off, whatever the comments above i
     + comments
     + ["{margin}{bracket.closing}{each("", ";")}"]
 
-  whole = text_of(lines, ending)
+  whole = join_lines(lines, ending)
   (above, below) = each(("", ""), ("\n", "\nnext\n"), ("{whole}\n", "\n{whole}"))
   is_whole_lines = each(true, false)
   picked = if is_whole_lines { whole[..] } else { dragged(whole, false) }
   start = above.size + if is_whole_lines { 0 } else { margin.size }
   notation = propose(Span { start, end: start + picked.size }, above + whole + below)
   for at in 1..lines.size {
-    grown = text_of(lines[..at] + [""] + lines[at..], ending)
+    grown = join_lines(lines[..at] + [""] + lines[at..], ending)
     expected = if is_whole_lines { grown[..] } else { dragged(grown, false) }
     expect (notation, quote(notation, above + grown + below)) == (notation, [copy expected])
   }
@@ -140,19 +134,19 @@ test "a pick without its last line's ending quotes what the whole lines do, afte
 ) {
   (margin, ending) = each(("", "\n"), ("\t", "\r\n"), ("  ", "\n"))
   (heading, closing) = ("{margin}fn top(a) {bracket.opening}", "{margin}{bracket.closing}")
-  twin = text_of([heading, closing], ending)
+  twin = join_lines([heading, closing], ending)
   (above, below) = each(("", ""), ("\n", "\n"), (twin, twin), ("A:\n", "B:\n{twin}"))
   (body, gap) = (body_of([:plain] + statements, margin), gap_of(fillers, bracket))
   lines = [heading] + body + gap + [closing + each("", "); ")]
-  text = above + text_of(lines, ending) + below
+  text = above + join_lines(lines, ending) + below
   longer = body + body_of(added_statements, margin) + gap + gap_of(added_fillers, bracket)
   edits = [heading, heading.replace("(a)", "(a, b)"), heading.replace("(a)", "(\n{margin})")].map(
-    top => above + text_of([top] + longer + ["{closing}, 1)"], ending) + below
+    top => above + join_lines([top] + longer + ["{closing}, 1)"], ending) + below
   )
 
   // The block is picked with and without its indentation, and then its body is.
   for (skipped, has_indentation) in [(0, true), (0, false), (1, true)] {
-    whole = text_of(lines[skipped..], ending)
+    whole = join_lines(lines[skipped..], ending)
     end = text.size - below.size
     model = propose(Span { start: end - whole.size, end }, text)
     size = dragged(whole, has_indentation).size
@@ -185,13 +179,9 @@ fn write_lines(lines: [Line]) -> List<Text> {
   List.filled_by(lines.size, index => write_line(lines[index], index + 1))
 }
 
-fn quote_or_none(notation: Str, text: Str) -> List<Text>? {
-  quote(notation, text) catch _ { return none }
-}
-
 // Whether several lines are a whole paragraph, block or body, and so are meant to grow.
 fn is_whole(lines: [Text], first: Int, last: Int) -> Bool {
-  text = text_of(lines, "\n")
+  text = join_lines(lines, "\n")
   picked = quote_or_none("{first},{last}", text)
   is_paragraph = not lines[first - 1..last].has("")
     and (first == 1 or lines[first - 2].is_empty())
@@ -209,13 +199,13 @@ test "a proposal for any other whole lines never takes in what's added below the
   for last in 1..=lines.size {
     for first in 1..=last {
       if lines[last - 1].is_empty() or is_whole(lines, first, last) { continue }
-      notation = proposal(first, last, text_of(lines, ending))
-      picked = text_of(lines[first - 1..last], ending)
+      notation = proposal("{first},{last}", join_lines(lines, ending))
+      picked = join_lines(lines[first - 1..last], ending)
 
       // It needs nothing that's below them.
-      expect (notation, quote(notation, text_of(lines[..last], ending))) == (notation, [picked])
+      expect (notation, quote(notation, join_lines(lines[..last], ending))) == (notation, [picked])
       for added in Line.all {
-        edited = text_of(lines[..last] + [write_line(added, 0)] + lines[last..], ending)
+        edited = join_lines(lines[..last] + [write_line(added, 0)] + lines[last..], ending)
         if quote_or_none(notation, edited) is some(pieces) {
           expect (notation, pieces) == (notation, [picked])
         }
@@ -232,11 +222,11 @@ test "a repeated last line is counted from a unique one, so a copy above that is
 ) {
   last = write_line(each(Line.word, :brace, :comment), 0)
   (above, below) = (["top"] + write_lines(kinds), ["unique"] + List.filled(repeats + 1, last))
-  text = text_of(above + below + [last], "\n")
-  notation = proposal(1, above.size + below.size, text)
+  text = join_lines(above + below + [last], "\n")
+  notation = proposal("1,{above.size + below.size}", text)
   grown = above + [last] + below
-  expect (notation, quote(notation, text_of(grown + [last], "\n")))
-    == (notation, [text_of(grown, "\n")])
+  expect (notation, quote(notation, join_lines(grown + [last], "\n")))
+    == (notation, [join_lines(grown, "\n")])
 }
 
 // Few headings are used, so that most are repeated. None has another's text in it.
@@ -282,7 +272,7 @@ test "a block is proposed in a scope just when it needs one, and then misses onc
 ) {
   ending = each("\n", "\r\n")
   lines = write_rows(rows) + ["last", " h0 \{", " h1 \{", "  h2 \{", "   x", "  }", " h3 \{"]
-  text = text_of(lines, ending)
+  text = join_lines(lines, ending)
   for heading in 0..lines.size {
     without_bracket = block_end(lines, heading)
     is_closed = lines.get(without_bracket)?.trim() == "}"
@@ -290,11 +280,11 @@ test "a block is proposed in a scope just when it needs one, and then misses onc
 
     for end in heading + 2..=lines.size {
       is_block = end == without_bracket or (is_closed and end == without_bracket + 1)
-      notation = proposal(heading + 1, end, text)
+      notation = proposal("{heading + 1},{end}", text)
       is_scoped = is_block and needs_scope(lines, heading, end)
       expect (notation, notation.contains(" in only ")) == (notation, is_scoped)
       if is_scoped {
-        removed = text_of(lines[..heading] + lines[end..], ending)
+        removed = join_lines(lines[..heading] + lines[end..], ending)
         expect (notation, quote_or_none(notation, removed)) == (notation, none)
       }
     }

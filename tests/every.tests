@@ -1,12 +1,12 @@
 import addresses { Miss, Span, quote, resolve }
-import ./helpers { classes, complaint, lines, syntax_error }
+import ./helpers { classes, complaint, lines_of_classes, syntax_error }
 
 test "the rest of the range is worked out from each match, and the results are joined" {
-  expect resolve("every 'def run' block", classes) == lines([(2, 4), (6, 9), (13, 14)])
-  expect resolve("every 'def ' in 'class B' block", classes) == lines([(6, 6), (10, 10)])
-  expect resolve("every 'class' until 'class' or end", classes) == lines([(1, 14)])
+  expect resolve("every 'def run' block", classes) == lines_of_classes([(2, 4), (6, 9), (13, 14)])
+  expect resolve("every 'def ' in 'class B' block", classes) == lines_of_classes([(6, 6), (10, 10)])
+  expect resolve("every 'class' until 'class' or end", classes) == lines_of_classes([(1, 14)])
   expect resolve("from every 'log(' then previous 'def' to +0 and 14", classes)
-    == lines([(2, 2), (6, 6), (10, 10), (14, 14)])
+    == lines_of_classes([(2, 2), (6, 6), (10, 10), (14, 14)])
   expect quote("after every blank line to +1", "a\n\nb\nc\n\nd\n") == ["b\n", "d\n"]
 }
 
@@ -21,9 +21,9 @@ test "results may come in any order" {
 
 test "a subtraction only needs one of the results to take something" {
   expect resolve("'def run' block in 'class B' block except every 'log('", classes)
-    == lines([(6, 6), (8, 8)])
+    == lines_of_classes([(6, 6), (8, 8)])
   expect resolve("'class B' block except every 'log(' in 'def rest' block", classes)
-    == lines([(5, 10)])
+    == lines_of_classes([(5, 10)])
   expect complaint("'class C' block except every 'log('", classes)
     == "every 'log(': it starts on line 3, and takes nothing from what was selected"
   expect resolve("7 and 9 except every 'log('", classes) fails Miss { reason: :nothing_left, .. }

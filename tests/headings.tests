@@ -1,6 +1,7 @@
 // A proposal leaves the parameters out of a heading.
 
-import addresses { Miss, propose, quote, resolve }
+import addresses { Miss, quote, resolve }
+import ./helpers { proposal }
 
 const source = """
   def load(path):
@@ -25,11 +26,8 @@ const source = """
 
   """
 
-// A proposal for the one span that another selector names.
-fn proposal(notation: Str, text: Str = source) -> Text { propose(resolve(notation, text)[0], text) }
-
 test "a block's heading stops at its parameters, so they may change but its name may not" {
-  notation = proposal("1,3")
+  notation = proposal("1,3", source)
   expect notation == "only 'def load(' block"
 
   edited = source.replace("def load(path):", "def load(path, strict):")
@@ -41,18 +39,18 @@ test "a block's heading stops at its parameters, so they may change but its name
 }
 
 test "so does a body's, even if it begins with a blank line" {
-  expect proposal("2,3") == "only 'def load(' body"
+  expect proposal("2,3", source) == "only 'def load(' body"
   expect proposal("2,3", "def load(path):\n\n  check()\n") == "only 'def load(' body"
 }
 
 test "so does the heading of a block or a body with its closing bracket" {
-  expect proposal("11,13") == "only 'func (s *Server) Start(' to block then '}'"
-  expect proposal("12,13") == "only 'func (s *Server) Start(' body to '}'"
-  expect proposal("17,19") == "only 'fn first<T>(' to block then '}'"
+  expect proposal("11,13", source) == "only 'func (s *Server) Start(' to block then '}'"
+  expect proposal("12,13", source) == "only 'func (s *Server) Start(' body to '}'"
+  expect proposal("17,19", source) == "only 'fn first<T>(' to block then '}'"
 }
 
 test "so do a scope's heading and the one that's inside it" {
-  notation = proposal("8,10")
+  notation = proposal("8,10", source)
   expect notation == "only 'def run(' block in only 'class Step(' block"
 
   edited =
@@ -89,7 +87,7 @@ test "a long name is kept too" {
 }
 
 test "a heading with no such bracket is whole" {
-  expect proposal("14,16") == "only 'if (ready) \{' to block then '}'"
+  expect proposal("14,16", source) == "only 'if (ready) \{' to block then '}'"
 
   heading = each("(x):", "f (x):", "é(x):", "f[T](x):", "f!(x):", "f$(x):", "f-(x):", "f[x]:")
   expect proposal("1,2", "fn {heading}\n  y\n") == "only 'fn {heading}' block"
@@ -161,12 +159,12 @@ test "a change of parameters that makes a second match for a literal is a miss" 
 }
 
 test "a line, a paragraph, part of a block and a counted heading keep their parameters" {
-  expect proposal("1") == "only 'def load(path):'"
+  expect proposal("1", source) == "only 'def load(path):'"
   expect proposal("1,2", "x = open(a)\nread(a)\n\nexit()\n")
     == "only 'x = open(a)' until blank line"
-  expect proposal("1,2") == "only 'def load(path):' to only 'read(path)'"
-  expect proposal("17:4,19") == "only text 'first<T>(items: [T]) \{' to block then '}'"
-  expect proposal("9,10") == "only 'class Step(Task):' then 'def run(self):' body"
+  expect proposal("1,2", source) == "only 'def load(path):' to only 'read(path)'"
+  expect proposal("17:4,19", source) == "only text 'first<T>(items: [T]) \{' to block then '}'"
+  expect proposal("9,10", source) == "only 'class Step(Task):' then 'def run(self):' body"
   expect proposal("3,4", "fn f(a):\n  x\nfn f(a):\n  x\n") == "2nd 'fn f(a):' block"
 }
 

@@ -12,6 +12,27 @@ pub fn syntax_error(notation: Str) -> Text {
   "it parsed"
 }
 
+// The pieces of a quote, or none if it misses.
+pub fn quote_or_none(notation: Str, text: Str) -> List<Text>? {
+  addresses.quote(notation, text) catch _ { return none }
+}
+
+// A proposal for the one span that another selector names.
+pub fn proposal(notation: Str, text: Str) -> Text {
+  addresses.propose(addresses.resolve(notation, text)[0], text)
+}
+
+// The text of some lines. Each has the ending, and each that isn't empty has the margin.
+pub fn join_lines(lines: [Text], ending: Str, margin: Str = "") -> Text {
+  lines.map(line => if line.is_empty() { copy ending } else { margin + line + ending }).join("")
+}
+
+// The text with some lines added below one of its own.
+pub fn with_added(text: Str, below: Int, added: Str) -> Text {
+  lines = text.split_inclusive('\n')
+  lines[..below].join("") + added + lines[below..].join("")
+}
+
 // Three classes that each have a method of the same name.
 pub const classes = """
   class A:
@@ -32,7 +53,7 @@ pub const classes = """
   """
 
 // The spans of some runs of whole lines in `classes`, each given by its first and last.
-pub fn lines(runs: [(Int, Int)]) -> List<addresses.Span> {
+pub fn lines_of_classes(runs: [(Int, Int)]) -> List<addresses.Span> {
   sizes = classes.split_inclusive('\n').map(line => line.size)
   runs.map(((first, last)) => addresses.Span {
     start: sizes[..first - 1].sum(),

@@ -1,5 +1,5 @@
 import addresses { InvalidSpan, Miss, Span, propose, quote, resolve }
-import ./helpers { classes }
+import ./helpers { classes, proposal, with_added }
 
 const code = """
   // Shapes
@@ -17,9 +17,6 @@ const code = """
 
   """
 
-// A proposal for the one span that another selector names.
-fn proposal(notation: Str, text: Str = code) -> Text { propose(resolve(notation, text)[0], text) }
-
 fn expect_every_span_round_trips(text: Str) {
   for end in 0..=text.size {
     for start in 0..=end {
@@ -34,20 +31,20 @@ fn expect_every_span_round_trips(text: Str) {
 }
 
 test "a unique line or phrase is named by one search" {
-  expect proposal("3") == "only 'total = side * side'"
-  expect proposal("text '4 * side'") == "only text '4 * side'"
-  expect proposal("12") == `only "// That's all."`
+  expect proposal("3", code) == "only 'total = side * side'"
+  expect proposal("text '4 * side'", code) == "only text '4 * side'"
+  expect proposal("12", code) == `only "// That's all."`
 }
 
 test "a block or a paragraph is named as one" {
-  expect proposal("2,4") == "only 'fn area(' block"
-  expect proposal("7,10") == "only 'fn perimeter(' to block then '}'"
-  expect proposal("1,5") == "only '// Shapes' until blank line"
+  expect proposal("2,4", code) == "only 'fn area(' block"
+  expect proposal("7,10", code) == "only 'fn perimeter(' to block then '}'"
+  expect proposal("1,5", code) == "only '// Shapes' until blank line"
 }
 
 test "so is a body, by its heading" {
-  expect proposal("3,4") == "only 'fn area(' body"
-  expect proposal("8,10") == "only 'fn perimeter(' body to '}'"
+  expect proposal("3,4", code) == "only 'fn area(' body"
+  expect proposal("8,10", code) == "only 'fn perimeter(' body to '}'"
 }
 
 test "a function is a paragraph if it's picked with its decorator" {
@@ -57,10 +54,10 @@ test "a function is a paragraph if it's picked with its decorator" {
 }
 
 test "a repeated line or word is named from something unique nearby" {
-  expect proposal("9") == "only 'total = 4 * side' then 'return total'"
-  expect proposal("10") == "only 'total = 4 * side' then '}'"
-  expect proposal("1,3") == "only '// Shapes' to only 'total = side * side'"
-  expect proposal("3:18,3:21") == "after only text 'total = side * ' to text 'side'"
+  expect proposal("9", code) == "only 'total = 4 * side' then 'return total'"
+  expect proposal("10", code) == "only 'total = 4 * side' then '}'"
+  expect proposal("1,3", code) == "only '// Shapes' to only 'total = side * side'"
+  expect proposal("3:18,3:21", code) == "after only text 'total = side * ' to text 'side'"
 }
 
 test "matches are counted when nothing is unique" {
@@ -88,21 +85,15 @@ test "any other end that isn't unique is the nearest match, and not a counted on
 test "a proposal finds the same passage after edits around it" {
   edited = "// Added\n\n{code.replace("// Shapes", "// Figures\nimport math")}fn more() \{\n}\n"
   notation = each("3", "2,4", "7,10", "9", "10", "4,8", "3:18,3:21", "8:3,9:8")
-  expect quote(proposal(notation), edited) == quote(notation, code)
+  expect quote(proposal(notation, code), edited) == quote(notation, code)
 }
 
 test "a proposal for a block follows it when it grows" {
   edited = code.replace("  total = 4 * side\n", "  total = 2 * side\n\n  total *= 2\n")
-  expect quote(proposal("7,10"), edited) == quote("7,12", edited)
+  expect quote(proposal("7,10", code), edited) == quote("7,12", edited)
 }
 
 const functions = "fn a() \{\n  start()\n  x = 1\n}\nfn b() \{\n  y = 2\n}\n"
-
-// The text with some lines added below one of its own.
-fn with_added(text: Str, below: Int, added: Str) -> Text {
-  lines = text.split_inclusive('\n')
-  lines[..below].join("") + added + lines[below..].join("")
-}
 
 test "a proposal for a function keeps its brace when lines are added above that" {
   added = each("\n", "// done\n", "  if y \{\n    z()\n  }\n")
@@ -160,7 +151,7 @@ test "a proposal for just the last lines of a text doesn't take in what's append
 }
 
 test "a proposal misses, rather than moves, when its line is copied" {
-  expect resolve(proposal("3"), "total = side * side\n{code}") fails Miss {
+  expect resolve(proposal("3", code), "total = side * side\n{code}") fails Miss {
     reason: :not_unique(1, 4),
     ..,
   }
@@ -239,31 +230,31 @@ test "every span of some awkward texts has a proposal" {
   )
 }
 
-type Piece = a | b | accent | space | tab | lf | cr | brace | long
+const long_words: Text = "many é words ".repeat(9)
 
-fn text_of(pieces: [Piece]) -> Text {
-  pieces
-    .map(piece => match piece {
-      :a => "a"
-      :b => "b"
-      :accent => "é"
-      :space => " "
-      :tab => "\t"
-      :lf => "\n"
-      :cr => "\r"
-      :brace => "\n}\n"
-      :long => "many é words ".repeat(9)
-    })
-    .join("")
+table Fragment | written: Str {
+  a            | "a"
+  b            | "b"
+  accent       | "é"
+  space        | " "
+  tab          | "\t"
+  lf           | "\n"
+  cr           | "\r"
+  brace        | "\n}\n"
+  long         | long_words
+}
+
+fn write_fragments(fragments: [Fragment]) -> Text {
+  fragments.map(fragment => fragment.written).join("")
 }
 
 test "a span of a repetitive text has a proposal" (
-  before: [Piece],
-  inside: [Piece],
-  after: [Piece],
+  before: [Fragment],
+  inside: [Fragment],
+  after: [Fragment],
 ) {
-  text = text_of(before) + text_of(inside) + text_of(after)
-  span = Span { start: text_of(before).size, end: text.size - text_of(after).size }
+  text = write_fragments(before) + write_fragments(inside) + write_fragments(after)
+  span = Span { start: write_fragments(before).size, end: text.size - write_fragments(after).size }
   expect resolve(propose(span, text), text) == [span]
 }
 

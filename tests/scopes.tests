@@ -1,9 +1,11 @@
 import addresses { Miss, Span, quote, resolve }
-import ./helpers { classes, complaint, lines, syntax_error }
+import ./helpers { classes, complaint, lines_of_classes, syntax_error }
 
 test "a search sees and counts only the matches in its scope" {
-  expect resolve("only 'def run' block in only 'class B' block", classes) == lines([(6, 9)])
-  expect resolve("last 'log(' in 'def run' block in 'class B' block", classes) == lines([(9, 9)])
+  expect resolve("only 'def run' block in only 'class B' block", classes)
+    == lines_of_classes([(6, 9)])
+  expect resolve("last 'log(' in 'def run' block in 'class B' block", classes)
+    == lines_of_classes([(9, 9)])
   expect resolve("only 'log(' in 'class B' block", classes) fails Miss {
     reason: :not_unique(7, 9),
     ..,
@@ -33,11 +35,11 @@ test "lines and edges are those of the scope" {
     ("end -1", 11, 11),
   )
 
-  expect resolve("{range} in 'class B' block", classes) == lines([(first, last)])
+  expect resolve("{range} in 'class B' block", classes) == lines_of_classes([(first, last)])
 }
 
 test "line 1 is the first that the scope touches, even if it only has a part of it" {
-  expect resolve("2 in 6:5,8:5", classes) == lines([(7, 7)])
+  expect resolve("2 in 6:5,8:5", classes) == lines_of_classes([(7, 7)])
   expect resolve("{each("1", "last line")} in 6:5,8:5", classes) fails Miss {
     reason: :outside_scope(6, 8),
     ..,
@@ -45,9 +47,9 @@ test "line 1 is the first that the scope touches, even if it only has a part of 
 }
 
 test "`in` binds more loosely than `to`, and more tightly than `and` and `except`" {
-  expect resolve("1 and 2 in 'class C' block", classes) == lines([(1, 1), (13, 13)])
-  expect resolve("2 in 'class C' block and 1", classes) == lines([(1, 1), (13, 13)])
-  expect resolve("2 to 3 in 5 to 9 except 1 in from 7", classes) == lines([(6, 6)])
+  expect resolve("1 and 2 in 'class C' block", classes) == lines_of_classes([(1, 1), (13, 13)])
+  expect resolve("2 in 'class C' block and 1", classes) == lines_of_classes([(1, 1), (13, 13)])
+  expect resolve("2 to 3 in 5 to 9 except 1 in from 7", classes) == lines_of_classes([(6, 6)])
 }
 
 test "a step that leaves the scope is a miss, and isn't cut to fit" {

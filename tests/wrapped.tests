@@ -1,7 +1,7 @@
 // A block goes on past the `)` of a heading that's wrapped over several lines.
 
 import addresses { propose, quote, resolve }
-import ./helpers { complaint }
+import ./helpers { complaint, join_lines, proposal }
 
 const python =
   "def load(\n    path,\n    strict,\n):\n    read(path)\n    check()\n\ndef save():\n    pass\n"
@@ -9,9 +9,6 @@ const python =
 const go = "func load(\n\tp string,\n) (\n\tint,\n) \{\n\tif p \{\n\t\ta()\n\t}\n\tb()\n}\n"
 
 const chain = "xs = f(\n  1,\n)\n  .map(g)\nys = 2\n"
-
-// A proposal for the one span that another selector names.
-fn proposal(notation: Str, text: Str) -> Text { propose(resolve(notation, text)[0], text) }
 
 test "a block goes on past its `)`, and its body is what's under that" {
   expect quote("only 'def load(' block", python) == quote("1,6", python)
@@ -101,10 +98,6 @@ fn heading_of(name: Str, layout: Layout, opening: Str) -> List<Text> {
   ["{name}("] + parameters + ["){opening}"]
 }
 
-fn text_of(lines: [Text], margin: Str, ending: Str) -> Text {
-  lines.map(line => if line.is_empty() { copy ending } else { margin + line + ending }).join("")
-}
-
 // A function's text, in the parts that may be picked.
 data Function { heading: Text, body: Text, closing: Text }
 
@@ -117,8 +110,8 @@ fn function_of(layout: Layout, closing: Str, margin: Str, ending: Str) -> Functi
   }
 
   Function {
-    heading: text_of(heading_of("fn load", layout, opening), margin, ending),
-    body: text_of(["  x", "  if (y) \{", "    z[0]", "  }"], margin, ending),
+    heading: join_lines(heading_of("fn load", layout, opening), ending, margin),
+    body: join_lines(["  x", "  if (y) \{", "    z[0]", "  }"], ending, margin),
     closing: if closing.is_empty() { "" } else { margin + closing + ending },
   }
 }
@@ -146,7 +139,7 @@ test "a proposal quotes just the same block or body, however its heading is laid
     (each("", "}", ")", "]"), each(true, false), each(true, false))
   passages = Layout.all.map(layout => {
     var passage = function_of(layout, closing, margin, ending).pick(has_heading, has_closing)
-    passage.below += text_of(["", "fn save(a) \{", "  x[0]", "}"], margin, ending)
+    passage.below += join_lines(["", "fn save(a) \{", "  x[0]", "}"], ending, margin)
     passage
   })
 
@@ -158,7 +151,7 @@ test "a proposal quotes just the same block or body, however its heading is laid
 // A method of a class, when a later class has one with the same heading.
 fn method_of(outer: Layout, inner: Layout, closing: Str) -> Passage {
   method = function_of(inner, closing, "  ", "\n").pick(true, true).picked
-  above = text_of(heading_of("class A", outer, ":") + ["  fn first(): 1"], "", "\n")
+  above = join_lines(heading_of("class A", outer, ":") + ["  fn first(): 1"], "\n")
   Passage { above, picked: method, below: "class B:\n{method}" }
 }
 
