@@ -26,40 +26,48 @@ fn write_statement(statement: Statement) -> List<Text> {
   }
 }
 
-// What may come between a block and its closing bracket.
-type Filler = blank | spaces | slashes | hash | dashes | other_brackets
-type Fillers = List<Filler> where it.size <= 3
+// What may come between a block and its closing bracket. `@` is that bracket, and `~` the others.
+table GapLine    | written: Str {
+  blank          | ""
+  spaces         | " \t"
+  slashes        | "// done"
+  hash           | "# done"
+  dashes         | "-- done"
+  other_brackets | "// ~"
+  one            | "// @"
+  touching       | "#@@"
+  apart          | "-- if x @ else @;"
+}
 
-fn gap_of(fillers: [Filler], bracket: Bracket) -> List<Text> {
+type Gap = List<GapLine> where it.size <= 4
+
+// A comment that's added with the bracket in it would end the quote, so a gap that grows has none.
+type PlainLine = GapLine where not it.written.has('@')
+type PlainGap = List<PlainLine> where it.size <= 3
+
+fn gap_of(gap: [GapLine], bracket: Bracket) -> List<Text> {
   others = Bracket.all.filter(other => other != bracket).map(other => other.closing).join("")
-  fillers.map(filler => match filler {
-    :blank => ""
-    :spaces => " \t"
-    :slashes => "// done"
-    :hash => "# done"
-    :dashes => "-- done"
-    :other_brackets => "// {others}"
-  })
+  gap.map(line => line.written.replace("@", bracket.closing).replace("~", others))
 }
 
 test "a proposal for any block and its closing bracket keeps the bracket, and grows" (
   bracket: Bracket,
   statements: Statements,
-  fillers: Fillers,
+  gap: PlainGap,
   added_statements: Statements,
-  added_fillers: Fillers,
+  added_gap: PlainGap,
 ) {
   (margin, ending) = each(("", "\n"), ("\t", "\r\n"))
   heading = "{margin}top {bracket.opening}{each("", " // why")}"
   closing = "{margin}{bracket.closing}{each("", ";")}"
   (above, below) = each(("", ""), ("\n", "\n"), ("{heading}\n{closing}\n", "next\n{closing}\n"))
-  (body, gap) = (body_of(statements, margin), gap_of(fillers, bracket))
-  lines = [heading] + body + gap + [closing]
+  (body, comments) = (body_of(statements, margin), gap_of(gap, bracket))
+  lines = [heading] + body + comments + [closing]
   first = above.count("\n") + 1
   notation = proposal("{first},+{lines.size - 1}", above + join_lines(lines, ending) + below)
 
   longer_body = body + body_of(added_statements, margin)
-  longer_gap = gap + gap_of(added_fillers, bracket)
+  longer_gap = comments + gap_of(added_gap, bracket)
   grown = join_lines([heading] + longer_body + longer_gap + [closing], ending)
   expect (notation, quote(notation, above + grown + below)) == (notation, [grown])
 }
@@ -89,27 +97,15 @@ fn dragged(lines: Str, has_indentation: Bool) -> Str {
   (if has_indentation { lines } else { lines.trim_start() }).trim_end_chars(ascii_set("\r\n"))
 }
 
-// Any of these may come between a block and its closing bracket, where `@` is that bracket.
-table GapLine | written: Str {
-  blank       | ""
-  words       | "// done"
-  one         | "// @"
-  touching    | "#@@"
-  apart       | "-- if x @ else @;"
-}
-
-type Gap = List<GapLine> where it.size <= 4
-
 test "blank lines never cut a closing bracket off, whatever the comments above it have in them" (
   bracket: Bracket,
   statements: Statements,
   gap: Gap,
 ) {
   (margin, ending) = each(("", "\n"), ("\t", "\r\n"))
-  comments = gap.map(line => line.written.replace("@", bracket.closing))
   lines = ["{margin}fn top(a) {bracket.opening}"]
     + body_of(statements, margin)
-    + comments
+    + gap_of(gap, bracket)
     + ["{margin}{bracket.closing}{each("", ";")}"]
 
   whole = join_lines(lines, ending)
@@ -128,18 +124,18 @@ test "blank lines never cut a closing bracket off, whatever the comments above i
 test "a pick without its last line's ending quotes what the whole lines do, after any edit" (
   bracket: Bracket,
   statements: Statements,
-  fillers: Fillers,
+  gap: PlainGap,
   added_statements: Statements,
-  added_fillers: Fillers,
+  added_gap: PlainGap,
 ) {
   (margin, ending) = each(("", "\n"), ("\t", "\r\n"), ("  ", "\n"))
   (heading, closing) = ("{margin}fn top(a) {bracket.opening}", "{margin}{bracket.closing}")
   twin = join_lines([heading, closing], ending)
   (above, below) = each(("", ""), ("\n", "\n"), (twin, twin), ("A:\n", "B:\n{twin}"))
-  (body, gap) = (body_of([:plain] + statements, margin), gap_of(fillers, bracket))
-  lines = [heading] + body + gap + [closing + each("", "); ")]
+  (body, comments) = (body_of([:plain] + statements, margin), gap_of(gap, bracket))
+  lines = [heading] + body + comments + [closing + each("", "); ")]
   text = above + join_lines(lines, ending) + below
-  longer = body + body_of(added_statements, margin) + gap + gap_of(added_fillers, bracket)
+  longer = body + body_of(added_statements, margin) + comments + gap_of(added_gap, bracket)
   edits = [heading, heading.replace("(a)", "(a, b)"), heading.replace("(a)", "(\n{margin})")].map(
     top => above + join_lines([top] + longer + ["{closing}, 1)"], ending) + below
   )
