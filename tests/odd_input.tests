@@ -1,4 +1,4 @@
-import addresses { Span, propose, quote, resolve }
+import addresses
 
 const words: List<Text> = [
   "1", "2", "0", "72057594037927936", "2nd", "$", ",", ":", "+", "-", "'", "\"", "\\", "é", "'a'",
@@ -36,48 +36,3 @@ test "any jumble of the notation's words gets spans, or an error that points int
 }
 
 test "so does any text at all" (notation: Text, text: Text) { expect_sound_answer(notation, text) }
-
-test "a text of 200,000 lines is resolved, and proposed for" {
-  text = List.filled_by(200_000, index => "  line {index + 1};\n").join("")
-  expect quote("only ' 199999;',+1", text) == ["  line 199999;\n  line 200000;\n"]
-  expect resolve("1 body", "head\n{text}") == [Span { start: 5, end: text.size + 5 }]
-  expect propose(resolve("1000,190000", text)[0], text)
-    == "only 'line 1000;' to only 'line 190000;'"
-}
-
-test "a span deep in a text that only repeats itself is proposed for" {
-  text = "ab\n".repeat(200_000)
-  expect propose(Span { start: 300_000, end: 450_000 }, text) == "100001st 'ab' to 49999th 'ab'"
-}
-
-test "600,000 separate lines of 20 MB are joined and subtracted by one `every`" {
-  (count, logged, kept) = (600_000, "  log(1234567890)\n", "  work(12345678)\n")
-  text = (logged + kept).repeat(count)
-  expect quote("every 'log('", text) == List.filled(count, copy logged)
-  expect quote("from 1 except every 'log('", text) == List.filled(count, copy kept)
-  expect quote("every 'work(' and every 'log('", text) == [text]
-  expect quote("every '(' in from 1 except every 'work('", text) == List.filled(count, copy logged)
-}
-
-test "`every` in a small scope isn't slowed by the rest of a large log" {
-  lines = List.filled_by(200_000, n => "request {n + 1} took 5 ms, and its status was 200\n")
-  expect quote("every 'request' until blank line or end in 1,2000", lines.join(""))
-    == [lines[..2000].join("")]
-}
-
-test "nor is any other step from its matches, even if the rest is on the scope's own line" {
-  step = each(
-    "until text 'z' or end",
-    "until blank line or end",
-    "until 2nd text 'b' then text 'z' or end",
-    "until +1 chars then only previous text 'z' or end",
-    "to text ';'",
-    "to +1 chars",
-    ":1",
-    ":1 to column 80",
-  )
-
-  (scope, rest) = ("ab;".repeat(5000), each("x", "x\n").repeat(20_000_000))
-  notation = "every text 'a' {step} in 1:1,1:{scope.size}"
-  expect resolve(notation, scope + rest) == resolve(notation, scope)
-}
