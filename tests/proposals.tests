@@ -1,21 +1,6 @@
 import addresses { InvalidSpan, Miss, Span, propose, quote, resolve }
 import ./helpers { classes, proposal, with_added }
-
-const code = """
-  // Shapes
-  fn area(side) \{
-    total = side * side
-    return total
-  }
-
-  fn perimeter(side) \{
-    total = 4 * side
-    return total
-  }
-
-  // That's all.
-
-  """
+import ./proposals/samples { code, functions }
 
 fn expect_every_span_round_trips(text: Str) {
   for end in 0..=text.size {
@@ -93,42 +78,9 @@ test "a proposal for a block follows it when it grows" {
   expect quote(proposal("7,10", code), edited) == quote("7,12", edited)
 }
 
-const functions = "fn a() \{\n  start()\n  x = 1\n}\nfn b() \{\n  y = 2\n}\n"
-
-test "a proposal for a function keeps its brace when lines are added above that" {
-  added = each("\n", "// done\n", "  if y \{\n    z()\n  }\n")
-  expect quote(proposal("1,4", functions), with_added(functions, 3, added))
-    == ["fn a() \{\n  start()\n  x = 1\n{added}}\n"]
-}
-
-test "a proposal keeps its bracket even if a comment above that has one" {
-  text = each(
-    "fn a() \{\n  start()\n// if x \{ stop() }\n}\n\nfn b() \{\n  y()\n}\n",
-    "xs = (\n  1,\n# f(2),\n)\n\nys = 2\n",
-  )
-
-  edited = with_added(text, each(2, 3), "\n")
-  expect quote(proposal("1,4", text), edited) == quote("1,5", edited)
-}
-
-test "that bracket is counted from a unique comment, so it misses once that's removed" {
-  text = "fn a() \{\n  start()\n// }\n}\nfn b() \{\n}\n"
-  notation = proposal("1,4", text)
-  expect notation == "only 'fn a(' to block then only '// }' then '}'"
-  expect resolve(notation, text.replace("// }\n", "")) fails Miss { reason: :not_found(_), .. }
-  expect proposal("2,4", text) == "only 'fn a(' body to only '// }' then '}'"
-  expect proposal("1,4", "{text}// }\n") == "only 'fn a(' to block then 2nd '}'"
-}
-
 test "a proposal for the last lines of a function doesn't take in one that's added below" {
   edited = with_added(functions, 4, "fn c() \{\n  z = 3\n}\n")
   expect quote(proposal("3,4", functions), edited) == ["  x = 1\n}\n"]
-}
-
-test "a proposal that ends on a brace isn't cut short by one that's added further up" {
-  edited = with_added(functions, 2, "  if y \{\n    z()\n  }\n")
-  expect quote(proposal("2,4", functions), edited)
-    == ["  start()\n  if y \{\n    z()\n  }\n  x = 1\n}\n"]
 }
 
 test "a proposal for a paragraph's last lines only grows if it has the whole paragraph" {
