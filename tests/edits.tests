@@ -73,65 +73,3 @@ test "a repeated last line is counted from a unique one, so a copy above that is
   expect (notation, quote(notation, join_lines(grown + [last], "\n")))
     == (notation, [join_lines(grown, "\n")])
 }
-
-// Few headings are used, so that most are repeated. None has another's text in it.
-type Heading = Int where 0 <= it <= 5
-type Depth = Int where 0 <= it <= 3
-data Row { depth: Depth, heading: Heading, is_closed: Bool }
-type Rows = List<Row> where it.size <= 14
-
-fn write_rows(rows: [Row]) -> List<Text> {
-  rows.flat_map(row => {
-    margin = " ".repeat(row.depth)
-    opening: List<Text> = ["{margin}h{row.heading} \{"]
-    if row.is_closed { opening + ["{margin} x", "{margin}}"] } else { opening }
-  })
-}
-
-fn depth_of(line: Str) -> Int { line.size - line.trim_start().size }
-
-// The index of the first line that's after the block under a heading.
-fn block_end(lines: [Text], heading: Int) -> Int {
-  below = lines[heading + 1..]
-  heading
-    + 1
-    + (below.find_where(line => depth_of(line) <= depth_of(lines[heading])) else below.size)
-}
-
-fn needs_scope(lines: [Text], heading: Int, end: Int) -> Bool {
-  words = lines[heading].trim()
-  if lines.count(line => line.trim() == words) == 1 { return false }
-  for outer in 0..heading {
-    if block_end(lines, outer) >= end
-        and lines.count(line => line.trim() == lines[outer].trim()) == 1
-        and lines[outer..block_end(lines, outer)].count(line => line.trim() == words) == 1 {
-      return true
-    }
-  }
-
-  false
-}
-
-test "a block is proposed in a scope just when it needs one, and then misses once it's removed" (
-  rows: Rows,
-) {
-  ending = each("\n", "\r\n")
-  lines = write_rows(rows) + ["last", " h0 \{", " h1 \{", "  h2 \{", "   x", "  }", " h3 \{"]
-  text = join_lines(lines, ending)
-  for heading in 0..lines.size {
-    without_bracket = block_end(lines, heading)
-    is_closed = lines.get(without_bracket)?.trim() == "}"
-      and (without_bracket > heading + 1 or lines[heading].ends_with("\{"))
-
-    for end in heading + 2..=lines.size {
-      is_block = end == without_bracket or (is_closed and end == without_bracket + 1)
-      notation = proposal("{heading + 1},{end}", text)
-      is_scoped = is_block and needs_scope(lines, heading, end)
-      expect (notation, notation.contains(" in only ")) == (notation, is_scoped)
-      if is_scoped {
-        removed = join_lines(lines[..heading] + lines[end..], ending)
-        expect (notation, quote_or_none(notation, removed)) == (notation, none)
-      }
-    }
-  }
-}

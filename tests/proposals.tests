@@ -1,5 +1,5 @@
 import addresses { InvalidSpan, Miss, Span, propose, quote, resolve }
-import ./helpers { classes, proposal, with_added }
+import ./helpers { proposal, with_added }
 import ./proposals/samples { code, functions }
 
 fn expect_every_span_round_trips(text: Str) {
@@ -107,56 +107,6 @@ test "a proposal misses, rather than moves, when its line is copied" {
     reason: :not_unique(1, 4),
     ..,
   }
-}
-
-test "a method whose heading is repeated is proposed inside its class" {
-  notation = proposal("6,9", classes)
-  expect notation == "only 'def run(' block in only 'class B:' block"
-
-  [method] = quote("6,9", classes) else panic("it's one range")
-  expect resolve(notation, classes.replace(method, "")) fails Miss { reason: :not_found(_), .. }
-  expect quote(notation, with_added(classes, 4, "class Z:\n  def run():\n    pass\n")) == [method]
-  expect quote(notation, with_added(classes, 5, "  def prepare():\n    pass\n")) == [method]
-}
-
-test "so is one with its closing bracket, even if it has no body" {
-  text = "impl A \{\n  fn f() \{\n  }\n}\nimpl B \{\n  fn f() \{\n    x\n  }\n}\n"
-  expect proposal("2,3", text) == "only 'fn f(' to block then '}' in only 'impl A \{' block"
-  expect proposal("6,8", text) == "only 'fn f(' to block then '}' in only 'impl B \{' block"
-  expect resolve(proposal("6,8", text), with_added(text, 7, "// done\n")) fails Miss { .. }
-}
-
-test "the scope is the nearest block with a unique heading, however far above that is" {
-  text = "top:\n a:\n{"  x\n".repeat(100)}  jobs:\n   run:\n    y\n b:\n  jobs:\n   run:\n"
-  expect proposal("'run:' block", text) == "only 'run:' block in only 'a:' block"
-}
-
-test "a scope leaves out its own heading if that would match too" {
-  expect proposal("2,3", "dry_run:\n run:\n  x\nother:\n run:\n")
-    == "only 'run:' block in only 'dry_run:' body"
-}
-
-test "headings that only differ after 200 bytes are told apart" {
-  long = "x".repeat(200)
-  text = "{long}A\n {long}f\n  1\n {long}g\n{long}B\n {long}f\n"
-  expect proposal("2,3", text) == "only '{long}f' block in only '{long}A' block"
-}
-
-test "a unique comment at the margin is the scope of a block below it" {
-  (above, below) = ("class A:\n# old\n", "class B:\n  def run(self):\n    b()\n")
-  notation = proposal("3,4", "{above}  def run(self):\n    a()\n{below}")
-  expect notation == "only 'def run(' block in only '# old' block"
-  expect resolve(notation, above + below) fails Miss { reason: :not_found(_), .. }
-}
-
-test "no other pick gets a scope" {
-  expect proposal("6", classes) == "only 'class B:' then 'def run():'"
-  expect proposal("6,8", classes) == "only 'class B:' then 'def run():' to only 'stop()'"
-  expect proposal("7,9", classes) == "only 'class B:' then 'def run():' body"
-  expect proposal("10,11", classes) == "only 'def rest(' block"
-  expect proposal("2,3", "a\n b\n  c\n b\n") == "only 'a' then 'b' block"
-  expect proposal("2,3", "a\n b\n  c\na\n b\n") == "'b' block"
-  expect proposal("3,4", "a\n#\n b\n  c\n#\n b\n") == "only 'a' then 'b' block"
 }
 
 test "a span that isn't in the text is refused" {

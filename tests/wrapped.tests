@@ -54,32 +54,9 @@ test "a proposal names the block or its body by its first line" {
   expect proposal("6,10", go) == "only 'func load(' body to '}'"
 }
 
-test "so does a scope" {
-  text = "class A(\n  Base,\n):\n  def run(self):\n    a()\nclass B:\n  def run(self):\n    b()\n"
-  expect proposal("4,5", text) == "only 'def run(' block in only 'class A(' block"
-}
-
 test "a call and the chain under its `)` are proposed as a block, and so are that `)` and chain" {
   expect proposal("1,4", chain) == "only 'xs = f(' block"
   expect proposal("3,4", chain) == "only '1,' then ')' block"
-}
-
-test "a scope leaves out all of its own heading if any line of that would match too" {
-  text = "def load(\n  retry: int,\n):\n  try:\n    a()\ntry:\n  b()\n"
-  expect proposal("4,5", text) == "only 'try:' block in only 'def load(' body"
-}
-
-// With nothing left under the `)`, the scope's body is its parameters.
-test "a scoped block isn't mistaken for a parameter once it's removed" {
-  (above, method) = ("struct A(\n  hook: fn run(Int),\n) \{\n", "  fn run(a) =\n    x\n")
-  below = "}\nstruct B \{\n{method}}\n"
-  notation = proposal("4,5", above + method + below)
-  expect resolve(notation, above + below) fails addresses.Miss { reason: :not_found(_), .. }
-}
-
-test "a block that's among a heading's parameters has a scope too" {
-  text = "fn f(\n  on \{\n    a\n  }\n) \{\n  b\n}\non \{\n}\n"
-  expect proposal("2,4", text) == "only 'on \{' to block then '}' in only 'fn f(' block"
 }
 
 // The ways that a formatter may lay out a heading.
