@@ -52,6 +52,15 @@ pub const classes = """
 
   """
 
+// Headings that are wrapped over several lines.
+pub const wrapped_python =
+  "def load(\n    path,\n    strict,\n):\n    read(path)\n    check()\n\ndef save():\n    pass\n"
+
+pub const wrapped_go =
+  "func load(\n\tp string,\n) (\n\tint,\n) \{\n\tif p \{\n\t\ta()\n\t}\n\tb()\n}\n"
+
+pub const wrapped_chain = "xs = f(\n  1,\n)\n  .map(g)\nys = 2\n"
+
 // The spans of some runs of whole lines in `classes`, each given by its first and last.
 pub fn lines_of_classes(runs: [(Int, Int)]) -> List<addresses.Span> {
   sizes = classes.split_inclusive('\n').map(line => line.size)

@@ -1,7 +1,7 @@
 // A proposal leaves the parameters out of a heading.
 
 import addresses { Miss, quote, resolve }
-import ./helpers { proposal }
+import ../helpers { proposal }
 
 const source = """
   def load(path):

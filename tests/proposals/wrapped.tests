@@ -1,62 +1,20 @@
-// A block goes on past the `)` of a heading that's wrapped over several lines.
+// A proposal for a block whose heading is wrapped over several lines, or comes to be.
 
 import addresses { propose, quote, resolve }
-import ./helpers { complaint, join_lines, proposal }
-
-const python =
-  "def load(\n    path,\n    strict,\n):\n    read(path)\n    check()\n\ndef save():\n    pass\n"
-
-const go = "func load(\n\tp string,\n) (\n\tint,\n) \{\n\tif p \{\n\t\ta()\n\t}\n\tb()\n}\n"
-
-const chain = "xs = f(\n  1,\n)\n  .map(g)\nys = 2\n"
-
-test "a block goes on past its `)`, and its body is what's under that" {
-  expect quote("only 'def load(' block", python) == quote("1,6", python)
-  expect quote("only 'def load(' body", python) == quote("5,6", python)
-  expect quote("only 'check' in only 'def load(' block", python) == quote("6", python)
-}
-
-test "that may happen more than once" {
-  expect quote("only 'func load(' to block then '}'", go) == [go]
-  expect quote("only 'func load(' body", go) == quote("6,9", go)
-}
-
-test "a chain of methods under a call's `)` is its body" {
-  expect quote("1 block", chain) == quote("1,4", chain)
-  expect quote("1 body", chain) == quote("4", chain)
-  expect quote("3 block", chain) == quote("3,4", chain)
-}
-
-test "`every` and a scope see all of a wrapped heading" {
-  text = "def a(\n  x,\n):\n  log(1)\n  go()\ndef b():\n  log(2)\n  stop()\n"
-  expect quote("every 'def ' body except every 'log('", text) == ["  go()\n", "  stop()\n"]
-  expect complaint("only 'def a(' block in 1,3", text)
-    == "block: it leads outside its scope, which is on lines 1 to 3"
-}
-
-test "a `)` with nothing indented under it still ends a block" {
-  text = "xs = (\n  1,\n)\n{each("ys = 2\n", "", "\n", ")\n  2\n")}"
-  expect quote("only 'xs = (' block", text) == quote("1,2", text)
-  expect quote("only 'xs = (' to block then ')'", text) == quote("1,3", text)
-}
-
-test "so does any other bracket, and a `)` that doesn't line up" {
-  text = " f(\n  a\n{each(" ]:\n  b", " }:\n  b", "):\n  b", " ):\n\t\tb", " x):\n  b")}\n"
-  expect quote("1 block", text) == quote("1,2", text)
-}
+import ../helpers { join_lines, proposal, wrapped_chain, wrapped_go, wrapped_python }
 
 test "a proposal names the block or its body by its first line" {
-  expect proposal("1,6", python) == "only 'def load(' block"
-  expect proposal("5,6", python) == "only 'def load(' body"
+  expect proposal("1,6", wrapped_python) == "only 'def load(' block"
+  expect proposal("5,6", wrapped_python) == "only 'def load(' body"
   expect proposal("4,5", "def load(\n  path,\n):\n\n  check()\n") == "only 'def load(' body"
-  expect proposal("1,10", go) == "only 'func load(' to block then '}'"
-  expect proposal("6,9", go) == "only 'func load(' body"
-  expect proposal("6,10", go) == "only 'func load(' body to '}'"
+  expect proposal("1,10", wrapped_go) == "only 'func load(' to block then '}'"
+  expect proposal("6,9", wrapped_go) == "only 'func load(' body"
+  expect proposal("6,10", wrapped_go) == "only 'func load(' body to '}'"
 }
 
 test "a call and the chain under its `)` are proposed as a block, and so are that `)` and chain" {
-  expect proposal("1,4", chain) == "only 'xs = f(' block"
-  expect proposal("3,4", chain) == "only '1,' then ')' block"
+  expect proposal("1,4", wrapped_chain) == "only 'xs = f(' block"
+  expect proposal("3,4", wrapped_chain) == "only '1,' then ')' block"
 }
 
 // The ways that a formatter may lay out a heading.
