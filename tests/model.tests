@@ -561,25 +561,19 @@ const some_firsts: List<First> = [
   :search(:only, :blank),
 ]
 
-// The range between two offsets of an ASCII text, both of which are before its end.
-fn between_offsets(low: Int, high: Int) -> Range {
+// The range between two offsets of an ASCII text of up to 8 bytes. It's empty if they're the same.
+fn between_offsets(text: Str, a: Int, b: Int) -> Range {
+  right: Steps = List.filled(min(a, b), :right(1))
+  left: Steps = List.filled(text.size - max(a, b), :left(1))
   :pair(
-    Start {
-      is_included: false,
-      place: Place { first: :start, steps: List.filled(low, :right(1)) },
-    },
-    End {
-      is_included: false,
-      first: :start,
-      steps: List.filled(high + 1, :right(1)),
-      or_end: false,
-    },
+    Start { is_included: false, place: Place { first: :start, steps: right } },
+    End { is_included: false, first: :end, steps: left, or_end: false },
   )
 }
 
 test "every step agrees with the model in every scope of a short text" {
-  first = each(some_firsts)
-  for high in 0..8 {
+  (text, first) = ("a\n aa\n\na", each(some_firsts))
+  for high in 0..=text.size {
     for low in 0..=high {
       for next in some_steps {
         end = End { is_included: true, first: none, steps: [next], or_end: true }
@@ -588,7 +582,7 @@ test "every step agrees with the model in every scope of a short text" {
           Range.single(Place { first, steps: [next] }),
           :pair(Start { is_included: false, place }, end),
         ] {
-          expect_agreement("a\n aa\n\na", range, [between_offsets(low, high)])
+          expect_agreement(text, range, [between_offsets(text, low, high)])
         }
       }
     }
@@ -599,38 +593,20 @@ fn ends_in_position(place: Place) -> Bool {
   if place.steps.last() is some(next) { next is :column(_) } else { place.first is :line(_) }
 }
 
-// People write ranges with a dash, so one that's read as an offset would quote the wrong text.
-test "a dash that touches a line's or a column's number is refused, and any other is an offset" (
-  place: Place,
-  count: Small,
-) {
-  opening = each("", "after ", "1,", "until ", "1 and ")
-  written = write_place(place.first, place.steps).replace(":", each(":", "column "))
-  offset = "-{count}{each("", " lines", " chars", ":2")}"
-  (touching, apart) = ("{opening}{written}{offset}", "{opening}{written} {offset}")
-  expected = resolved(apart, sample)
-  if ends_in_position(place) {
-    expect addresses.parse(touching) fails addresses.SyntaxError { .. }
-  } else if expected is :spans(_) {
-    expect resolved(touching, sample) == expected
-  } else {
-    expect resolved(touching, sample) is :missed(_)
-  }
-}
-
 const gaps: List<Text> = ["", " ", "  ", "\t", "\n", "\r\n", "\u{c}"]
 
+// People write ranges with a dash, so one that's read as an offset would quote the wrong text.
 test "after a line's or a column's number, an offset has whitespace before its dash and not after" (
   place: Place,
   count: Small,
 ) {
-  written =
-    each("", "1,") + write_place(place.first, place.steps).replace(":", each(":", "column "))
-  unit = each("", " lines", " chars")
-  expected = resolved("{written} -{count}{unit}", sample)
+  opening = each("", "after ", "1,", "until ", "1 and ")
+  written = opening + write_place(place.first, place.steps).replace(":", each(":", "column "))
+  amount = "{count}{each("", " lines", " chars", ":2")}"
+  expected = resolved("{written} -{amount}", sample)
   for before in gaps {
     for after in gaps {
-      notation = "{written}{before}-{after}{count}{unit}"
+      notation = "{written}{before}-{after}{amount}"
       if ends_in_position(place) and (before.is_empty() or not after.is_empty()) {
         expect syntax_error(notation).starts_with("{written.size + before.size}: write a range of")
       } else if expected is :spans(_) {
@@ -642,28 +618,10 @@ test "after a line's or a column's number, an offset has whitespace before its d
   }
 }
 
-type Index = Int where 0 <= it <= 6
-
-test "joins and subtractions agree with a flag for each byte" (parts: [(Bool, Index, Index)]) {
-  var notation = "1:4", flags = List.filled_by(7, at => at == 3)
-  for (is_join, a, b) in parts {
-    (low, high) = (min(a, b), max(a, b))
-    notation += " {if is_join { "and" } else { "except" }} 1:{low + 1},1:{high + 1}"
-    takes_something = flags[low..high + 1].has(true)
-    flags[low..high + 1].fill(is_join)
-    found = resolved(notation, "abcdefg")
-    if not is_join and not (takes_something and flags.has(true)) {
-      expect found is :missed(_)
-      return
-    }
-
-    runs = spans_of(flags.chunks_by(flag => flag).map(run => run.size))
-    expect found == :spans(runs.filter(run => flags[run.start]))
-  }
-}
-
 // What's selected so far: a flag for each byte, and the offsets of the empty spans.
 data Selection { flags: List<Bool>, points: List<Int> = [] }
+
+fn Selection.new(text: Str) -> Selection { Selection { flags: List.filled(text.size, false) } }
 
 fn Selection.spans(self) -> List<Span> {
   runs = spans_of(@flags.chunks_by(flag => flag).map(run => run.size))
@@ -685,11 +643,33 @@ fn Selection.subtract(edit self, span: Span) -> Bool {
   takes_something and not @spans().is_empty()
 }
 
+// Joins or subtracts the span that a part names, and returns what the selector then comes to.
+fn Selection.apply(edit self, is_join: Bool, span: Span, part: Str) -> Outcome {
+  if is_join { @join(span) } else if not @subtract(span) { return :missed(part) }
+  :spans(@spans())
+}
+
+type Index = Int where 0 <= it <= 6
+
+test "joins and subtractions of columns agree with the model" (parts: [(Bool, Index, Index)]) {
+  text = "abcdefg"
+  var notation = "1:4", selection = Selection.new(text)
+  selection.join(Span { start: 3, end: 4 })
+  for (is_join, a, b) in parts {
+    span = Span { start: min(a, b), end: max(a, b) + 1 }
+    part = "1:{span.start + 1},1:{span.end}"
+    notation += " {if is_join { "and" } else { "except" }} {part}"
+    expected = selection.apply(is_join, span, part)
+    expect (notation, resolved(notation, text)) == (notation, expected)
+    if expected is not :spans(_) { return }
+  }
+}
+
 data Part { is_join: Bool, range: Range }
 
 // Joins or subtracts each part in turn. As with steps, one that misses is tried and then left out.
 fn expect_agreement_on_parts(text: Str, parts: [Part]) {
-  var notation = "", selection = Selection { flags: List.filled(text.size, false) }
+  var notation = "", selection = Selection.new(text)
   for part in parts {
     is_join = part.is_join or notation.is_empty()
     operation = if notation.is_empty() { "" } else if is_join { " and " } else { " except " }
@@ -697,9 +677,7 @@ fn expect_agreement_on_parts(text: Str, parts: [Part]) {
     var next = copy selection
     var expected = modeled(text, part.range)
     if expected is :spans([span]) {
-      if is_join { next.join(span) }
-      is_miss = not is_join and not next.subtract(span)
-      expected = if is_miss { :missed(write_range(part.range)) } else { :spans(next.spans()) }
+      expected = next.apply(is_join, span, write_range(part.range))
     }
 
     expect (longer, resolved(longer, text)) == (longer, expected)
@@ -709,23 +687,12 @@ fn expect_agreement_on_parts(text: Str, parts: [Part]) {
 
 type Gap = Int where 0 <= it <= 4
 
-// The range between two offsets of a text that has four bytes. It's empty if they're the same.
-fn between_gaps(a: Gap, b: Gap) -> Range {
-  (low, high) = (min(a, b), max(a, b))
-  right: Steps = if low == 0 { [] } else { [:right(low)] }
-  left: Steps = if high == 4 { [] } else { [:left(4 - high)] }
-  :pair(
-    Start { is_included: false, place: Place { first: :start, steps: right } },
-    End { is_included: false, first: :end, steps: left, or_end: false },
-  )
-}
-
 test "every three joins and subtractions agree with the model, empty ones included" {
   var choices = List<Part>()
   for high in 0..=4 {
     for low in 0..=high {
       for is_join in [true, false] {
-        choices.push(Part { is_join, range: between_gaps(low, high) })
+        choices.push(Part { is_join, range: between_offsets("abcd", low, high) })
       }
     }
   }
@@ -741,7 +708,7 @@ type Cuts = List<(Bool, Gap, Gap)> where it.size <= 24
 type Parts = List<Part> where it.size <= 24
 
 test "longer runs of them agree with the model" (cuts: Cuts) {
-  parts = cuts.map(((is_join, a, b)) => Part { is_join, range: between_gaps(a, b) })
+  parts = cuts.map(((is_join, a, b)) => Part { is_join, range: between_offsets("abcd", a, b) })
   expect_agreement_on_parts("abcd", parts)
 }
 
@@ -769,7 +736,7 @@ fn Repeated.model_from(self, text: Str, scope: Span, first: Span) -> Span {
 fn Repeated.modeled(self, text: Str, scope: Span) -> Outcome {
   found = matches(text, @target, scope.start, scope.end)
   if found.is_empty() { return :missed("every {write_target(@target)}") }
-  var selection = Selection { flags: List.filled(text.size, false) }
+  var selection = Selection.new(text)
   for first in found {
     selection.join(@model_from(text, scope, first) catch missed { return outcome_of(text, missed) })
   }
@@ -809,7 +776,7 @@ fn expect_agreement_on_every(text: Str, repeated: Repeated, scopes: [Range], oth
 
   :spans(results) = expected else return
   :spans([span]) = modeled(text, other) else return
-  var joined = Selection { flags: List.filled(text.size, false) }
+  var joined = Selection.new(text)
   joined.join(span)
   var rest = copy joined
   for each in results { joined.join(each) }
