@@ -2,7 +2,7 @@
 
 part proofs/proposer
 
-import ./addressing { Address, Closing, Edge }
+import ./addressing { Address }
 import ./blocks
 import ./document { Document }
 import ./limits { Limits }
@@ -13,7 +13,7 @@ import ./scoping
 import ./shapes { Block, ClosingLine }
 import ./spans { Span }
 import ./spelling { Outline, Route }
-import ./syntax { Count, Pick }
+import ./syntax
 import ./wording
 
 pub fn propose(document: Document, span: Span) -> Text {
