@@ -41,7 +41,7 @@ pub spec fn ClosingLine.fits(self, document: Document) -> Bool {
     and @block_end <= document.lines_around(@bracket).start
 }
 
-// A span's shape, if it has one.
+// A span's shape, if it has one. One that's within a line has none.
 pub fn of(document: Document, span: Span) -> Shape? {
   require span.fits(document.text)
 
@@ -50,6 +50,7 @@ pub fn of(document: Document, span: Span) -> Shape? {
 
   number = document.line_number_at(span.start)
   line = try document.line(number)
+  if span.end <= line.end { return none }
   if block_under(document, line, span) is some(block) {
     if span.start == line.start { return :block(block) }
     closing = try block.closing
@@ -65,6 +66,7 @@ pub fn of(document: Document, span: Span) -> Shape? {
 
   // A span that begins with a blank line may be named by the line above, and so by its block.
   if patterns.blank_line_at(document.text, line.start) is none { return none }
+  if last_bracket(document, span) is none { return none }
   :rest_of_block(try block_under(document, above, span)?.closing)
 }
 
@@ -93,8 +95,7 @@ fn body_under(document: Document, first_line: Span, span: Span) -> Block? {
   block_ending_at(document, first_line, body.end, span)
 }
 
-// A block whose end is known, if a span ends there too, or else with its closing bracket's line. It
-// may leave out that line's ending.
+// A block whose end is known, if a span ends there too, or else with its closing bracket's line.
 fn block_ending_at(document: Document, first_line: Span, block_end: Size, span: Span) -> Block? {
   require first_line.fits(document.text), span.fits(document.text)
   require document.text.is_boundary(block_end)
@@ -105,25 +106,35 @@ fn block_ending_at(document: Document, first_line: Span, block_end: Size, span: 
 
   if span.end == block_end { return Block { first_line, closing: none } }
 
-  text = document.text
-  last = try document.line(document.last_line_of(span))
-  if last.start <= span.start or last.start < block_end { return none }
-  if span.end < document.without_ending(last).end { return none }
-  words = text[last.start..last.end].trim_start()
-  bracket = try Bracket.all.first_where(bracket => words.starts_with(bracket.closing))
+  last = try last_bracket(document, span)
+  if last.line.start < block_end { return none }
 
   // Any line is a block, but one with no body only has a closing bracket if it opens one.
+  text = document.text
   has_body = block_end != first_line.end
-  if not has_body and not leaves_open(text[first_line.start..first_line.end], bracket) {
+  if not has_body and not leaves_open(text[first_line.start..first_line.end], last.kind) {
     return none
   }
 
-  if not text[block_end..last.start].split('\n').all(is_blank_or_comment) { return none }
+  if not text[block_end..last.line.start].split('\n').all(is_blank_or_comment) { return none }
 
-  at = last.end - words.size
-  left_out = text[span.end..last.end]
-  closing = ClosingLine { block_end, bracket: Span { start: at, end: at + 1 }, left_out }
+  bracket = Span { start: last.at, end: last.at + 1 }
+  closing = ClosingLine { block_end, bracket, left_out: text[span.end..last.line.end] }
   Block { first_line, closing }
+}
+
+// A closing bracket that begins a line, and its offset.
+data LastBracket { kind: Bracket, line: Span, at: Size }
+
+// The bracket that begins a span's last line, if the span has all of that but perhaps the ending.
+fn last_bracket(document: Document, span: Span) -> LastBracket? {
+  require span.fits(document.text)
+
+  line = try document.line(document.last_line_of(span))
+  if line.start <= span.start or span.end < document.without_ending(line).end { return none }
+  words = document.text[line.start..line.end].trim_start()
+  kind = try Bracket.all.first_where(bracket => words.starts_with(bracket.closing))
+  LastBracket { kind, line, at: line.end - words.size }
 }
 
 fn leaves_open(line: Str, bracket: Bracket) -> Bool {
