@@ -64,7 +64,8 @@ pub fn of(document: Document, span: Span) -> Shape? {
     return :body(block)
   }
 
-  // A span that begins with a blank line may be named by the line above, and so by its block.
+  // A span that begins with a blank line may be named by the line above, and so by its block. That
+  // may be large, so it's only read if the span ends with a bracket.
   if patterns.blank_line_at(document.text, line.start) is none { return none }
   if last_bracket(document, span) is none { return none }
   :rest_of_block(try block_under(document, above, span)?.closing)
