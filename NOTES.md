@@ -12,7 +12,7 @@
 9. `R in S` never gives anything outside S, and never cuts anything to fit S.
 10. `every` skips no match. It gives just what I'd get by joining the same range for the 1st match, the 2nd and so on to the last, and misses if that would.
 11. If I pick a whole block of several lines whose heading is repeated, but unique inside an enclosing block with a unique heading, the proposal misses once my block is removed.
-12. A proposal that stops at a heading's `(` still quotes my whole block or body after I add, rename or remove a parameter on that line, or wrap the parameters with the `)` beginning a line at the heading's indentation. That gives way, by a miss, to a change before the cut, and to an edit that makes a second match for one of its literals. It doesn't cover wrapping a call whose last argument is the block, as in `x = on(a, () => {`.
+12. A proposal that stops at a heading's `(` still quotes my whole block or body after I add, rename or remove a parameter on that line, or wrap the parameters with the `)` beginning a line at the heading's indentation and lines indented under it. That gives way, by a miss, to a change before the cut, and to an edit that makes a second match for one of its literals. It doesn't cover the layouts that blocks don't follow, which README.md gives as limits, such as a `where` under the `)`. Nor does it cover wrapping a call whose last argument is the block, as in `x = on(a, () => {`.
 13. A proposal for a block and its closing bracket never silently loses the bracket when blank lines are added inside, with or without the last line's ending.
 
 ## Other rules that a user would notice

@@ -152,7 +152,7 @@ Use `propose` when someone selects a passage, and you want to save a reference t
 
 **Other whole lines don't grow at the bottom.** If the last of them isn't blank, the proposal ends on it, so lines that are added below it are never quoted. If that line is repeated, it's counted from a unique line close above it inside the span, or else from the span's start. A first line that's repeated is counted from a unique line above it, or else from the top.
 
-**A function's parameters are free to change.** A block, a body or a scope is named by the first line of its heading. If that's found with `only`, the literal stops just after the first `(` that comes straight after an ASCII letter, a digit, `_` or `>`, and has a space or a tab somewhere before it, indentation aside. That `(` has to be within the line's first 200 bytes. So `only 'def load(' block` still quotes its function after you add, rename or remove a parameter on that line, or wrap them with the `)` beginning a line at the heading's indentation.
+**A function's parameters are free to change.** A block, a body or a scope is named by the first line of its heading. If that's found with `only`, the literal stops just after the first `(` that comes straight after an ASCII letter, a digit, `_` or `>`, and has a space or a tab somewhere before it, indentation aside. That `(` has to be within the line's first 200 bytes. So `only 'def load(' block` still quotes its function after you add, rename or remove a parameter on that line, or wrap them with the `)` beginning a line at the heading's indentation and lines indented under it.
 
 **A method is named inside its class.** If you pick a whole block whose heading is repeated, with or without its closing bracket, its scope is the nearest block around it that has a unique heading. The proposal then misses once your block is removed, and doesn't quote another of the same name.
 

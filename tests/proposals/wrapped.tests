@@ -17,6 +17,13 @@ test "a call and the chain under its `)` are proposed as a block, and so are tha
   expect proposal("3,4", wrapped_chain) == "only '1,' then ')' block"
 }
 
+test "a proposal doesn't follow its block past a `where` that lines up with the `)`" {
+  notation = proposal("1,2", "fn f<T>(a: T) \{\n    x()\n}\n")
+  expect notation == "only 'fn f<T>(' block"
+  expect quote(notation, "fn f<T>(\n    a: T,\n)\nwhere\n    T: C,\n\{\n    x()\n}\n")
+    == ["fn f<T>(\n    a: T,\n"]
+}
+
 // The ways that a formatter may lay out a heading.
 type Layout = one_line | wrapped | no_parameters | spaced | nested | twice
 
