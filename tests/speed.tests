@@ -1,6 +1,7 @@
 // Large texts. Work that grows with the square of their size would run out of time.
 
 import addresses { Span, propose, quote, resolve }
+import ./helpers { proposal }
 
 test "a text of 200,000 lines is resolved, and proposed for" {
   text = List.filled_by(200_000, index => "  line {index + 1};\n").join("")
@@ -13,6 +14,20 @@ test "a text of 200,000 lines is resolved, and proposed for" {
 test "a span deep in a text that only repeats itself is proposed for" {
   text = "ab\n".repeat(200_000)
   expect propose(Span { start: 300_000, end: 450_000 }, text) == "100001st 'ab' to 49999th 'ab'"
+}
+
+test "a block of 400,000 lines is proposed for, whole or in part" {
+  body = List.filled_by(400_000, n => "    x{n} = {n}\n").join("")
+  indented = "class A(B):\n{body}\nend\n"
+  expect proposal("1,400001", indented) == "only 'class A(' block"
+  expect proposal("1,2", indented) == "only 'class A(B):' to only 'x0 = 0'"
+  expect propose(Span { start: 2, end: 7 }, indented) == "only text 'ass A'"
+  expect proposal("1,400003", "def f(\n    a,\n):\n{body}\nend\n") == "only 'def f(' block"
+
+  braced = "class A(B) \{\n{body}}\nend\n"
+  expect proposal("1,400001", braced) == "only 'class A(' block"
+  expect proposal("1,400002", braced) == "only 'class A(' to block then '}'"
+  expect proposal("2,400002", braced) == "only 'class A(' body to '}'"
 }
 
 test "600,000 separate lines of 20 MB are joined and subtracted by one `every`" {
