@@ -22,6 +22,9 @@ pub fn propose(document: Document, span: Span) -> Text {
   claim never panics
   claim resolves_to(document, result, span)
 
+  // A whole block whose heading is unique is read only once. If it's large, that's half the work.
+  claim if is_unique_block(document, span) { blocks.find.calls.size <= 1 }
+
   notations = candidates(document, span)
   for index, notation in notations {
     invariant index < notations.size
@@ -30,6 +33,13 @@ pub fn propose(document: Document, span: Span) -> Text {
   }
 
   panic("the last candidate counts matches, so it always resolves to its span")
+}
+
+// Whether a span is a whole block of several lines, and the first of them is unique.
+spec fn is_unique_block(document: Document, span: Span) -> Bool {
+  require span.fits(document.text)
+
+  shapes.is_whole_block(document, span) and addressing.start_of(document, span).pick is :only
 }
 
 pub fn resolves_to(document: Document, notation: Str, span: Span) -> Bool {

@@ -3,6 +3,7 @@
 import ./blocks
 import ./document { Document }
 import ./marks
+import ./meaning
 import ./patterns
 import ./spans { Span }
 
@@ -39,6 +40,12 @@ pub spec fn ClosingLine.fits(self, document: Document) -> Bool {
     and @bracket.fits(document.text)
     and not @bracket.is_empty()
     and @block_end <= document.lines_around(@bracket).start
+}
+
+// Whether a span is just the block under its first line, and has more lines than that.
+pub spec fn is_whole_block(document: Document, span: Span) -> Bool {
+  line = document.line(document.line_number_at(span.start)) else return false
+  line.end < span.end and meaning.block(document, line) == span
 }
 
 // A span's shape, if it has one. One that's within a line has none.
