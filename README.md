@@ -199,23 +199,25 @@ These hold for every text, and for every selector once it's parsed. Parsing itse
 - There's at least one span. The spans are inside the text and in order, don't overlap or touch, and split no character.
 - **If `quote` succeeds, you get at least one character.** It returns the text of each span, and only refuses a selector that resolves if all of its spans are empty.
 - **Every span of a text gets a proposal.** `propose` fails only for a span that runs past the end or splits a character.
+- **A proposal resolves to exactly your span,** in the text that it was made for. That's proved outright for an edge of the text, a line or a phrase, a whole block whose first line is found with `only`, and the range between two searches that `propose` falls back on. Any other form, such as one with a closing bracket or a scope, is checked on every call, and only returned if it passes. Nothing is proved about what a proposal quotes after an edit.
 - Every call ends, and none panics.
 
-**Checked on every call:** a proposal resolves to exactly your span, in the text that it was made for. `propose` tries a few selectors, and returns the first that does. The last one, its fallback, is proved to pass that check. Nothing is proved about what a proposal quotes after an edit.
+One more claim, in src/proposer.stet, is about speed. If you pick just a block of several lines, and its first line is found with `only`, `propose` works out where a block ends no more than once.
 
 **Where the proofs stop:**
 - The proofs take the meaning of the notation from src/meaning.stet, and a reader has to judge whether that agrees with this page. In case it has a mistake, src/rules.stet states the first four rules separately, and the fifth for a selector whose last range is a plain `every 'x'`.
-- Parsing is only proved right for the forms that `propose` falls back on: `start`, `end`, or one range of forward searches, spelled as `propose` spells it.
+- Parsing is only proved right for the forms that `propose` doesn't check: `start`, `end`, a search with its `block`, or one range of forward searches, spelled as `propose` spells them.
 - The proofs don't cover running out of memory, or how long a call takes.
 
 ## What's only tested
 - Tests check that the rest of the notation, including `in` and `every`, is parsed as it's described here, with its numbers unchanged, and that anything else is a syntax error.
 - They check which part a miss blames, its reason, the lines that it names and its message, and which match of `every` it's reported for.
 - They check that a proposal is made of searches, which one is preferred, and how well it survives edits. That includes leaving out lines that are added below it, keeping its closing bracket with or without that line's ending, keeping a function's name but leaving out its parameters so that they can change or be wrapped, and using a scope so that it misses once its block is removed.
+- test/block_speed.stet checks that proposing a large block whose heading is unique takes at most half as long again as resolving the proposal.
 
 Generated selectors are also compared with a slow model, in tests/model, that shares no code with the package or with src/meaning.stet, from the notation to the spans or the part that missed. The model also checks that the lines a miss names fit its reason.
 
 ## Speed
-Resolving or proposing indexes the text's lines, and each search scans it. On a text of 100 MB, resolving one range took about 0.1 s or less, and a proposal took 0.1 to 0.4 s. A proposal for nearly all of 100 MB took 2 s if that was one repeated line, and 14 s if it was one repeated letter. The time to join ranges grows with the square of their number: 10,000 took 0.03 s, and 100,000 took 2 s.
+Resolving or proposing indexes the text's lines, and each search scans it. On a text of 100 MB, resolving one range took about 0.1 s or less, and a proposal took 0.1 to 0.4 s. Proposing a whole block whose heading is unique, without a closing bracket, takes about as long as resolving it. A proposal for nearly all of 100 MB took 2 s if that was one repeated line, and 14 s if it was one repeated letter. The time to join ranges grows with the square of their number: 10,000 took 0.03 s, and 100,000 took 2 s.
 
 That doesn't apply to the results of `every`. On 20 MB, joining or subtracting 600,000 separate lines took 0.2 s, and 50 million matches in 100 MB took 6.5 s. But the rest of the range is worked out afresh from each match. So if that takes a long search each time, as `every 'a' until 'b' or end` does in a text with no `b`, the time is the number of matches times the size of the text. In a scope it's the scope's size that counts: `every 'request' until blank line or end in 1,2000` took about 0.1 s on a log of those lines, and hardly longer on one of 200,000.

@@ -49,8 +49,16 @@ pub fn start_of(document: Document, span: Span) -> Address {
 
   claim result.edge.mark.is_in(document.text, Span { start: 0, end: span.end })
   claim result.finds_its_mark(document, 0) and result.edge.begins(span)
+  claim if first_line_of_words(document, span) is some(line) and result.pick is :only {
+    result.finds_unique_line(document, line)
+  }
 
   inside = marks.at_start(document, span)
+  prove if first_line_of_words(document, span) is some(line) {
+    every mark in inside {
+      mark.place == line and mark.names_lines and mark.pattern is :literal(_)
+    }
+  }
 
   // A line with words is named by them, even if they're repeated. To begin after the line above
   // would take in any that were added between the two.
@@ -105,6 +113,7 @@ pub fn for_heading(document: Document, address: Address) -> Address {
   proved require address.edge.mark.is_in(document.text, line)
 
   claim result.edge.mark.place == line and result.edge.mark.is_in(document.text, line)
+  claim if address.finds_unique_line(document, line) { result.finds_unique_line(document, line) }
 
   mark = cut_if_unique(document, address.edge.mark, Span { start: 0, end: document.text.size })
   if mark == address.edge.mark { return address }
@@ -120,6 +129,9 @@ pub fn cut_if_unique(document: Document, mark: Mark, region: Span) -> Mark {
   // A cut never loses the mark's line, or makes its search ambiguous.
   claim result.place == mark.place and result.is_in(document.text, mark.place)
   claim result == mark or patterns.total(document.text, result.pattern, region) == 1
+  claim if can_be_found(document, mark, region) and is_line(document, mark.place) {
+    result == mark or picks(document, :only, result, region.start)
+  }
 
   cut = mark.up_to_parameters(document.text) else return mark
   if is_unique(document, cut, region) { cut } else { mark }

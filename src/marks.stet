@@ -88,7 +88,11 @@ pub fn Mark.up_to_parameters(self, text: Str) -> Mark? {
   }
 
   claim if result is some(short) {
-    short.is_in(text, @place) and short.names_lines and short.place == @place
+    short.is_in(text, @place)
+      and short.names_lines
+      and short.place == @place
+      and short.found.start == @found.start
+      and patterns.is_match(text, short.pattern, Span { start: 0, end: text.size }, short.found)
   }
 
   if not @names_lines or @pattern is :blank_line { return none }

@@ -301,6 +301,10 @@ fn parse_relative_move(edit input: Scanner) -> Move? {
     }
   }
 
+  claim if has_word(old input, "block") {
+    succeeds and result == :block and is_past(input, old input, "block")
+  }
+
   claim if succeeds and result is not none { input.remaining() < old input.remaining() }
 
   if eat_symbol(edit input, ":") or eat_word(edit input, "column") {

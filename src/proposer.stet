@@ -1,4 +1,4 @@
-// Proposes a selector for a span. It tries a few, and takes the first that resolves to that span.
+// Proposes a selector for a span. Each is either proved to resolve to that span, or checked.
 
 part proofs/proposer
 
@@ -10,7 +10,7 @@ import ./meaning
 import ./parser
 import ./resolver
 import ./scoping
-import ./shapes { Block, ClosingLine }
+import ./shapes { Block, ClosingLine, Shape }
 import ./spans { Span }
 import ./spelling { Outline, Route }
 import ./syntax
@@ -20,19 +20,35 @@ pub fn propose(document: Document, span: Span) -> Text {
   require span.fits(document.text)
 
   claim never panics
-  claim resolves_to(document, result, span)
+  claim if resolves_to(document, result, span) returns is_exact { is_exact }
 
   // A whole block whose heading is unique is read only once. If it's large, that's half the work.
   claim if is_unique_block(document, span) { blocks.find.calls.size <= 1 }
 
-  notations = candidates(document, span)
-  for index, notation in notations {
-    invariant index < notations.size
+  proof edges_are_sure(document)
+  if span.end == 0 { return "start" }
+  if span.start == document.text.size { return "end" }
 
+  start = addressing.start_of(document, span)
+  proof place_is_sure(document, start)
+  if start.edge.is_included and start.edge.mark.place == span { return wording.place(start) }
+
+  // A unique first line is sure to lead back to its block, so that isn't read again to check it.
+  shape = shapes.of(document, span)
+  if shape is some(:block(block)) and block.closing is none and start.pick is :only {
+    first_line = addressing.for_heading(document, start)
+    proof block_is_sure(document, first_line, span)
+    return wording.block(first_line, none)
+  }
+
+  for notation in candidates(document, span, shape, start) {
     if resolves_to(document, notation, span) { return notation }
   }
 
-  panic("the last candidate counts matches, so it always resolves to its span")
+  // Any span can be named by its two edges, if need be by counting matches.
+  end = addressing.end_of(document, span, start.edge.mark.place.end)
+  proof range_is_sure(document, start, end, span)
+  wording.range(start, end)
 }
 
 // Whether a span is a whole block of several lines, and the first of them is unique.
@@ -50,22 +66,13 @@ pub fn resolves_to(document: Document, notation: Str, span: Span) -> Bool {
   resolved == [span]
 }
 
-// Selectors that may name the span, the best first. The last one does.
-fn candidates(document: Document, span: Span) -> List<Text> {
-  require span.fits(document.text)
+// Selectors that may name the span, the best first. They name a block, a body or a paragraph as
+// one, so that it's still whole after it's edited.
+fn candidates(document: Document, span: Span, shape: Shape?, start: Address) -> List<Text> {
+  proved require span.fits(document.text), start.edge.mark.fits(document.text)
+  proved require if shape is some(known) { known.fits(document) }
 
-  claim result.last() is some(notation) and is_sure(document, notation, span)
-
-  proof edges_are_sure(document)
-  if span.end == 0 { return ["start"] }
-  if span.start == document.text.size { return ["end"] }
-
-  start = addressing.start_of(document, span)
-  proof place_is_sure(document, start)
-  if start.edge.is_included and start.edge.mark.place == span { return [wording.place(start)] }
-
-  // A block, a body or a paragraph is named as one, so that it's still whole after it's edited.
-  var found: List<Text> = match shapes.of(document, span) {
+  var found: List<Text> = match shape {
     some(:block(block)) => as_block(document, block, span, start)
     some(:body(block)) => [as_body(document, block, span)]
     some(:rest_of_block(last)) => [as_rest_of_block(document, last, start)]
@@ -74,10 +81,6 @@ fn candidates(document: Document, span: Span) -> List<Text> {
 
   if shapes.may_be_paragraph(document, span) { found.push(wording.paragraph(start)) }
   if shapes.may_be_last_paragraph(document, span) { found.push(wording.last_paragraph(start)) }
-
-  end = addressing.end_of(document, span, start.edge.mark.place.end)
-  proof range_is_sure(document, start, end, span)
-  found.push(wording.range(start, end))
   found
 }
 

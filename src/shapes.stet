@@ -29,6 +29,13 @@ pub data Block { first_line: Span, closing: ClosingLine? }
 // doesn't have.
 pub data ClosingLine { block_end: Size, bracket: Span, left_out: Str }
 
+pub spec fn Shape.fits(self, document: Document) -> Bool {
+  match self {
+    :block(block) | :body(block) => block.fits(document)
+    :rest_of_block(closing) => closing.fits(document)
+  }
+}
+
 pub spec fn Block.fits(self, document: Document) -> Bool {
   @first_line.fits(document.text)
     and document.line(document.line_number_at(@first_line.start)) == @first_line
@@ -52,8 +59,16 @@ pub spec fn is_whole_block(document: Document, span: Span) -> Bool {
 pub fn of(document: Document, span: Span) -> Shape? {
   require span.fits(document.text)
 
-  claim if result is some(:block(block) | :body(block)) { block.fits(document) }
-  claim if result is some(:rest_of_block(closing)) { closing.fits(document) }
+  claim if result is some(shape) { shape.fits(document) }
+  claim if result is some(:block(block)) and block.closing is none {
+    block.first_line == document.line(document.line_number_at(span.start))
+      and meaning.block(document, block.first_line) == span
+  }
+
+  // A whole block is recognized as one, in one reading.
+  claim if is_whole_block(document, span) {
+    result is some(:block(block)) and block.closing is none and blocks.find.calls.size <= 1
+  }
 
   number = document.line_number_at(span.start)
   line = try document.line(number)

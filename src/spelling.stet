@@ -3,10 +3,10 @@
 
 import ./syntax { Move, Pick, Range, Search, Step }
 
-// The few forms of selector that are enough to name any span: one range, whose places each have
-// `start`, `end` or a forward search, and perhaps a second search.
+// The few forms of selector that are proposed without a check: one range, whose places each have
+// `start`, `end` or a forward search, and perhaps then a second search or `block`.
 pub spec data Outline { start: Route, includes_start: Bool, end: Route?, includes_end: Bool }
-pub spec data Route { first: Move, second: Search? }
+pub spec data Route { first: Move, second: Move? }
 
 pub spec fn Outline.can_be_spelled(self) -> Bool {
   @start.can_be_spelled() and if @end is some(end) { end.can_be_spelled() } else { @includes_start }
@@ -14,7 +14,7 @@ pub spec fn Outline.can_be_spelled(self) -> Bool {
 
 pub spec fn Route.can_be_spelled(self) -> Bool {
   (@first is :start | :end or (@first is :search(first) and can_spell(first)))
-    and if @second is some(second) { can_spell(second) }
+    and (@second is none | some(:block) or (@second is some(:search(second)) and can_spell(second)))
 }
 
 // Whether a parsed range says what the outline does.
@@ -36,7 +36,7 @@ pub spec fn Route.describes(self, steps: [Step]) -> Bool {
   steps.size > 0
     and steps[0].move == @first
     and if @second is some(second) {
-      steps.size == 2 and steps[1].move == :search(second)
+      steps.size == 2 and steps[1].move == second
     } else {
       steps.size == 1
     }
@@ -58,7 +58,7 @@ pub spec fn of_closing(is_included: Bool) -> [u8] {
 
 pub spec fn of_route(route: Route) -> [u8] {
   second = route.second else return of_move(route.first)
-  of_move(route.first) + " then " + of_search(second)
+  of_move(route.first) + (if second is :search(_) { " then " } else { " " }) + of_move(second)
 }
 
 pub spec fn of_move(move: Move) -> [u8] {
@@ -66,6 +66,7 @@ pub spec fn of_move(move: Move) -> [u8] {
     :start => "start"
     :end => "end"
     :search(search) => of_search(search)
+    :block => "block"
     else => []
   }
 }

@@ -28,6 +28,10 @@ pub fn paragraph(start: Address) -> Text { "{opening(start)} until blank line" }
 pub fn last_paragraph(start: Address) -> Text { "{paragraph(start)} or end" }
 
 pub fn block(first_line: Address, closing: Closing?) -> Text {
+  claim if closing is none {
+    result.bytes == spelling.of_route(first_line.route()) + " block"
+  }
+
   if closing is some(bracket) {
     rest_of_block(first_line, bracket)
   } else {

@@ -5,13 +5,33 @@ part of addressing
 pub spec fn Address.route(self) -> Route {
   search = @edge.mark.search(@pick)
   landmark = @landmark else return Route { first: :search(search), second: none }
-  Route { first: :search(landmark.search(:only)), second: search }
+  Route { first: :search(landmark.search(:only)), second: :search(search) }
 }
 
 // Whether an address's searches lead to its mark, when they begin at `floor`.
 pub spec fn Address.finds_its_mark(self, document: Document, floor: Size) -> Bool {
   landmark = @landmark else return picks(document, @pick, @edge.mark, floor)
   picks(document, :only, landmark, floor) and picks(document, @pick, @edge.mark, landmark.place.end)
+}
+
+// Whether an address is one `only` search, which leads to a line.
+pub spec fn Address.finds_unique_line(self, document: Document, line: Span) -> Bool {
+  @landmark is none
+    and @pick is :only
+    and @finds_its_mark(document, 0)
+    and @edge.mark.place == line
+    and is_line(document, line)
+}
+
+spec fn is_line(document: Document, span: Span) -> Bool {
+  document.line(document.line_number_at(span.start)) == span
+}
+
+// A span's first line, if it has all of that, and it isn't blank.
+spec fn first_line_of_words(document: Document, span: Span) -> Span? {
+  line = try document.line(document.line_number_at(span.start))
+  is_blank = patterns.blank_line_at(document.text, line.start) is not none
+  if span.holds(line) and not is_blank { line } else { none }
 }
 
 // Whether a search that begins at `from` picks the mark's own match.

@@ -57,10 +57,16 @@ spec fn route_at(text: [u8], at: Int, route: Route) -> Bool {
     and move_at(text, at, route.first)
     and stop_at(text, token_at(text, at + of_route(route).size))
     and if route.second is some(second) {
-      next == at + of_move(route.first).size + 1
-        and appears_at(text, "then ", next)
-        and search_at(text, next + 5, second)
+      next == at + of_move(route.first).size + 1 and second_move_at(text, next, second)
     }
+}
+
+spec fn second_move_at(text: [u8], at: Int, move: Move) -> Bool {
+  match move {
+    :search(search) => appears_at(text, "then ", at) and search_at(text, at + 5, search)
+    :block => appears_at(text, "block", at) and text.get(at + 5) is none | some(' ')
+    else => false
+  }
 }
 
 // What tells a proposal's place from `from`, `after`, `to`, `until` and a comma.
@@ -155,7 +161,7 @@ proof fn route_is_at(text: [u8], at: Int, route: Route) {
   claim route_at(text, at, route)
 
   first = of_move(route.first)
-  if route.second is some(second) { search_is_at(text, at + first.size + 6, second) }
+  if route.second is some(:search(second)) { search_is_at(text, at + first.size + 6, second) }
 
   // Either way, a space or the end of the text follows the first move.
   if route.first is :search(search) { search_is_at(text, at, search) }

@@ -1,4 +1,4 @@
-// Why the last candidate always resolves to its span.
+// Why the proposals that aren't checked always resolve to their spans.
 
 part of proposer
 
@@ -28,7 +28,7 @@ spec fn reached_by(document: Document, route: Route, origin: Span) -> Span? {
   limits = Limits.after(origin, whole_text(document))
   first = try meaning.destination(document, route.first, origin, limits)
   second = route.second else return first
-  meaning.destination(document, :search(second), first, limits)
+  meaning.destination(document, second, first, limits)
 }
 
 spec fn whole_text(document: Document) -> Span { Span { start: 0, end: document.text.size } }
@@ -54,6 +54,17 @@ proof fn place_is_sure(document: Document, start: Address) {
   claim is_sure(document, spelling.of_route(start.route()), start.edge.mark.place)
 
   outline_is_sure(document, alone(start.route()), start.edge.mark.place)
+}
+
+proof fn block_is_sure(document: Document, first_line: Address, span: Span) {
+  spec line = first_line.edge.mark.place
+
+  require first_line.finds_unique_line(document, line), meaning.block(document, line) == span
+
+  claim is_sure(document, spelling.of_route(first_line.route()) + " block", span)
+
+  route_reaches_mark(document, first_line, Span.at(0))
+  outline_is_sure(document, alone(Route { ..first_line.route(), second: :block }), span)
 }
 
 proof fn range_is_sure(document: Document, start: Address, end: Address, span: Span) {
