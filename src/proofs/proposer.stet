@@ -130,7 +130,4 @@ proof fn steps_follow_route(document: Document, route: Route, steps: [syntax.Ste
 
   spec limits = Limits.after(origin, whole_text(document))
   claim meaning.place_of(document, steps, origin, limits) == reached_by(document, route, origin)
-
-  prove meaning.place_of(document, steps[..1], origin, limits)
-    == meaning.destination(document, route.first, origin, limits)
 }
